@@ -1,0 +1,52 @@
+// Draws a frame: first the clay's relief, then everything in the sun's light, and last the
+// exposure.
+import browser
+import graphics { Frame, RenderPass }
+import shading { Camera2d, Rgb, Vec2, black, rgb, transparent }
+import ../ground
+import ../lesson { Lesson }
+import ./light { Sun }
+import ./relief
+import ./surface { Surface }
+
+const sun_bearing = 3.65
+
+pub fn draw(canvas: HTMLCanvasElement, now: Lesson, camera: Camera2d) {
+  var frame = Frame.new(canvas)
+  (width, height) = (frame.width, frame.height)
+  pixel_size = camera.size.y / F32(height)
+  sun = Sun.at(sun_bearing)
+
+  carved = frame.render_to_texture(width, height, transparent, (edit pass) => {
+    pass.camera = camera
+    carve(edit pass, now, pixel_size)
+  })
+
+  lit = frame.render_to_texture(width, height, transparent, (edit pass) => {
+    pass.camera = camera
+    clay = Surface { picture: carved, camera, pixel: pixel_size }
+    pass.fill(pixel => {
+      at = pixel.position_2d()
+      clay.color(at, ground.seconds_left(now.tablet.ground, at), sun)
+    })
+  })
+
+  frame.render_to_screen(black, (edit pass) => {
+    pass.fill(pixel => expose(pixel.sample(lit, pixel.uv).rgb(), pixel.uv))
+  })
+}
+
+fn carve(edit pass: RenderPass, now: Lesson, pixel_size: F32) {
+  pass.fill(pixel => {
+    at = pixel.position_2d()
+    crack = relief.crack(now.slab, at, -ground.seconds_left(now.tablet.ground, at), pixel_size)
+    rgb(relief.height(now.slab, at, pixel_size) - crack * 0.15, 0, crack)
+  })
+}
+
+// The picture is brightest on the sun's side, and its highlights fade gently to white.
+fn expose(color: Rgb, uv: Vec2) -> Rgb {
+  falloff =
+    rgb(1.65, 1.56, 1.42).mix(rgb(1.15, 1.08, 1.1), uv.x) * (1 - (uv - 0.5).length_squared() * 0.5)
+  (color * falloff).map(amount => max(1 - (-amount * 1.25).exp(), 0).pow(1.2))
+}

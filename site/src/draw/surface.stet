@@ -1,0 +1,80 @@
+// Colors and lights the clay, and the reed mat that it lies on.
+import graphics { Texture }
+import shading {
+  Camera2d, Rgb, Vec2, floor, fract, modulo, noise, rgb, saturate, smoothstep, srgb, vec2,
+}
+import ../slab
+import ./light { Sun }
+import ./relief
+
+const sodden = srgb(0x3f281e)
+const tacky = srgb(0x7b4d31)
+const just_dry = srgb(0xbd9265)
+const baked = srgb(0xdcbe96)
+const straw = srgb(0x4c3d27)
+
+// A picture of the relief, as `camera` sees it. Red is the clay's height, green is the depth of any
+// wedge that's pressed into it, and blue is a crack.
+pub data Surface { picture: Texture, camera: Camera2d, pixel: F32 }
+
+// The color steps sharply where the clay turns dry, since that's where the animals stop.
+pub fn clay_color(seconds_left: F32) -> Rgb {
+  damp = sodden.mix(tacky, (max(seconds_left, 0) / -22).exp() * 0.85 + 0.15)
+  dry = just_dry.mix(baked, smoothstep(0, -16, seconds_left))
+  dry.mix(damp, smoothstep(-0.6, 0.6, seconds_left))
+}
+
+fn Surface.uv(self, at: Vec2) -> Vec2 { (at - @camera.top_left) / @camera.size }
+
+fn Surface.height(self, at: Vec2) -> F32 {
+  texel = @picture.sample(@uv(at))
+  texel.r - texel.g
+}
+
+fn Surface.slope(self, at: Vec2) -> Vec2 {
+  (across, down) = (vec2(@pixel * 0.6, 0), vec2(0, @pixel * 0.6))
+  vec2(@climb(at - across, at + across), @climb(at - down, at + down)) / (@pixel * 1.2)
+}
+
+fn Surface.climb(self, from: Vec2, to: Vec2) -> F32 {
+  @height(to) + relief.shoulder(to) - @height(from) - relief.shoulder(from)
+}
+
+// How much of the sun gets past the clay that lies toward it.
+fn Surface.exposure(self, at: Vec2, sun: Sun) -> F32 {
+  here = @height(at)
+  var blocked: F32 = 0
+  for k in 1..=6 {
+    distance = F32(k * k) * 0.06 + 0.1
+    blocked = max(blocked, (@height(at + sun.toward * distance) - here) / distance)
+  }
+
+  smoothstep(sun.rise * 1.25, sun.rise * 0.75, blocked)
+}
+
+pub fn Surface.color(self, at: Vec2, seconds_left: F32, sun: Sun) -> Rgb {
+  coverage = smoothstep(-@pixel, @pixel, slab.inset(at))
+  if coverage == 0 { return mat(at, sun) }
+
+  texel = @picture.sample(@uv(at))
+  (slope, exposure) = (@slope(at), @exposure(at, sun))
+  mottle = rgb(0.9, 0.9, 0.92).mix(rgb(1.08, 1.02, 0.96), noise(at * vec2(0.035, 0.07)))
+  hollow = (1 - saturate(texel.g * 0.3)) * (1 - texel.b * 0.8)
+  lit = clay_color(seconds_left) * mottle * sun.light(slope, exposure) * hollow
+    + sun.glint(slope) * (exposure * smoothstep(0, 20, seconds_left))
+  (straw * 0.05).mix(lit, coverage)
+}
+
+// Strips of reed in a twill, each passing over two and under two.
+fn mat(at: Vec2, sun: Sun) -> Rgb {
+  woven = at.rotate(vec2(0.16, 0.13))
+  turn = modulo(floor(woven.x) + floor(woven.y), 4)
+  strip = if turn < 2 { woven } else { vec2(woven.y, woven.x) }
+  (along, across) = ((fract(strip.x) + modulo(turn, 2)) / 2, fract(strip.y))
+  bulge = max(along * (1 - along) * across * (1 - across) * 16, 0).pow(0.35)
+  fibers = 0.6 + noise(strip * vec2(0.6, 11)) * 0.4 + noise(vec2(floor(strip.y) * 7, 0)) * 0.4
+
+  shadow = smoothstep(-4, 2, slab.inset(at + sun.toward * 10))
+  crevice = smoothstep(2, -5, slab.inset(at))
+  straw * sun.light(Vec2.zero(), 1 - shadow) * (bulge * fibers * crevice * 0.6)
+}
