@@ -8,10 +8,11 @@ import ../lesson { Lesson }
 import ./light { Sun }
 import ./relief
 import ./surface { Surface }
+import ./writing
 
 const sun_bearing = 3.65
 
-pub fn draw(canvas: HTMLCanvasElement, now: Lesson, camera: Camera2d) {
+pub fn draw(canvas: HTMLCanvasElement, lesson: Lesson, camera: Camera2d) {
   var frame = Frame.new(canvas)
   (width, height) = (frame.width, frame.height)
   pixel_size = camera.size.y / F32(height)
@@ -19,7 +20,7 @@ pub fn draw(canvas: HTMLCanvasElement, now: Lesson, camera: Camera2d) {
 
   carved = frame.render_to_texture(width, height, transparent, (edit pass) => {
     pass.camera = camera
-    carve(edit pass, now, pixel_size)
+    carve(edit pass, lesson, pixel_size)
   })
 
   lit = frame.render_to_texture(width, height, transparent, (edit pass) => {
@@ -27,7 +28,7 @@ pub fn draw(canvas: HTMLCanvasElement, now: Lesson, camera: Camera2d) {
     clay = Surface { picture: carved, camera, pixel: pixel_size }
     pass.fill(pixel => {
       at = pixel.position_2d()
-      clay.color(at, ground.seconds_left(now.tablet.ground, at), sun)
+      clay.color(at, ground.seconds_left(lesson.tablet.ground, at), sun)
     })
   })
 
@@ -36,12 +37,15 @@ pub fn draw(canvas: HTMLCanvasElement, now: Lesson, camera: Camera2d) {
   })
 }
 
-fn carve(edit pass: RenderPass, now: Lesson, pixel_size: F32) {
+fn carve(edit pass: RenderPass, lesson: Lesson, pixel_size: F32) {
   pass.fill(pixel => {
     at = pixel.position_2d()
-    crack = relief.crack(now.slab, at, -ground.seconds_left(now.tablet.ground, at), pixel_size)
-    rgb(relief.height(now.slab, at, pixel_size) - crack * 0.15, 0, crack)
+    crack =
+      relief.crack(lesson.slab, at, -ground.seconds_left(lesson.tablet.ground, at), pixel_size)
+    rgb(relief.height(lesson.slab, at, pixel_size) - crack * 0.15, 0, crack)
   })
+
+  writing.carve(edit pass, lesson.tablet.marks)
 }
 
 // The picture is brightest on the sun's side, and its highlights fade gently to white.
