@@ -3,6 +3,7 @@ import browser
 import gpu
 import graphics
 import shading { Camera2d, vec2 }
+import ./draw/atlas { Atlas }
 import ./draw/scene
 import ./lesson { Lesson }
 import ./rules/clay { ticks_per_second }
@@ -30,6 +31,7 @@ task find_gpu {
 task play {
   run while @has_gpu == true and @screen is some(canvas)
 
+  figures = Atlas()
   var current = Lesson(1)
   var last_frame = await Window.next_frame(), ticks_due = 0.0
   loop {
@@ -43,7 +45,13 @@ task play {
 
     graphics.resize_to_display(canvas)
     size = vec2(F32(canvas.width) / F32(max(canvas.height, 1)), 1) * 168
-    scene.draw(canvas, current, Camera2d { top_left: (slab.size - size) / 2, size })
+    scene.draw(
+      canvas,
+      current,
+      Camera2d { top_left: (slab.size - size) / 2, size },
+      figures,
+      F32(ticks_due),
+    )
   }
 }
 

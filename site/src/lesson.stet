@@ -1,5 +1,6 @@
 // One lesson, from a fresh tablet to the teacher's verdict.
 import gpu
+import ./instincts
 import ./rules/animal { Urge }
 import ./rules/clay { ticks_per_second }
 import ./rules/herd
@@ -30,5 +31,9 @@ pub fn Lesson.seconds(self) -> F32 { F32(@ticks) / ticks_per_second }
 pub fn Lesson.tick(edit self) {
   @ticks += 1
   @boy.tick(edit @tablet)
+  @urges.each((index, edit urge) => {
+    urge = instincts.urge(@tablet.herd.animals.items()[index], index)
+  })
+
   @tablet.tick(@urges)
 }

@@ -5,6 +5,8 @@ import graphics { Frame, RenderPass }
 import shading { Camera2d, Rgb, Vec2, black, rgb, transparent }
 import ../ground
 import ../lesson { Lesson }
+import ./atlas { Atlas }
+import ./creatures
 import ./light { Sun }
 import ./relief
 import ./surface { Surface }
@@ -12,7 +14,13 @@ import ./writing
 
 const sun_bearing = 3.65
 
-pub fn draw(canvas: HTMLCanvasElement, lesson: Lesson, camera: Camera2d) {
+pub fn draw(
+  canvas: HTMLCanvasElement,
+  lesson: Lesson,
+  camera: Camera2d,
+  figures: Atlas,
+  ahead: F32,
+) {
   var frame = Frame.new(canvas)
   (width, height) = (frame.width, frame.height)
   pixel_size = camera.size.y / F32(height)
@@ -30,6 +38,9 @@ pub fn draw(canvas: HTMLCanvasElement, lesson: Lesson, camera: Camera2d) {
       at = pixel.position_2d()
       clay.color(at, ground.seconds_left(lesson.tablet.ground, at), sun)
     })
+
+    seen = creatures.View { figures, sun, pixel: pixel_size, ahead }
+    creatures.draw(edit pass, lesson.tablet.herd, seen)
   })
 
   frame.render_to_screen(black, (edit pass) => {

@@ -1,0 +1,106 @@
+// The animals. One that's moving stands out of the clay in bright slip, and one that has set is
+// sunk into it, with a trace of its color left in the hollows.
+import graphics { RenderPass }
+import shading { Quad, Rgb, Rgba, Vec2, direction, gray, mix, srgb, vec2 }
+import ../rules/animal { Animal, Species, State, grains_per_cell, grown_up }
+import ../rules/herd { Herd }
+import ../slab
+import ../species { radius }
+import ./atlas { Atlas }
+import ./light { Sun }
+
+data Colors { body: Rgb, trim: Rgb, stain: Rgb }
+
+const wool = Colors { body: srgb(0xf0dfbc), trim: srgb(0xc49a6c), stain: srgb(0xb08a60) }
+const down = Colors { body: srgb(0xffffff), trim: srgb(0xff8a2a), stain: srgb(0x8a7868) }
+const scales = Colors { body: srgb(0x2f9db4), trim: srgb(0x8fe0da), stain: srgb(0x5f8f90) }
+const ochre = Colors { body: srgb(0xe9a92f), trim: srgb(0xffe9b0), stain: srgb(0xc08a34) }
+const hide = Colors { body: srgb(0xd0502e), trim: srgb(0xfff0d8), stain: srgb(0xb05a3c) }
+
+table colors(kind: Species) -> Colors {
+  :sheep => wool
+  :geese => down
+  :fish  => scales
+  :goats => ochre
+  :oxen  => hide
+}
+
+// What a corner of an animal's quad hands to its pixels. It's all in the figure's own axes.
+data Corner { at: Vec2, sun: Sun, pixel: F32, kind: Species, stride: u16 }
+
+// How a frame sees the animals. It falls `ahead` of the last tick, by less than a tick.
+pub data View { figures: Atlas, sun: Sun, pixel: F32, ahead: F32 }
+
+pub fn draw(edit pass: RenderPass, all: Herd, seen: View) {
+  camera = pass.camera
+  for state in [State.set, :moving] {
+    pass.draw(
+      :triangle_strip,
+      4,
+      all.count,
+      :premultiplied,
+      (number, index) => {
+        creature = all.animals.items()[index]
+        if creature.state != state { return none }
+        at = (vec2(F32(number % 2), F32(number / 2)) * 2 - 1) * atlas.reach
+        body = quad_of(creature, index, seen.ahead)
+        (
+          camera.project(body.center + body.across * at.x + body.down * at.y),
+          corner_of(creature, body, at, seen),
+        )
+      },
+      (_, corner, _) => if state == :set {
+        corner.imprint(seen.figures)
+      } else {
+        corner.living(seen.figures)
+      },
+    )
+  }
+}
+
+// An imprint is placed by its pose alone. A moving animal is drawn partway through its last step.
+fn quad_of(creature: Animal, index: Size, ahead: F32) -> Quad {
+  pose = creature.pose
+  step = vec2(F32(creature.last_step.x), F32(creature.last_step.y)) / grains_per_cell
+  behind = if creature.state == :moving { step * (1 - ahead) } else { Vec2.zero() }
+  size = radius(creature.species, index) * mix(0.35, 1, F32(pose.growth) / grown_up)
+  across = direction(slab.angle_of(pose.heading)) * size
+  Quad {
+    center: slab.vector_of(pose.place) - behind,
+    across,
+    down: across.perpendicular() * (if pose.is_mirrored { -1 } else { 1 }),
+  }
+}
+
+fn corner_of(creature: Animal, body: Quad, at: Vec2, seen: View) -> Corner {
+  size = body.across.length()
+  toward = vec2(seen.sun.toward.dot(body.across), seen.sun.toward.dot(body.down)) / size
+  Corner {
+    at,
+    sun: Sun { ..seen.sun, toward },
+    pixel: seen.pixel / size,
+    kind: creature.species,
+    stride: creature.pose.stride,
+  }
+}
+
+// The figure at a distance from this pixel, in the direction of the sun.
+fn Corner.sunward(self, figures: Atlas, distance: F32, blur: F32 = 0) -> atlas.Texel {
+  figures.read(@kind, @stride, @at + @sun.toward * distance, @pixel + blur)
+}
+
+fn Corner.living(self, figures: Atlas) -> Rgba {
+  (here, shadow) = (@sunward(figures, 0), @sunward(figures, 0.2, blur: 0.06).coverage * 0.8)
+  (paint, slope) = (colors(@kind), here.slope * 0.36)
+  lit = paint.body.mix(paint.trim, here.trim) * (@sun.light(slope, 0.85) + gray(0.08))
+    + @sun.glint(slope)
+  (lit * here.coverage).with_alpha(mix(shadow, 1, here.coverage))
+}
+
+// The sun only gets into a hollow if the clay on its side has been pressed away too.
+fn Corner.imprint(self, figures: Atlas) -> Rgba {
+  here = @sunward(figures, 0)
+  exposure = @sunward(figures, 0.1).coverage * mix(0.4, 1, @sunward(figures, 0.24).coverage)
+  lit = colors(@kind).stain * @sun.light(here.slope * -0.9, exposure)
+  lit.opaque() * here.coverage
+}

@@ -1,0 +1,35 @@
+// How large and how quick each animal is.
+import shading { random }
+import ./rules/animal { Species }
+
+// Every sixtieth animal is a leader, which is larger, and which the others make way for.
+pub const leader_interval = 60
+
+pub fn is_leader(index: Size) -> Bool { u32.wrap(index) % leader_interval == 0 }
+
+// A number from 0 to 1 that's always the same for one animal. Each `which` gives another.
+pub fn quirk(index: Size, which: u8) -> F32 { random(u32.wrap(index) *% 16 +% u32(which)) }
+
+// Half of a grown animal's length, in cells.
+pub fn radius(species: Species, index: Size) -> F32 {
+  build = quirk(index, 0)
+  usual_radius(species)
+    * (if is_leader(index) { 1.8 + build * build * 1.4 } else { 0.85 + build * 0.3 })
+}
+
+table usual_radius(species: Species) -> F32 {
+  :sheep => 0.85
+  :geese => 0.95
+  :fish  => 0.75
+  :goats => 1.05
+  :oxen  => 1.4
+}
+
+// In cells per second.
+pub table speed(species: Species) -> F32 {
+  :sheep => 4.6
+  :geese => 3.8
+  :fish  => 6.5
+  :goats => 7
+  :oxen  => 3.2
+}
