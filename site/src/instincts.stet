@@ -1,21 +1,108 @@
-// What each animal wants to do next.
-import shading { direction }
-import ./rules/animal { Animal, Step, Urge, grains_per_cell, longest_step }
+// What each animal wants to do next. Whether it may is up to rules/animal.stet.
+import shading { Vec2, direction, mix, saturate, smoothstep }
+import ./crowd { Company }
+import ./density { Outlook }
+import ./ground { Footing }
+import ./habits
+import ./rules/animal { Animal, Urge, grown_up }
 import ./rules/clay { ticks_per_second }
-import ./slab
-import ./species
+import ./slab { Slab }
+import ./species { quirk }
 
-pub fn urge(creature: Animal, index: Size) -> Urge {
+// In radians per tick.
+const sharpest_turn = 0.13
+
+// Everything that an animal knows. `bank` is the push of any wedge that it's standing at.
+pub data Senses {
+  footing: Footing,
+  company: Company,
+  outlook: Outlook,
+  leader: Animal,
+  bank: Vec2,
+  time: F32,
+}
+
+pub fn urge(creature: Animal, index: Size, senses: Senses, shape: Slab) -> Urge {
   facing = direction(slab.angle_of(creature.pose.heading))
-  speed = species.speed(creature.species) * species.quirk(index, 1)
-  grains = facing * (speed * grains_per_cell / ticks_per_second)
+  wanted = habit(creature, index, senses, shape)
+    + flight(senses.footing, index)
+    + senses.company.shove * 0.2
+    + at_most_one(senses.outlook.to_room) * 0.7
+
+  // Newborns burst straight out of their wedge before they look around.
+  maturity = F32(creature.pose.growth) / grown_up
+  turn =
+    (facing.cross(wanted).atan2(facing.dot(wanted)) * 0.13).clamp(-sharpest_turn, sharpest_turn)
+  pace = mix(quirk(index, 1).sqrt() * 2.6, 0.8 + quirk(index, 1) * 0.4, maturity)
+  traction = grip(senses.footing, index)
+  velocity = facing * (species.speed(creature.species) * pace * traction)
+    + jostling(senses) * mix(0.3, 1, traction)
+  move(creature, index, turn * maturity, velocity)
+}
+
+fn at_most_one(vector: Vec2) -> Vec2 { vector / max(vector.length(), 1) }
+
+// Some notice the dryness much later than others.
+fn flight(footing: Footing, index: Size) -> Vec2 {
+  danger = min(footing.seconds_left, footing.seconds_ahead)
+  footing.inland * (smoothstep(mix(6, 18, quirk(index, 2)), 0, danger) * 1.3)
+}
+
+// How fast an animal is being pushed about, whichever way it faces.
+fn jostling(senses: Senses) -> Vec2 {
+  at_most_one(senses.company.shove) * 9
+    + at_most_one(senses.outlook.to_room) * 6
+    + at_most_one(senses.bank) * 2.2
+}
+
+// An imprint has no thoughts. If it's woken, it spends its first tick in the pose that it had.
+pub fn stir(creature: Animal) -> Urge {
   Urge {
-    step: Step {
-      x: i32(grains.x.to_int_clamped(-longest_step, longest_step)),
-      y: i32(grains.y.to_int_clamped(-longest_step, longest_step)),
-    },
     heading: creature.pose.heading,
-    stride: creature.pose.stride +% 5000,
-    is_mirrored: facing.x < 0,
+    stride: creature.pose.stride,
+    is_mirrored: creature.pose.is_mirrored,
+  }
+}
+
+fn habit(creature: Animal, index: Size, senses: Senses, shape: Slab) -> Vec2 {
+  with_kin = senses.company.heading.normalize_or_zero() * 0.7
+  match creature.species {
+    :geese => habits.file(senses.footing, index, creature.pose.is_mirrored, shape)
+    :fish => habits.shoal(senses.footing, index, senses.time, shape) + with_kin
+    :sheep | :goats | :oxen => habits.roam(senses.footing, index, senses.time, shape)
+      + follow(creature, index, senses.leader) * 0.5
+      + senses.outlook.to_kin * 1.2
+      + with_kin
+  }
+}
+
+// A flock falls in behind its leader, for as long as that one is moving and in sight.
+fn follow(creature: Animal, index: Size, leader: Animal) -> Vec2 {
+  if species.is_leader(index) or leader.species != creature.species or leader.state != :moving {
+    return Vec2.zero()
+  }
+
+  behind = slab.vector_of(leader.pose.place) - direction(slab.angle_of(leader.pose.heading)) * 4
+  offset = behind - slab.vector_of(creature.pose.place)
+  offset.normalize_or_zero() * (saturate(offset.length() / 8) * smoothstep(40, 25, offset.length()))
+}
+
+// Clay turns tacky just before it dries, which is how the slow dryness catches quick animals.
+fn grip(footing: Footing, index: Size) -> F32 {
+  mix(0.03, 1, smoothstep(2, mix(7, 16, quirk(index, 4)), footing.seconds_left))
+}
+
+// Works out the pose that goes with a turn and a velocity. Legs keep time with the ground that's
+// covered, and an animal that turns back flips over, so that it's never upside down.
+fn move(creature: Animal, index: Size, turn: F32, velocity: Vec2) -> Urge {
+  step = slab.vector_of_step(creature.last_step).mix(velocity / ticks_per_second, 0.25)
+  heading = creature.pose.heading +% slab.heading_of(turn)
+  paces = min(0.12 + step.length() / species.radius(creature.species, index) * 2.6, 0.8)
+  rightward = direction(slab.angle_of(heading)).x
+  Urge {
+    step: slab.step_of(step),
+    heading,
+    stride: creature.pose.stride +% slab.heading_of(paces),
+    is_mirrored: if rightward.abs() < 0.25 { creature.pose.is_mirrored } else { rightward < 0 },
   }
 }

@@ -5,14 +5,12 @@ import ./rules/animal { Species, grains_per_cell }
 import ./rules/clay { ticks_per_second }
 import ./rules/tablet { Mark, Tablet }
 import ./signs { Entry }
-import ./slab
+import ./slab { Slab }
 
 const seconds_to_panic = 165.0
 
 // The list that he's copying goes through the species in this order, again and again.
-const roll: [Species; _] = [
-  :sheep, :geese, :fish, :sheep, :goats, :oxen, :geese, :sheep, :fish, :goats, :sheep,
-]
+const roll: [Species; _] = [:sheep, :geese, :fish, :goats, :sheep, :oxen, :geese, :sheep, :goats]
 
 // Where an entry begins, which way it runs, and how large it's written.
 data Spot { start: Vec2, slant: F32, scale: F32 }
@@ -20,6 +18,7 @@ data Spot { start: Vec2, slant: F32, scale: F32 }
 // The reed left `from` `elapsed` ticks ago, and lands on the first of `pending` after `duration`.
 pub type Scribe {
   rng: Rng,
+  shape: Slab,
   pub readonly haste: F32 = 0,
   entries: Size = 0,
   line: Size = 0,
@@ -30,20 +29,22 @@ pub type Scribe {
   duration: F32 = 8,
 }
 
-pub fn Scribe.new(seed: u16) -> Scribe { Scribe { rng: random.new(seed) } }
+pub fn Scribe.new(seed: u16, shape: Slab) -> Scribe { Scribe { rng: random.new(seed), shape } }
 
-pub fn Scribe.tick(edit self, edit tablet: Tablet) {
+// Returns the wedge that he pressed in this tick, if any.
+pub fn Scribe.tick(edit self, edit tablet: Tablet) -> Mark? {
   @haste = saturate(@haste + 1 / (seconds_to_panic * ticks_per_second))
   @elapsed += 1
-  if @pending.is_empty() {
-    @begin_entry(tablet)
-  } else if @elapsed >= @duration {
-    mark = @pending.remove(0)
-    (@from, @elapsed, @duration) = (slab.vector_of(mark.place), 0, mix(10, 3, @haste))
+  if @pending.is_empty() { @begin_entry(tablet) }
+  if @pending.is_empty() or @elapsed < @duration { return none }
 
-    // If the reed only skids, he gives up on the entry.
-    if not tablet.press(mark) { @pending.clear() }
-  }
+  mark = @pending.remove(0)
+  (@from, @elapsed, @duration) = (slab.vector_of(mark.place), 0, mix(10, 3, @haste))
+  if tablet.press(mark) { return mark }
+
+  // The reed only skidded, so he gives up on the entry.
+  @pending.clear()
+  none
 }
 
 // Where the reed's tip is, and how far above the clay, `ahead` ticks from now.
@@ -59,24 +60,24 @@ fn Scribe.begin_entry(edit self, tablet: Tablet) {
   species = roll[@entries % roll.size]
   entry = Entry(species, @next_number(species))
   spot = (if @line < slab.line_count { @next_in_line(entry) } else { @find_room(entry, tablet) })
-  if seconds_left(entry, spot, tablet) < 3 { return }
+  if seconds_left(entry, spot, tablet) < 3 or @is_in_thumbprint(entry, spot) { return }
 
   @entries += 1
   @pending = entry.strokes.map(stroke => @mark_for(stroke, species, spot))
   (@elapsed, @duration) = (0, 12 + (spot.start - @from).length() * 0.14)
 }
 
-fn Scribe.next_number(edit self, species: Species) -> Size {
-  is_huge = species is not :oxen | :geese and @entries > 2 and @haste < 0.95 and @rng.chance(0.5)
-  sixties = if is_huge {
-    @rng.between(10, 11)
-  } else if species == :oxen {
-    1
-  } else {
-    @rng.between(2, 5)
-  }
+fn Scribe.is_in_thumbprint(self, entry: Entry, spot: Spot) -> Bool {
+  middle = spot.locate(vec2(entry.width / 2, 0))
+  @shape.nearest_thumbprint(middle).locate(middle).length() < 1.4
+}
 
-  sixties * 60 + @rng.below(4) * 10 + @rng.below(4)
+// The great flocks come first in the list, and the odds and ends come last.
+fn Scribe.next_number(edit self, species: Species) -> Size {
+  is_great = species is not :oxen | :geese and @entries > 0 and @line < slab.line_count
+  six_hundreds = if not is_great { 0 } else if species == :sheep { 2 } else { 1 }
+  sixties = if @haste > 0.6 or is_great { @rng.between(1, 2) } else { @rng.between(3, 4) }
+  six_hundreds * 600 + sixties * 60 + @rng.below(4) * 10 + @rng.below(4)
 }
 
 // A random number from `-most` to `most`.
@@ -85,7 +86,7 @@ fn Scribe.slip(edit self, most: F32) -> F32 { (F32(@rng.float()) * 2 - 1) * most
 fn Scribe.next_in_line(edit self, entry: Entry) -> Spot {
   y = slab.first_rule + (F32(@line) + 0.5) * slab.line_height
   spot = Spot { start: vec2(@margin, y), slant: @slip(@haste * 0.16), scale: mix(1, 0.75, @haste) }
-  @margin += entry.width * spot.scale + 24 + @slip(8)
+  @margin += entry.width * spot.scale + 19 + @slip(6)
   if @margin > slab.size.x - 52 { (@line, @margin) = (@line + 1, 30 + @slip(12)) }
   spot
 }

@@ -2,7 +2,7 @@ import ./rules/clay { Clay }
 
 fn Scribe.write_for(edit self, edit tablet: Tablet, seconds: u8) -> List<Mark> {
   before = tablet.marks.size
-  for _ in 0..Int(seconds) * ticks_per_second { @tick(edit tablet) }
+  for _ in 0..Int(seconds) * ticks_per_second { _ = @tick(edit tablet) }
   tablet.marks[before..]
 }
 
@@ -13,7 +13,7 @@ fn lean(marks: [Mark]) -> Int {
 }
 
 test "he writes faster and worse" {
-  var boy = Scribe(u16(each(0..5))), tablet = Tablet(Clay.new(_ => clay.wettest))
+  var boy = Scribe(u16(each(0..5)), Slab(1)), tablet = Tablet(Clay.new(_ => clay.wettest))
   early = boy.write_for(edit tablet, 30)
   _ = boy.write_for(edit tablet, 120)
   late = boy.write_for(edit tablet, 30)
@@ -24,7 +24,7 @@ test "he writes faster and worse" {
 
 test "when the lines are dry, he finds the last damp clay" {
   island = vec2(180, 70)
-  var boy = Scribe(1)
+  var boy = Scribe(1, Slab(1))
   var tablet =
     Tablet(Clay.new(cell => if (slab.middle_of(cell) - island).length() < 14 { 900 } else { 0 }))
   expect boy.write_for(edit tablet, 20).size > 20

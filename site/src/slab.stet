@@ -2,7 +2,7 @@
 // thick places that dry last. Outside rules/, places are Vec2s that are measured in cells.
 import math { tau }
 import shading { Vec2, direction, floor, noise, random, saturate, smoothstep, vec2 }
-import ./rules/animal { Place, grains_per_cell, last_x, last_y }
+import ./rules/animal { Offset, Place, Step, grains_per_cell, last_x, last_y, longest_step }
 import ./rules/clay { Cell, Clay, columns, rows, ticks_per_second }
 
 pub const size = vec2(columns, rows)
@@ -20,6 +20,14 @@ pub fn vector_of(place: Place) -> Vec2 { vec2(F32(place.x), F32(place.y)) / grai
 pub fn place_of(at: Vec2) -> Place {
   grains = at * grains_per_cell
   Place { x: i32(grains.x.to_int_clamped(0, last_x)), y: i32(grains.y.to_int_clamped(0, last_y)) }
+}
+
+pub fn vector_of_step(step: Step) -> Vec2 { vec2(F32(step.x), F32(step.y)) / grains_per_cell }
+
+pub fn step_of(vector: Vec2) -> Step { Step { x: offset_of(vector.x), y: offset_of(vector.y) } }
+
+fn offset_of(cells: F32) -> Offset {
+  i32((cells * grains_per_cell).round().to_int_clamped(-longest_step, longest_step))
 }
 
 pub fn cell_at(at: Vec2) -> Cell {
@@ -129,7 +137,7 @@ fn Slab.seconds_until_dry(self, at: Vec2) -> F32 {
   }
 
   depth = inset(at) + ragged(at + @grain + 700) * smoothstep(0, 14, inset(at)) * 9
-  from_rim = saturate(depth / 44).pow(0.7) * 250 - 12
+  from_rim = saturate(depth / 44).pow(0.6) * 250 - 16
   in_hollow = 190 - @nearest_thumbprint(at).locate(at).length_squared() * 42
   max(min(inland, from_rim), min(in_hollow, inset(at) * 14 - 12))
 }

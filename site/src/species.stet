@@ -7,22 +7,24 @@ pub const leader_interval = 60
 
 pub fn is_leader(index: Size) -> Bool { u32.wrap(index) % leader_interval == 0 }
 
+pub fn leader_of(index: Size) -> Size { u32.wrap(index) / leader_interval * leader_interval }
+
 // A number from 0 to 1 that's always the same for one animal. Each `which` gives another.
 pub fn quirk(index: Size, which: u8) -> F32 { random(u32.wrap(index) *% 16 +% u32(which)) }
 
 // Half of a grown animal's length, in cells.
 pub fn radius(species: Species, index: Size) -> F32 {
   build = quirk(index, 0)
-  usual_radius(species)
-    * (if is_leader(index) { 1.8 + build * build * 1.4 } else { 0.85 + build * 0.3 })
+  if is_leader(index) { return usual_radius(species) * 1.7 + build.powi(7) * 4.6 }
+  usual_radius(species) * (0.85 + build * 0.3)
 }
 
 table usual_radius(species: Species) -> F32 {
-  :sheep => 0.85
-  :geese => 0.95
-  :fish  => 0.75
-  :goats => 1.05
-  :oxen  => 1.4
+  :sheep => 0.74
+  :geese => 0.88
+  :fish  => 0.68
+  :goats => 0.9
+  :oxen  => 1.3
 }
 
 // In cells per second.

@@ -1,21 +1,24 @@
 // The animals. One that's moving stands out of the clay in bright slip, and one that has set is
 // sunk into it, with a trace of its color left in the hollows.
 import graphics { RenderPass }
-import shading { Quad, Rgb, Rgba, Vec2, direction, gray, mix, srgb, vec2 }
-import ../rules/animal { Animal, Species, State, grains_per_cell, grown_up }
+import shading { Quad, Rgb, Rgba, Vec2, direction, gray, mix, rgb, srgb, vec2, white }
+import ../rules/animal { Animal, Species, State, grown_up }
 import ../rules/herd { Herd }
 import ../slab
 import ../species { radius }
 import ./atlas { Atlas }
 import ./light { Sun }
 
+// The light that one wall of a hollow throws on the other.
+const bounce = rgb(0.07, 0.04, 0.01)
+
 data Colors { body: Rgb, trim: Rgb, stain: Rgb }
 
-const wool = Colors { body: srgb(0xf0dfbc), trim: srgb(0xc49a6c), stain: srgb(0xb08a60) }
-const down = Colors { body: srgb(0xffffff), trim: srgb(0xff8a2a), stain: srgb(0x8a7868) }
-const scales = Colors { body: srgb(0x2f9db4), trim: srgb(0x8fe0da), stain: srgb(0x5f8f90) }
-const ochre = Colors { body: srgb(0xe9a92f), trim: srgb(0xffe9b0), stain: srgb(0xc08a34) }
-const hide = Colors { body: srgb(0xd0502e), trim: srgb(0xfff0d8), stain: srgb(0xb05a3c) }
+const wool = Colors { body: srgb(0xf0dfbc), trim: srgb(0xc49a6c), stain: srgb(0xd8c8ba) }
+const down = Colors { body: srgb(0xffffff), trim: srgb(0xff8a2a), stain: srgb(0xc4c4d0) }
+const scales = Colors { body: srgb(0x3f98a8), trim: srgb(0x8fe0da), stain: srgb(0x84b8d4) }
+const ochre = Colors { body: srgb(0xdda04a), trim: srgb(0xffe9b0), stain: srgb(0xe0b880) }
+const hide = Colors { body: srgb(0xc65c3a), trim: srgb(0xfff0d8), stain: srgb(0xd89c8c) }
 
 table colors(kind: Species) -> Colors {
   :sheep => wool
@@ -31,37 +34,32 @@ data Corner { at: Vec2, sun: Sun, pixel: F32, kind: Species, stride: u16 }
 // How a frame sees the animals. It falls `ahead` of the last tick, by less than a tick.
 pub data View { figures: Atlas, sun: Sun, pixel: F32, ahead: F32 }
 
-pub fn draw(edit pass: RenderPass, all: Herd, seen: View) {
+// Draws the animals that are in one state.
+pub fn draw(edit pass: RenderPass, all: Herd, state: State, seen: View) {
   camera = pass.camera
-  for state in [State.set, :moving] {
-    pass.draw(
-      :triangle_strip,
-      4,
-      all.count,
-      :premultiplied,
-      (number, index) => {
-        creature = all.animals.items()[index]
-        if creature.state != state { return none }
-        at = (vec2(F32(number % 2), F32(number / 2)) * 2 - 1) * atlas.reach
-        body = quad_of(creature, index, seen.ahead)
-        (
-          camera.project(body.center + body.across * at.x + body.down * at.y),
-          corner_of(creature, body, at, seen),
-        )
-      },
-      (_, corner, _) => if state == :set {
-        corner.imprint(seen.figures)
-      } else {
-        corner.living(seen.figures)
-      },
-    )
-  }
+  pass.draw(
+    :triangle_strip,
+    4,
+    all.count,
+    :premultiplied,
+    (number, index) => {
+      creature = all.animals.items()[index]
+      if creature.state != state { return none }
+      at = (vec2(F32(number % 2), F32(number / 2)) * 2 - 1) * atlas.reach
+      body = quad_of(creature, index, seen.ahead)
+      place = body.center + body.across * at.x + body.down * at.y
+      (camera.project(place), corner_of(creature, body, at, seen))
+    },
+    (_, corner, _) => {
+      if state == :set { corner.imprint(seen.figures) } else { corner.living(seen.figures) }
+    },
+  )
 }
 
 // An imprint is placed by its pose alone. A moving animal is drawn partway through its last step.
 fn quad_of(creature: Animal, index: Size, ahead: F32) -> Quad {
   pose = creature.pose
-  step = vec2(F32(creature.last_step.x), F32(creature.last_step.y)) / grains_per_cell
+  step = slab.vector_of_step(creature.last_step)
   behind = if creature.state == :moving { step * (1 - ahead) } else { Vec2.zero() }
   size = radius(creature.species, index) * mix(0.35, 1, F32(pose.growth) / grown_up)
   across = direction(slab.angle_of(pose.heading)) * size
@@ -97,10 +95,14 @@ fn Corner.living(self, figures: Atlas) -> Rgba {
   (lit * here.coverage).with_alpha(mix(shadow, 1, here.coverage))
 }
 
-// The sun only gets into a hollow if the clay on its side has been pressed away too.
+// An imprint's color is what to multiply the clay's by. The sun only gets into a hollow if the clay
+// on that side has been pressed away too.
 fn Corner.imprint(self, figures: Atlas) -> Rgba {
   here = @sunward(figures, 0)
-  exposure = @sunward(figures, 0.1).coverage * mix(0.4, 1, @sunward(figures, 0.24).coverage)
-  lit = colors(@kind).stain * @sun.light(here.slope * -0.9, exposure)
-  lit.opaque() * here.coverage
+  exposure = @sunward(figures, 0.1).coverage * mix(0.25, 1, @sunward(figures, 0.26).coverage)
+  change = (@sun.light(here.slope * -0.8, exposure * 0.42) + bounce) / @sun.light(Vec2.zero(), 1)
+
+  // The far lip of the hollow catches the light.
+  lip = max(@sunward(figures, 0.07).coverage - here.coverage, 0)
+  (colors(@kind).stain * change).opaque() * here.coverage + gray(1.6).opaque() * (lip * 0.7)
 }

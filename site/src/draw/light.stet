@@ -2,7 +2,7 @@
 import shading { Rgb, Vec2, Vec3, direction, rgb, saturate }
 
 const sunlight = rgb(1.08, 0.92, 0.72)
-const skylight = rgb(0.2, 0.2, 0.26)
+const skylight = rgb(0.21, 0.18, 0.21)
 
 // `toward` points along the ground to the sun, and a ray to it climbs by `rise` for each cell.
 pub data Sun { toward: Vec2, rise: F32 }

@@ -2,7 +2,7 @@
 // exposure.
 import browser
 import graphics { Frame, RenderPass }
-import shading { Camera2d, Rgb, Vec2, black, rgb, transparent }
+import shading { Camera2d, Rgb, Vec2, black, rgb, transparent, white }
 import ../ground
 import ../lesson { Lesson }
 import ./atlas { Atlas }
@@ -31,16 +31,24 @@ pub fn draw(
     carve(edit pass, lesson, pixel_size)
   })
 
+  // Imprints get a layer of their own, so that where they overlap, the later one covers the
+  // earlier.
+  seen = creatures.View { figures, sun, pixel: pixel_size, ahead }
+  imprints = frame.render_to_texture(width, height, white.opaque(), (edit pass) => {
+    pass.camera = camera
+    creatures.draw(edit pass, lesson.tablet.herd, :set, seen)
+  })
+
   lit = frame.render_to_texture(width, height, transparent, (edit pass) => {
     pass.camera = camera
     clay = Surface { picture: carved, camera, pixel: pixel_size }
     pass.fill(pixel => {
       at = pixel.position_2d()
-      clay.color(at, ground.seconds_left(lesson.tablet.ground, at), sun)
+      bare = clay.color(at, ground.seconds_left(lesson.tablet.ground, at), sun)
+      bare * imprints.load(pixel.column(), pixel.row()).rgb()
     })
 
-    seen = creatures.View { figures, sun, pixel: pixel_size, ahead }
-    creatures.draw(edit pass, lesson.tablet.herd, seen)
+    creatures.draw(edit pass, lesson.tablet.herd, :moving, seen)
   })
 
   frame.render_to_screen(black, (edit pass) => {

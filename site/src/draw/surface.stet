@@ -9,8 +9,8 @@ import ./relief
 
 const sodden = srgb(0x3f281e)
 const tacky = srgb(0x7b4d31)
-const just_dry = srgb(0xbd9265)
-const baked = srgb(0xdcbe96)
+const just_dry = srgb(0xb68c62)
+const baked = srgb(0xd2b28c)
 const straw = srgb(0x4c3d27)
 
 // A picture of the relief, as `camera` sees it. Red is the clay's height, green is the depth of any
