@@ -2,12 +2,13 @@
 import browser
 import gpu
 import graphics
-import shading { Camera2d, vec2 }
+import shading { vec2 }
+import ./controls
+import ./director
 import ./draw/atlas { Atlas }
 import ./draw/scene
 import ./lesson { Lesson }
 import ./rules/clay { ticks_per_second }
-import ./slab
 
 // A hidden tab gets no frames, so the lesson waits for it and doesn't rush to catch up.
 const most_ticks_per_frame = 4.0
@@ -33,34 +34,48 @@ task play {
 
   figures = Atlas()
   var current = Lesson(1)
+  aim(canvas, current, 1)
   var last_frame = await Window.next_frame(), ticks_due = 0.0
   loop {
     now = await Window.next_frame()
-    ticks_due += min((now - last_frame) / 1000 * ticks_per_second, most_ticks_per_frame)
+    elapsed = min((now - last_frame) / 1000 * ticks_per_second, most_ticks_per_frame)
     last_frame = now
+    ticks_due += elapsed
     while ticks_due >= 1 {
       current.tick()
       ticks_due -= 1
     }
 
-    graphics.resize_to_display(canvas)
-    size = vec2(F32(canvas.width) / F32(max(canvas.height, 1)), 1) * 168
-    scene.draw(
-      canvas,
-      current,
-      Camera2d { top_left: (slab.size - size) / 2, size },
-      figures,
-      F32(ticks_due),
-    )
+    aim(canvas, current, F32(elapsed) * 0.03)
+    scene.draw(canvas, current, controls.seen.camera(), figures, F32(ticks_due))
   }
+}
+
+// Fits the view to the canvas, and moves it a `share` of the way to where the director wants it.
+fn aim(canvas: HTMLCanvasElement, current: Lesson, share: F32) {
+  graphics.resize_to_display(canvas)
+  controls.resize(vec2(F32(canvas.client_width), F32(canvas.client_height)))
+  if window.match_media("(prefers-reduced-motion: reduce)").matches { return }
+  controls.drift(director.shot(current, controls.seen.zoom_to_fill()), share)
 }
 
 view Page() {
   <main>
     <canvas
       role="img"
-      aria-label="A clay tablet, drying in the sun."
+      aria-label="A clay tablet drying in the sun, with herds of tiny wedge animals running over it."
+      tabindex="0"
       on.mount={@screen = element}
+      on.pointerdown={controls.press(event)}
+      on.pointermove={controls.move(event)}
+      on.pointerup={controls.lift(event)}
+      on.pointercancel={controls.lift(event)}
+      on.wheel={
+        event.prevent_default()
+        controls.turn_wheel(event)
+      }
+      on.keydown={controls.press_key(event)}
+      on.contextmenu={event.prevent_default()}
     ></canvas>
     if @has_gpu == false { <p>"This page needs WebGPU."</p> }
   </main>

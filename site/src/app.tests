@@ -18,6 +18,8 @@ test "a browser without WebGPU is told so" {
 
 test "fresh clay is brown, and lies on a dark mat" {
   tab = open_lesson()
+  tab.press_in(css("canvas"), "0")
+  wait(250ms)
   (wet, mat) = (tab.color_at(css("canvas"), 320.0, 200.0), tab.color_at(css("canvas"), 4.0, 4.0))
   expect wet.r > wet.g > wet.b and wet.r > mat.r
 }

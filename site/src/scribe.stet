@@ -39,7 +39,7 @@ pub fn Scribe.tick(edit self, edit tablet: Tablet) -> Mark? {
   if @pending.is_empty() or @elapsed < @duration { return none }
 
   mark = @pending.remove(0)
-  (@from, @elapsed, @duration) = (slab.vector_of(mark.place), 0, mix(10, 3, @haste))
+  (@from, @elapsed, @duration) = (slab.vector_of(mark.place), 0, mix(15, 3, @haste.pow(0.4)))
   if tablet.press(mark) { return mark }
 
   // The reed only skidded, so he gives up on the entry.
