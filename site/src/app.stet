@@ -40,6 +40,8 @@ task play {
     now = await Window.next_frame()
     elapsed = min((now - last_frame) / 1000 * ticks_per_second, most_ticks_per_frame)
     last_frame = now
+    for place in controls.take_touches() { current.touch(place) }
+
     ticks_due += elapsed
     while ticks_due >= 1 {
       current.tick()

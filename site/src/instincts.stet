@@ -8,23 +8,26 @@ import ./rules/animal { Animal, Urge, grown_up }
 import ./rules/clay { ticks_per_second }
 import ./slab { Slab }
 import ./species { quirk }
+import ./terrain { Patch }
 
 // In radians per tick.
 const sharpest_turn = 0.13
 
-// Everything that an animal knows. `bank` is the push of any wedge that it's standing at.
+// Everything that an animal knows.
 pub data Senses {
   footing: Footing,
   company: Company,
   outlook: Outlook,
   leader: Animal,
-  bank: Vec2,
+  patch: Patch,
+  fingertip: Vec2?,
   time: F32,
 }
 
 pub fn urge(creature: Animal, index: Size, senses: Senses, shape: Slab) -> Urge {
   facing = direction(slab.angle_of(creature.pose.heading))
-  wanted = habit(creature, index, senses, shape)
+  (course, lure) = call_of_the_finger(senses)
+  wanted = habit(creature, index, senses, shape).mix(course * 3, lure)
     + flight(senses.footing, index)
     + senses.company.shove * 0.2
     + at_most_one(senses.outlook.to_room) * 0.7
@@ -35,12 +38,27 @@ pub fn urge(creature: Animal, index: Size, senses: Senses, shape: Slab) -> Urge 
     (facing.cross(wanted).atan2(facing.dot(wanted)) * 0.13).clamp(-sharpest_turn, sharpest_turn)
   pace = mix(quirk(index, 1).sqrt() * 2.6, 0.8 + quirk(index, 1) * 0.4, maturity)
   traction = grip(senses.footing, index)
-  velocity = facing * (species.speed(creature.species) * pace * traction)
-    + jostling(senses) * mix(0.3, 1, traction)
+  velocity = facing * (species.speed(creature.species) * pace * traction * (1 + lure * 0.6))
+    + jostling(senses, lure) * mix(0.3, 1, traction)
   move(creature, index, turn * maturity, velocity)
 }
 
 fn at_most_one(vector: Vec2) -> Vec2 { vector / max(vector.length(), 1) }
+
+// Where the finger would have an animal go, and how strongly it's felt. Herds wheel about the
+// finger itself, and follow the trail that it has left.
+fn call_of_the_finger(senses: Senses) -> (Vec2, F32) {
+  on_trail = senses.patch.lure(senses.time)
+  fingertip = senses.fingertip else return (senses.patch.course, on_trail)
+  (distance, outward) =
+    ((senses.footing.at - fingertip).length(), (senses.footing.at - fingertip).normalize_or_zero())
+  wheel = outward.perpendicular() - outward * ((distance - 6) / 14).clamp(-0.6, 0.9)
+  nearness = smoothstep(32, 20, distance)
+  (
+    wheel * (nearness * (1 - on_trail * 0.7)) + senses.patch.course * on_trail,
+    max(nearness, on_trail),
+  )
+}
 
 // Some notice the dryness much later than others.
 fn flight(footing: Footing, index: Size) -> Vec2 {
@@ -48,11 +66,14 @@ fn flight(footing: Footing, index: Size) -> Vec2 {
   footing.inland * (smoothstep(mix(6, 18, quirk(index, 2)), 0, danger) * 1.3)
 }
 
-// How fast an animal is being pushed about, whichever way it faces.
-fn jostling(senses: Senses) -> Vec2 {
-  at_most_one(senses.company.shove) * 9
-    + at_most_one(senses.outlook.to_room) * 6
-    + at_most_one(senses.bank) * 2.2
+// How fast an animal is being pushed about, whichever way it faces. One that's being led braces
+// itself at the shore, or a crowd would squeeze itself off a bridge.
+fn jostling(senses: Senses, lure: F32) -> Vec2 {
+  push = at_most_one(senses.company.shove) * 9
+    + at_most_one(senses.outlook.to_room) * (6 - lure * 3)
+    + at_most_one(senses.patch.bank) * 2.2
+  bracing = lure * smoothstep(22, 12, senses.footing.seconds_left)
+  push - senses.footing.inland * (min(push.dot(senses.footing.inland), 0) * bracing * 0.85)
 }
 
 // An imprint has no thoughts. If it's woken, it spends its first tick in the pose that it had.

@@ -1,8 +1,9 @@
 // One lesson, from a fresh tablet to the teacher's verdict.
 import gpu
-import shading { direction }
+import shading { Vec2, direction }
 import ./crowd { Crowd }
 import ./density { Density }
+import ./finger { Stroke }
 import ./ground
 import ./instincts { Senses }
 import ./rules/animal { Urge }
@@ -21,6 +22,7 @@ pub type Lesson {
   pub readonly boy: Scribe,
   pub readonly ticks: Size = 0,
   pub readonly terrain: Terrain,
+  fingertip: Vec2? = none,
   crowd: Crowd,
   density: Density,
   urges: gpu.Buffer<Urge>,
@@ -41,8 +43,27 @@ pub fn Lesson.new(seed: u16) -> Lesson {
 
 pub fn Lesson.seconds(self) -> F32 { F32(@ticks) / ticks_per_second }
 
+// Moves the finger to a place on the clay, or lifts it if that's none.
+pub fn Lesson.touch(edit self, place: Vec2?) {
+  to = place else {
+    @fingertip = none
+    return
+  }
+
+  stroke = Stroke { from: @fingertip else to, to }
+  if @fingertip is not none {
+    // A tremor has no direction that's worth following.
+    if (to - stroke.from).length() < 1.5 { return }
+    @terrain.lay_trail(stroke, @seconds())
+  }
+
+  stroke.wet(edit @tablet)
+  @fingertip = to
+}
+
 pub fn Lesson.tick(edit self) {
   @ticks += 1
+  if @fingertip is some(at) { Stroke { from: at, to: at }.wet(edit @tablet) }
   if @boy.tick(edit @tablet) is some(mark) { @terrain.dig(Wedge.of(mark)) }
   @crowd.survey(@tablet.herd, u32.wrap(@ticks))
   @density.survey(@tablet.herd)
@@ -67,7 +88,8 @@ fn Lesson.choose_urges(edit self) {
       outlook: @density.outlook(footing.at, creature.species, glance),
       company: @crowd.around(animals, index),
       leader: animals.items()[species.leader_of(index)],
-      bank: @terrain.banks.items()[creature.pose.place.cell()],
+      patch: @terrain.at(creature.pose.place.cell()),
+      fingertip: @fingertip,
       time,
     }
 

@@ -1,5 +1,7 @@
-import shading { Vec2 }
+import shading { vec2 }
 import ./rules/animal { Animal, Species }
+import ./rules/clay { Clay }
+import ./rules/tablet { Mark }
 
 fn Lesson.run_for(edit self, seconds: u8) {
   for _ in 0..Int(seconds) * ticks_per_second { @tick() }
@@ -41,4 +43,69 @@ test "sheep flock, geese file along the lines, and fish shoal in the thumbprints
   expect mostly(moving(animals, :fish), fish => {
     lesson.slab.nearest_thumbprint(place(fish)).locate(place(fish)).length() < 1.2
   })
+}
+
+// A lesson in which the boy has nowhere to write, with 600 sheep that have set around a place.
+fn stranded_flock(at: Vec2) -> Lesson {
+  var lesson = Lesson(1)
+  lesson.tablet =
+    Tablet(Clay.new(cell => if (slab.middle_of(cell) - at).length() < 10 { 80 } else { 0 }))
+  mark = Mark {
+    meaning: :six_hundred,
+    species: :sheep,
+    place: slab.place_of(at),
+    heading: 0,
+    length: 4000,
+    width: 2000,
+  }
+
+  expect lesson.tablet.press(mark)
+  lesson.run_for(3)
+  lesson
+}
+
+test "a stranded flock wakes, and crosses a bridge the way that it was painted" {
+  (start, way) = (vec2(128, 72), each(vec2(1, 0), vec2(-1, 0), vec2(0.6, 0.8)))
+  var lesson = stranded_flock(start)
+  imprints: List<Animal> = lesson.animals()
+  expect imprints.all(sheep => sheep.state == :set)
+
+  lesson.touch(start - way * 8)
+  lesson.touch(start + way * 70)
+  lesson.touch(none)
+  lesson.run_for(15)
+
+  // The flock is wider than the stroke, and those beside it sleep on.
+  var woken = List<Animal>()
+  for index, imprint in imprints {
+    if (place(imprint) - start).cross(way).abs() < 4.5 { woken.push(lesson.animals()[index]) }
+    if (place(imprint) - start).cross(way).abs() > 6.5 { expect lesson.animals()[index] == imprint }
+  }
+
+  expect mostly(woken, sheep => (place(sheep) - start).dot(way) > 30)
+}
+
+test "a finger that's lifted and put down elsewhere wets nothing in between" {
+  var lesson = stranded_flock(vec2(128, 72))
+  lesson.touch(vec2(60, 72))
+  lesson.touch(none)
+  lesson.touch(vec2(200, 72))
+  lesson.run_for(1)
+  expect lesson.animals()[..600].all(sheep => sheep.state == :set)
+}
+
+test "a flock circles a finger that's held still" {
+  center = vec2(128, 72)
+  var lesson = stranded_flock(center)
+  for y in 50..95 by 3 {
+    Stroke { from: vec2(105, F32(y)), to: vec2(150, F32(y)) }.wet(edit lesson.tablet)
+  }
+
+  held = center + vec2(8, 0)
+  lesson.touch(held)
+  lesson.run_for(10)
+  expect mostly(
+    lesson.animals()[..600],
+    sheep => (place(sheep) - held).normalize_or_zero().cross(facing(sheep)) > 0.6,
+  )
 }

@@ -1,24 +1,59 @@
 // What has been done to the clay that an animal can feel underfoot.
 import gpu
 import shading { Vec2, saturate, smoothstep }
-import ./rules/clay { cell_count }
+import ./finger { Stroke }
+import ./rules/clay { Cell, cell_count }
 import ./slab
 import ./wedge { Wedge }
 
-// `banks` point away from the boy's wedges, so that the herds part around his writing.
-pub type Terrain { pub readonly banks: gpu.Buffer<Vec2> }
+// An animal notices a finger's trail from this far away, and for this long.
+const trail_reach = 9.0
+const trail_seconds = 90.0
 
-pub fn Terrain.new() -> Terrain {
-  Terrain { banks: gpu.Buffer.filled(cell_count, Vec2.zero()) }
+// `bank` points away from the boy's wedges, so that the herds part around his writing. `course`
+// leads onto the finger's trail and along it. The finger passed `aside` cells away, at
+// `touched_at`.
+pub data Patch {
+  bank: Vec2 = Vec2.zero(),
+  course: Vec2 = Vec2.zero(),
+  aside: F32 = trail_reach,
+  touched_at: F32 = 0,
+}
+
+pub type Terrain { patches: gpu.Buffer<Patch> } where patches.size == cell_count
+
+pub fn Terrain.new() -> Terrain { Terrain { patches: gpu.Buffer.filled(cell_count, Patch {}) } }
+
+pub fn Terrain.at(self, cell: Cell) -> Patch { @patches.items()[cell] }
+
+// How strongly the trail draws an animal here, from 0 to 1.
+pub fn Patch.lure(self, time: F32) -> F32 {
+  smoothstep(trail_reach, finger.radius, @aside)
+    * smoothstep(trail_seconds, trail_seconds * 0.7, time - @touched_at)
 }
 
 pub fn Terrain.dig(edit self, pit: Wedge) {
   span = pit.tail - pit.head
-  @banks.each((cell, edit bank) => {
+  @patches.each((cell, edit patch) => {
     from_head = slab.middle_of(cell) - pit.head
     along = saturate(from_head.dot(span) / span.length_squared())
     away = from_head - span * max(along, 0.15)
     edge = pit.width / 2 * (1 - along)
-    bank += away.normalize_or_zero() * smoothstep(edge + 1.6, edge, away.length())
+    patch.bank += away.normalize_or_zero() * smoothstep(edge + 1.6, edge, away.length())
+  })
+}
+
+// A patch belongs to the nearest trail, unless a later one is drawn right over it.
+pub fn Terrain.lay_trail(edit self, stroke: Stroke, time: F32) {
+  onward = (stroke.to - stroke.from).normalize_or_zero()
+  @patches.each((cell, edit patch) => {
+    at = slab.middle_of(cell)
+    inward = stroke.nearest(at) - at
+    aside = inward.length()
+    if aside < patch.aside or (aside < finger.radius and time - patch.touched_at > 4) {
+      sideways = inward - onward * inward.dot(onward)
+      patch.course = (onward + sideways * (aside * 0.05)).normalize_or_zero()
+      (patch.aside, patch.touched_at) = (aside, time)
+    }
   })
 }

@@ -1,6 +1,9 @@
 // The shape of the clay's surface. Heights and depths are in cells.
 import shading { Vec2, floor, mix, noise, random, smoothstep, vec2 }
+import ../finger
+import ../ground
 import ../slab { Slab }
+import ../terrain { Terrain }
 
 // The lumps, the grit, the ruled lines and the thumbprints. `pixel` is a pixel's width, and detail
 // that's finer than that is left out, since it would only shimmer.
@@ -20,6 +23,13 @@ pub fn height(shape: Slab, at: Vec2, pixel: F32) -> F32 {
 fn whorl(print: Vec2, at: Vec2) -> F32 {
   winding = print.length() * 52 + print.y.atan2(print.x) + noise(at * 0.2) * 6
   winding.sin() * 0.075 + (min(print.length_squared(), 1) - 1) * 0.7
+}
+
+// A finger leaves a shallow furrow, combed by the ridges of its skin.
+pub fn furrow(underfoot: Terrain, at: Vec2) -> F32 {
+  var aside: F32 = 0
+  for (cell, weight) in ground.corners(at) { aside += underfoot.at(cell).aside * weight }
+  smoothstep(finger.radius - 0.6, finger.radius * 0.4, aside) * ((aside * 5).cos() * 0.022 - 0.4)
 }
 
 // How far into a crack a place is, from 0 to 1. Cracks run and widen as the clay bakes, and close

@@ -61,7 +61,8 @@ fn carve(edit pass: RenderPass, lesson: Lesson, pixel_size: F32) {
     at = pixel.position_2d()
     crack =
       relief.crack(lesson.slab, at, -ground.seconds_left(lesson.tablet.ground, at), pixel_size)
-    rgb(relief.height(lesson.slab, at, pixel_size) - crack * 0.15, 0, crack)
+    height = relief.height(lesson.slab, at, pixel_size) + relief.furrow(lesson.terrain, at)
+    rgb(height - crack * 0.15, 0, crack)
   })
 
   writing.carve(edit pass, lesson.tablet.marks)

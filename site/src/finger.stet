@@ -1,0 +1,33 @@
+// The viewer's fingertip, which wets the clay from the bowl and leaves a trail for herds to follow.
+import shading { Vec2, saturate, vec2 }
+import ./rules/clay { columns, rows, ticks_per_second }
+import ./rules/tablet { Tablet }
+import ./slab
+
+pub const radius = 5.5
+
+// The middle of a stroke stays damp for this long, and its edges for less.
+const soak_seconds = 42.0
+
+// A straight piece of the finger's path. Its ends are the same if the finger is resting.
+pub data Stroke { from: Vec2, to: Vec2 }
+
+pub fn Stroke.nearest(self, at: Vec2) -> Vec2 {
+  span = @to - @from
+  @from + span * saturate((at - @from).dot(span) / max(span.length_squared(), 0.001))
+}
+
+pub fn Stroke.wet(self, edit tablet: Tablet) {
+  (low, high) = (@from.min(@to) - radius, @from.max(@to) + radius)
+  for y in low.y.to_int_clamped(0, rows - 1)..=high.y.to_int_clamped(0, rows - 1) {
+    for x in low.x.to_int_clamped(0, columns - 1)..=high.x.to_int_clamped(0, columns - 1) {
+      at = vec2(F32(x), F32(y)) + 0.5
+      soak = 1 - ((at - @nearest(at)).length() / radius).powi(3)
+      if soak <= 0 { continue }
+
+      // Water runs off the rim, so that no animal is led over it.
+      ticks = soak * saturate(slab.inset(at) / 3 - 0.5) * soak_seconds * ticks_per_second
+      tablet.wet(y * columns + x, i32(ticks.to_int_clamped(0, clay.wettest)))
+    }
+  }
+}
