@@ -49,7 +49,7 @@ task play {
     }
 
     aim(canvas, current, F32(elapsed) * 0.03)
-    scene.draw(canvas, current, controls.seen.camera(), figures, F32(ticks_due))
+    scene.draw(canvas, current, controls.seen, figures, F32(ticks_due))
   }
 }
 

@@ -22,7 +22,7 @@ pub type Lesson {
   pub readonly boy: Scribe,
   pub readonly ticks: Size = 0,
   pub readonly terrain: Terrain,
-  fingertip: Vec2? = none,
+  pub readonly fingertip: Vec2? = none,
   crowd: Crowd,
   density: Density,
   urges: gpu.Buffer<Urge>,

@@ -52,7 +52,7 @@ pub fn Scribe.reed(self, ahead: F32) -> Vec3 {
   progress = saturate((@elapsed + ahead) / @duration.ceil())
   mark = @pending.first() else return Vec3.of(@from, smoothstep(0, 30, @elapsed + ahead) * 4)
   to = slab.vector_of(mark.place)
-  hop = progress * (1 - progress) * min(8 + (to - @from).length(), 36)
+  hop = progress * (1 - progress) * min(mix(8, 1, @haste) + (to - @from).length() * 0.4, 24)
   Vec3.of(@from.mix(to, smoothstep(0.1, 0.85, progress)), hop)
 }
 

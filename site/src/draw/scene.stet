@@ -1,54 +1,52 @@
-// Draws a frame: first the clay's relief, then everything in the sun's light, and last the
-// exposure.
+// Draws a frame: the clay's relief and the imprints in it, then everything in the sun's light, and
+// last the exposure.
 import browser
-import graphics { Frame, RenderPass }
-import shading { Camera2d, Rgb, Vec2, black, rgb, transparent, white }
+import graphics { Frame, RenderPass, Texture }
+import shading { Rgb, Vec2, black, rgb, transparent, white }
 import ../ground
 import ../lesson { Lesson }
+import ../rules/clay { full_bowl }
+import ../viewpoint { Viewpoint }
 import ./atlas { Atlas }
-import ./creatures
+import ./bowl { Bowl }
+import ./creatures { View }
 import ./light { Sun }
+import ./reed
 import ./relief
 import ./surface { Surface }
 import ./writing
 
 const sun_bearing = 3.65
 
+// The frame falls `ahead` of the lesson's last tick, by less than a tick.
 pub fn draw(
   canvas: HTMLCanvasElement,
   lesson: Lesson,
-  camera: Camera2d,
+  seen: Viewpoint,
   figures: Atlas,
   ahead: F32,
 ) {
   var frame = Frame.new(canvas)
-  (width, height) = (frame.width, frame.height)
-  pixel_size = camera.size.y / F32(height)
-  sun = Sun.at(sun_bearing)
+  (width, height, camera) = (frame.width, frame.height, seen.camera())
+  view = View { figures, sun: Sun.at(sun_bearing), pixel: camera.size.y / F32(height), ahead }
 
   carved = frame.render_to_texture(width, height, transparent, (edit pass) => {
     pass.camera = camera
-    carve(edit pass, lesson, pixel_size)
+    carve(edit pass, lesson, view.pixel)
   })
 
-  // Imprints get a layer of their own, so that where they overlap, the later one covers the
-  // earlier.
-  seen = creatures.View { figures, sun, pixel: pixel_size, ahead }
+  // Imprints get a layer of their own, so that a heap of them is no darker than one.
   imprints = frame.render_to_texture(width, height, white.opaque(), (edit pass) => {
     pass.camera = camera
-    creatures.draw(edit pass, lesson.tablet.herd, :set, seen)
+    creatures.draw(edit pass, lesson.tablet.herd, :set, view)
   })
 
   lit = frame.render_to_texture(width, height, transparent, (edit pass) => {
     pass.camera = camera
-    clay = Surface { picture: carved, camera, pixel: pixel_size }
-    pass.fill(pixel => {
-      at = pixel.position_2d()
-      bare = clay.color(at, ground.seconds_left(lesson.tablet.ground, at), sun)
-      bare * imprints.load(pixel.column(), pixel.row()).rgb()
-    })
-
-    creatures.draw(edit pass, lesson.tablet.herd, :moving, seen)
+    draw_clay(edit pass, lesson, carved, imprints, view)
+    creatures.draw(edit pass, lesson.tablet.herd, :moving, view)
+    reed.draw(edit pass, lesson.boy.reed(ahead), view.sun, view.pixel)
+    draw_water(edit pass, lesson, seen.window, view.sun)
   })
 
   frame.render_to_screen(black, (edit pass) => {
@@ -59,8 +57,8 @@ pub fn draw(
 fn carve(edit pass: RenderPass, lesson: Lesson, pixel_size: F32) {
   pass.fill(pixel => {
     at = pixel.position_2d()
-    crack =
-      relief.crack(lesson.slab, at, -ground.seconds_left(lesson.tablet.ground, at), pixel_size)
+    seconds_dry = -ground.seconds_left(lesson.tablet.ground, at)
+    crack = relief.crack(lesson.slab, at, seconds_dry, pixel_size)
     height = relief.height(lesson.slab, at, pixel_size) + relief.furrow(lesson.terrain, at)
     rgb(height - crack * 0.15, 0, crack)
   })
@@ -68,9 +66,30 @@ fn carve(edit pass: RenderPass, lesson: Lesson, pixel_size: F32) {
   writing.carve(edit pass, lesson.tablet.marks)
 }
 
+fn draw_clay(
+  edit pass: RenderPass,
+  lesson: Lesson,
+  carved: Texture,
+  imprints: Texture,
+  view: View,
+) {
+  face = Surface { picture: carved, camera: pass.camera, pixel: view.pixel }
+  pass.fill(pixel => {
+    at = pixel.position_2d()
+    bare = face.color(at, ground.seconds_left(lesson.tablet.ground, at), view.sun)
+    bare * imprints.load(pixel.column(), pixel.row()).rgb()
+  })
+}
+
+fn draw_water(edit pass: RenderPass, lesson: Lesson, window: Vec2, sun: Sun) {
+  (level, time) = (F32(lesson.tablet.clay.bowl) / full_bowl, lesson.seconds())
+  if lesson.fingertip is some(at) and level > 0 { bowl.draw_ripple(edit pass, at, time) }
+  Bowl { level, is_stirred: lesson.fingertip is not none, time }.draw(edit pass, window, sun)
+}
+
 // The picture is brightest on the sun's side, and its highlights fade gently to white.
 fn expose(color: Rgb, uv: Vec2) -> Rgb {
-  falloff =
-    rgb(1.65, 1.56, 1.42).mix(rgb(1.15, 1.08, 1.1), uv.x) * (1 - (uv - 0.5).length_squared() * 0.5)
-  (color * falloff).map(amount => max(1 - (-amount * 1.25).exp(), 0).pow(1.2))
+  vignette = 1 - (uv - 0.5).length_squared() * 0.5
+  brightness = rgb(1.7, 1.62, 1.48).mix(rgb(1.25, 1.18, 1.2), uv.x) * vignette
+  (color * brightness).map(amount => max(1 - (-amount * 1.25).exp(), 0).pow(1.2))
 }
