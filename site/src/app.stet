@@ -8,6 +8,7 @@ import ./director
 import ./draw/atlas { Atlas }
 import ./draw/scene
 import ./lesson { Lesson }
+import ./panel { Panel }
 import ./rules/clay { ticks_per_second }
 
 // A hidden tab gets no frames, so the lesson waits for it and doesn't rush to catch up.
@@ -15,6 +16,9 @@ const most_ticks_per_frame = 4.0
 
 var screen: HTMLCanvasElement? = none
 var has_gpu: Bool? = none
+var seed = u16.wrap(Random.below(65_536))
+
+fn take_fresh_tablet() { @seed = @seed +% 1 }
 
 // A browser may take its GPU away, as after a long sleep, and then have none for a while.
 task find_gpu {
@@ -31,9 +35,11 @@ task find_gpu {
 
 task play {
   run while @has_gpu == true and @screen is some(canvas)
+  restart on @seed
 
   figures = Atlas()
-  var current = Lesson(1)
+  var current = Lesson(@seed)
+  controls.reset()
   aim(canvas, current, 1)
   var last_frame = await Window.next_frame(), ticks_due = 0.0
   loop {
@@ -50,6 +56,7 @@ task play {
 
     aim(canvas, current, F32(elapsed) * 0.03)
     scene.draw(canvas, current, controls.seen, figures, F32(ticks_due))
+    panel.show(current)
   }
 }
 
@@ -62,7 +69,8 @@ fn aim(canvas: HTMLCanvasElement, current: Lesson, share: F32) {
 }
 
 view Page() {
-  <main>
+  <main class="dark">
+    <h1 class="sr-only">"Homework in Wet Clay"</h1>
     <canvas
       role="img"
       aria-label="A clay tablet drying in the sun, with herds of tiny wedge animals running over it."
@@ -79,6 +87,7 @@ view Page() {
       on.keydown={controls.press_key(event)}
       on.contextmenu={event.prevent_default()}
     ></canvas>
-    if @has_gpu == false { <p>"This page needs WebGPU."</p> }
+    if @has_gpu == true { <Panel on.restart={take_fresh_tablet()}/> }
+    if @has_gpu == false { <p class="notice">"This page needs WebGPU."</p> }
   </main>
 }

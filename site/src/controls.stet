@@ -16,6 +16,11 @@ var touches: List<Vec2?> = []
 
 fn pixel_at(x: F64, y: F64) -> Vec2 { vec2(F32(x), F32(y)) }
 
+pub fn reset() {
+  @seen = Viewpoint { window: @seen.window }
+  (@is_steering, @touches) = (false, [])
+}
+
 pub fn resize(window: Vec2) { @seen.window = window.max(vec2(1, 1)) }
 
 // Goes a `share` of the way to the director's shot, but never slides the clay under a finger.
@@ -26,6 +31,11 @@ pub fn drift(shot: Shot, share: F32) {
 fn steer(motion: Motion) {
   to = pixel_at(motion.x, motion.y)
   @seen.drag(to - pixel_at(motion.dx, motion.dy), to, F32(motion.scale))
+  @is_steering = true
+}
+
+pub fn zoom_by(scale: F32) {
+  @seen.approach(@seen.center, @seen.zoom * scale, 1)
   @is_steering = true
 }
 

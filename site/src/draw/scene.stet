@@ -2,11 +2,11 @@
 // last the exposure.
 import browser
 import graphics { Frame, RenderPass, Texture }
-import shading { Rgb, Vec2, black, rgb, transparent, white }
+import shading { Rgb, Vec2, black, rgb, smoothstep, transparent, white }
 import ../ground
 import ../lesson { Lesson }
 import ../rules/clay { full_bowl }
-import ../viewpoint { Viewpoint }
+import ../viewpoint { Viewpoint, panel_height }
 import ./atlas { Atlas }
 import ./bowl { Bowl }
 import ./creatures { View }
@@ -46,6 +46,7 @@ pub fn draw(
     draw_clay(edit pass, lesson, carved, imprints, view)
     creatures.draw(edit pass, lesson.tablet.herd, :moving, view)
     reed.draw(edit pass, lesson.boy.reed(ahead), view.sun, view.pixel)
+    shade_panel(edit pass, seen.window)
     draw_water(edit pass, lesson, seen.window, view.sun)
   })
 
@@ -78,6 +79,14 @@ fn draw_clay(
     at = pixel.position_2d()
     bare = face.color(at, ground.seconds_left(lesson.tablet.ground, at), view.sun)
     bare * imprints.load(pixel.column(), pixel.row()).rgb()
+  })
+}
+
+// The panel's text has to be readable over pale clay.
+fn shade_panel(edit pass: RenderPass, window: Vec2) {
+  pass.fill_with_alpha(:alpha, pixel => {
+    from_bottom = (1 - pixel.uv.y) * window.y
+    black.with_alpha(smoothstep(panel_height + 14, panel_height - 18, from_bottom) * 0.88)
   })
 }
 

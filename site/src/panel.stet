@@ -1,0 +1,53 @@
+// The count, the caption and the buttons along the bottom of the window.
+import icons { Icon }
+import widgets/tooltips { Tooltips }
+import ./captions
+import ./census { Census }
+import ./controls
+import ./lesson { Lesson }
+import ./rules/clay { full_bowl }
+import ./rules/tablet { assignment }
+
+var counted = Census {}
+var water_percent = 100
+var caption = ""
+
+pub fn show(lesson: Lesson) {
+  @water_percent = (lesson.tablet.clay.bowl * 100).ceil_div(full_bowl)
+  @caption = captions.caption(lesson)
+  if not take_census.running { take_census(census.Request(lesson.tablet)) }
+}
+
+// Frames go on while the GPU answers, and the pause keeps the digits readable.
+action take_census(request: census.Request) {
+  skip if running
+
+  @counted = await request.answer()
+  await sleep(200ms)
+}
+
+pub view Panel(on.restart) {
+  <footer class="panel">
+    <p class="water"><b>"{@water_percent}%"</b>" water"</p>
+    <p class="caption" role="status">{@caption}</p>
+    <p class="count">
+      <span><b>{@counted.moving.with_commas()}</b>" moving"</span>
+      " + "
+      <span><b>{@counted.set.with_commas()}</b>" set"</span>
+      " = "
+      <span><b>{@counted.written.with_commas()}</b>" written of {assignment.with_commas()}"</span>
+    </p>
+    <div class="tools">
+      <Tool label="Zoom out" icon={icons.zoom_out} on.use={controls.zoom_by(0.5)}/>
+      <Tool label="Zoom in" icon={icons.zoom_in} on.use={controls.zoom_by(2)}/>
+      <Tool label="Fresh tablet" icon={icons.rotate_ccw} on.use={on.restart()}/>
+    </div>
+    <Tooltips/>
+  </footer>
+}
+
+view Tool(label: Str, icon: icons.Drawing, on.use) {
+  <button class="ghost icon" aria-label={label} data-tip={label} on.click={on.use()}>
+    <Icon name={icon}/>
+  </button>
+}
