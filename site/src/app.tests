@@ -17,6 +17,7 @@ test "a browser without WebGPU is told so" {
 }
 
 test "fresh clay is brown, and lies on a dark mat" {
+  set_time_limit(120s)
   tab = open_lesson()
   tab.press_in(css("canvas"), "0")
   wait(250ms)

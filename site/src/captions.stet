@@ -2,6 +2,10 @@
 import ./lesson { Lesson }
 
 pub fn caption(lesson: Lesson) -> Text {
+  if lesson.master.has_come() {
+    return "The teacher: “{lesson.master.remark(lesson.tablet)}”"
+  }
+
   if lesson.tablet.clay.bowl == 0 {
     return "The bowl is empty, but herds on damp clay still follow your finger."
   }

@@ -7,7 +7,7 @@ import ./viewpoint { Viewpoint }
 pub var seen = Viewpoint { window: vec2(1, 1) }
 
 // Once the person has moved the view, the director leaves it alone.
-var is_steering = false
+pub var is_steering = false
 var pointers = Pointers()
 var is_painting = false
 

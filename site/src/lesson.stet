@@ -13,6 +13,7 @@ import ./rules/tablet { Tablet }
 import ./scribe { Scribe }
 import ./slab { Slab }
 import ./species
+import ./teacher { Teacher }
 import ./terrain { Terrain }
 import ./wedge { Wedge }
 
@@ -20,6 +21,7 @@ pub type Lesson {
   pub readonly slab: Slab,
   pub readonly tablet: Tablet,
   pub readonly boy: Scribe,
+  pub readonly master: Teacher,
   pub readonly ticks: Size = 0,
   pub readonly terrain: Terrain,
   pub readonly fingertip: Vec2? = none,
@@ -34,6 +36,7 @@ pub fn Lesson.new(seed: u16) -> Lesson {
     slab: shaped,
     tablet: Tablet(shaped.fresh_clay()),
     boy: Scribe(seed, shaped),
+    master: Teacher(),
     terrain: Terrain(),
     crowd: Crowd(),
     density: Density(),
@@ -64,7 +67,11 @@ pub fn Lesson.touch(edit self, place: Vec2?) {
 pub fn Lesson.tick(edit self) {
   @ticks += 1
   if @fingertip is some(at) { Stroke { from: at, to: at }.wet(edit @tablet) }
-  if @boy.tick(edit @tablet) is some(mark) { @terrain.dig(Wedge.of(mark)) }
+  @master.tick(@tablet.clay.is_all_dry())
+  if not @master.has_come() and @boy.tick(edit @tablet) is some(mark) {
+    @terrain.dig(Wedge.of(mark))
+  }
+
   @crowd.survey(@tablet.herd, u32.wrap(@ticks))
   @density.survey(@tablet.herd)
   @choose_urges()

@@ -2,10 +2,11 @@
 // last the exposure.
 import browser
 import graphics { Frame, RenderPass, Texture }
-import shading { Rgb, Vec2, black, rgb, smoothstep, transparent, white }
+import shading { Rgb, Vec2, black, rgb, smoothstep, transparent, vec2, vec3, white }
 import ../ground
 import ../lesson { Lesson }
 import ../rules/clay { full_bowl }
+import ../teacher
 import ../viewpoint { Viewpoint, panel_height }
 import ./atlas { Atlas }
 import ./bowl { Bowl }
@@ -13,6 +14,7 @@ import ./creatures { View }
 import ./light { Sun }
 import ./reed
 import ./relief
+import ./star
 import ./surface { Surface }
 import ./writing
 
@@ -28,7 +30,7 @@ pub fn draw(
 ) {
   var frame = Frame.new(canvas)
   (width, height, camera) = (frame.width, frame.height, seen.camera())
-  view = View { figures, sun: Sun.at(sun_bearing), pixel: camera.size.y / F32(height), ahead }
+  view = View { figures, sun: sun_on(lesson), pixel: camera.size.y / F32(height), ahead }
 
   carved = frame.render_to_texture(width, height, transparent, (edit pass) => {
     pass.camera = camera
@@ -45,7 +47,7 @@ pub fn draw(
     pass.camera = camera
     draw_clay(edit pass, lesson, carved, imprints, view)
     creatures.draw(edit pass, lesson.tablet.herd, :moving, view)
-    reed.draw(edit pass, lesson.boy.reed(ahead), view.sun, view.pixel)
+    draw_people(edit pass, lesson, view)
     shade_panel(edit pass, seen.window)
     draw_water(edit pass, lesson, seen.window, view.sun)
   })
@@ -53,6 +55,12 @@ pub fn draw(
   frame.render_to_screen(black, (edit pass) => {
     pass.fill(pixel => expose(pixel.sample(lit, pixel.uv).rgb(), pixel.uv))
   })
+}
+
+// The teacher turns the tablet this way and that in the light.
+fn sun_on(lesson: Lesson) -> Sun {
+  seconds = lesson.master.seconds()
+  Sun.at(sun_bearing + (seconds * 0.45).sin() * smoothstep(3, 10, seconds) * 0.8)
 }
 
 fn carve(edit pass: RenderPass, lesson: Lesson, pixel_size: F32) {
@@ -80,6 +88,26 @@ fn draw_clay(
     bare = face.color(at, ground.seconds_left(lesson.tablet.ground, at), view.sun)
     bare * imprints.load(pixel.column(), pixel.row()).rgb()
   })
+}
+
+// When the teacher comes, his shadow crosses the tablet and the boy snatches his reed away.
+fn draw_people(edit pass: RenderPass, lesson: Lesson, view: View) {
+  reviewed = lesson.master.seconds()
+  if reviewed < 2 {
+    tip = lesson.boy.reed(if reviewed > 0 { 0 } else { view.ahead }) + vec3(10, 20, 20) * reviewed
+    reed.draw(edit pass, tip, view.sun, view.pixel)
+  }
+
+  if 0 < reviewed < 7 {
+    pass.fill_with_alpha(:alpha, pixel => {
+      from_head = (pixel.position_2d() - vec2(reviewed * 72 - 120, 30)) * vec2(1, 0.6)
+      black.with_alpha(smoothstep(105, 65, from_head.length()) * 0.7)
+    })
+  }
+
+  if reviewed > teacher.paints_star {
+    star.draw(edit pass, reviewed - teacher.paints_star, view.sun, view.pixel)
+  }
 }
 
 // The panel's text has to be readable over pale clay.

@@ -1,0 +1,54 @@
+// The teacher, who comes for the tablet and takes his time over it.
+import ./rules/clay { full_bowl, ticks_per_second }
+import ./rules/tablet { Tablet, assignment }
+
+// He comes once the tablet has been dry for a moment, or else when the lesson is over.
+const moment = 3 * ticks_per_second
+const whole_lesson = 300 * ticks_per_second
+
+// These are seconds into his review.
+pub const paints_star = 31
+const sends_for_fresh_clay = 70
+
+pub type Teacher { waited: Size = 0, dry_for: Size = 0, reviewed_for: Size = 0 }
+
+pub fn Teacher.new() -> Teacher { Teacher {} }
+
+pub fn Teacher.has_come(self) -> Bool { @reviewed_for > 0 }
+
+// How long he has been looking at the tablet.
+pub fn Teacher.seconds(self) -> F32 { F32(@reviewed_for) / ticks_per_second }
+
+// He doesn't take away a tablet that someone is still playing with.
+pub fn Teacher.is_done(self) -> Bool {
+  @seconds() >= sends_for_fresh_clay and @dry_for >= 20 * ticks_per_second
+}
+
+pub fn Teacher.tick(edit self, is_all_dry: Bool) {
+  @waited += 1
+  @dry_for = if is_all_dry { @dry_for + 1 } else { 0 }
+  if @has_come() or @dry_for >= moment or @waited >= whole_lesson { @reviewed_for += 1 }
+}
+
+pub fn Teacher.remark(self, tablet: Tablet) -> Text {
+  seconds = @reviewed_for / ticks_per_second
+  if seconds < 5 { return "Reed down. Hand it here." }
+  if seconds < 12 {
+    return "I asked for {assignment.with_commas()} head. You are {(assignment - tablet.written()).with_commas()} short."
+  }
+
+  if seconds < 18 { return on_water(tablet.clay.bowl * 100 / full_bowl) }
+  if @dry_for == 0 { return "It's still wet. And… did that one just move?" }
+  if seconds < 24 {
+    return "And what are all these scratches? They look almost like…"
+  }
+
+  if seconds < paints_star { return "Every hoof. You did every single hoof." }
+  "As arithmetic, it's a disgrace. Take it to the kiln. It's going on my wall."
+}
+
+table on_water(percent_left: Int) -> Str {
+  100  => "Your last lines look as if a goose wrote them."
+  0    => "And you've used up the whole bowl. That was for the class."
+  else => "And somebody has been dragging a wet finger through it."
+}
