@@ -48,7 +48,7 @@ pub fn Density.outlook(self, at: Vec2, species: Species, glance: Vec2) -> Outloo
     seen = at + way * (span * 0.8)
     var all: F32 = 0
     for other in Species.all { all += @per_cell(seen, other) }
-    outlook.to_room -= way * max(all - 0.6, 0)
+    outlook.to_room -= way * max(all - 1.15, 0)
     outlook.to_kin += way * ((@per_cell(seen, species) * 1.3 - all) / (all + 0.2))
     way = way.perpendicular()
   }

@@ -37,9 +37,9 @@ pub fn urge(creature: Animal, index: Size, senses: Senses, shape: Slab) -> Urge 
   turn =
     (facing.cross(wanted).atan2(facing.dot(wanted)) * 0.13).clamp(-sharpest_turn, sharpest_turn)
   pace = mix(quirk(index, 1).sqrt() * 2.6, 0.8 + quirk(index, 1) * 0.4, maturity)
-  traction = grip(senses.footing, index)
+  traction = grip(creature, index, senses)
   velocity = facing * (species.speed(creature.species) * pace * traction * (1 + lure * 0.6))
-    + jostling(senses, lure) * mix(0.3, 1, traction)
+    + jostling(senses, lure) * (mix(0.3, 1, traction) * species.meekness(creature.species))
   move(creature, index, turn * maturity, velocity)
 }
 
@@ -108,9 +108,14 @@ fn follow(creature: Animal, index: Size, leader: Animal) -> Vec2 {
   offset.normalize_or_zero() * (saturate(offset.length() / 8) * smoothstep(40, 25, offset.length()))
 }
 
-// Clay turns tacky just before it dries, which is how the slow dryness catches quick animals.
-fn grip(footing: Footing, index: Size) -> F32 {
-  mix(0.03, 1, smoothstep(2, mix(7, 16, quirk(index, 4)), footing.seconds_left))
+// Clay turns tacky before it dries, which is how the slow dryness catches quick animals. Heavy ones
+// bog down sooner, and so do they all as they tire. Otherwise they'd end in a heap on each island.
+fn grip(creature: Animal, index: Size, senses: Senses) -> F32 {
+  weight = max(species.radius(creature.species, index) - 1.3, 0) * 0.4
+  weariness = smoothstep(90, 150, senses.time) * 0.8
+  bogs_at =
+    mix(7, 16, quirk(index, 4)) * (1 + weight + weariness * (1 - senses.patch.lure(senses.time)))
+  mix(0.03, 1, smoothstep(bogs_at * 0.2, bogs_at, senses.footing.seconds_left))
 }
 
 // Works out the pose that goes with a turn and a velocity. Legs keep time with the ground that's

@@ -26,7 +26,7 @@ test "sheep flock, geese file along the lines, and fish shoal in the thumbprints
   var lesson = Lesson(1)
   lesson.run_for(20)
   settled = lesson.tablet.written()
-  lesson.run_for(20)
+  lesson.run_for(30)
   animals = lesson.animals()[..settled]
 
   flock = moving(animals, :sheep)
@@ -108,4 +108,24 @@ test "a flock circles a finger that's held still" {
     lesson.animals()[..600],
     sheep => (place(sheep) - held).normalize_or_zero().cross(facing(sheep)) > 0.6,
   )
+}
+
+test "a whole lesson leaves tens of thousands of imprints, spread over the tablet and none off it" {
+  set_time_limit(10m)
+  var lesson = Lesson(2), most_moving = 0
+  while not lesson.master.has_come() {
+    lesson.run_for(1)
+    most_moving = max(most_moving, lesson.animals().count(creature => creature.state == :moving))
+  }
+
+  imprints: List<Animal> = lesson.animals()
+  expect 190 < lesson.seconds() < 240 and most_moving > 20_000
+  expect imprints.all(creature => creature.state == :set and slab.inset(place(creature)) > 0)
+  expect Set.of(imprints.map(creature => creature.pose.place.cell())).size * 2 > imprints.size
+
+  // Once the teacher has it, water still wakes the animals, but the boy writes no more.
+  lesson.touch(vec2(60, 72))
+  lesson.touch(vec2(200, 72))
+  lesson.run_for(5)
+  expect lesson.animals().size == imprints.size and lesson.animals() != imprints
 }

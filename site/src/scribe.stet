@@ -8,6 +8,7 @@ import ./signs { Entry }
 import ./slab { Slab }
 
 const seconds_to_panic = 165.0
+const great_flocks_total = 27_000
 
 // The list that he's copying goes through the species in this order, again and again.
 const roll: [Species; _] = [:sheep, :geese, :fish, :goats, :sheep, :oxen, :geese, :sheep, :goats]
@@ -58,7 +59,7 @@ pub fn Scribe.reed(self, ahead: F32) -> Vec3 {
 
 fn Scribe.begin_entry(edit self, tablet: Tablet) {
   species = roll[@entries % roll.size]
-  entry = Entry(species, @next_number(species))
+  entry = Entry(species, @next_number(species, tablet.written()))
   spot = (if @line < slab.line_count { @next_in_line(entry) } else { @find_room(entry, tablet) })
   if seconds_left(entry, spot, tablet) < 3 or @is_in_thumbprint(entry, spot) { return }
 
@@ -72,12 +73,18 @@ fn Scribe.is_in_thumbprint(self, entry: Entry, spot: Spot) -> Bool {
   @shape.nearest_thumbprint(middle).locate(middle).length() < 1.4
 }
 
-// The great flocks come first in the list, and the odds and ends come last.
-fn Scribe.next_number(edit self, species: Species) -> Size {
-  is_great = species is not :oxen | :geese and @entries > 0 and @line < slab.line_count
-  six_hundreds = if not is_great { 0 } else if species == :sheep { 2 } else { 1 }
-  sixties = if @haste > 0.6 or is_great { @rng.between(1, 2) } else { @rng.between(3, 4) }
-  six_hundreds * 600 + sixties * 60 + @rng.below(4) * 10 + @rng.below(4)
+// After one entry to warm up, the list has the great flocks first, and the odds and ends last.
+fn Scribe.next_number(edit self, species: Species, written: Int) -> Size {
+  odd_ones = @rng.below(4) * 10 + @rng.below(4)
+  if written > great_flocks_total { return 60 + odd_ones }
+  (if @entries == 0 { 240 } else { great_flock(species) }) + @rng.below(2) * 60 + odd_ones
+}
+
+table great_flock(species: Species) -> Size {
+  :sheep          => 1860
+  :goats          => 1260
+  :fish           => 1200
+  :geese or :oxen => 240
 }
 
 // A random number from `-most` to `most`.
@@ -96,7 +103,7 @@ fn Scribe.find_room(edit self, entry: Entry, tablet: Tablet) -> Spot {
   glances = List.filled_by(12, _ => Spot {
     start: slab.size / 2 + vec2(@slip(110), @slip(60)),
     slant: @slip(@haste * 0.7),
-    scale: 0.56 + @slip(0.1),
+    scale: mix(0.8, 0.4, @haste) + @slip(0.08),
   })
 
   glances.max_by(spot => {

@@ -137,7 +137,7 @@ fn Slab.seconds_until_dry(self, at: Vec2) -> F32 {
   }
 
   depth = inset(at) + ragged(at + @grain + 700) * smoothstep(0, 14, inset(at)) * 9
-  from_rim = saturate(depth / 44).pow(0.6) * 250 - 16
+  from_rim = saturate(depth / 44).pow(0.56) * 255 - 22
   in_hollow = 190 - @nearest_thumbprint(at).locate(at).length_squared() * 42
   max(min(inland, from_rim), min(in_hollow, inset(at) * 14 - 12))
 }

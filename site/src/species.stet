@@ -20,11 +20,11 @@ pub fn radius(species: Species, index: Size) -> F32 {
 }
 
 table usual_radius(species: Species) -> F32 {
-  :sheep => 0.74
-  :geese => 0.88
-  :fish  => 0.68
-  :goats => 0.9
-  :oxen  => 1.3
+  :sheep => 0.62
+  :geese => 0.84
+  :fish  => 0.6
+  :goats => 0.76
+  :oxen  => 1.2
 }
 
 // In cells per second.
@@ -34,4 +34,9 @@ pub table speed(species: Species) -> F32 {
   :fish  => 6.5
   :goats => 7
   :oxen  => 3.2
+}
+
+// How readily an animal gives way when it's pushed. Geese hold their line through a passing herd.
+pub fn meekness(species: Species) -> F32 {
+  if species == :geese { 0.45 } else { 1 }
 }
