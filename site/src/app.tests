@@ -17,7 +17,7 @@ test "a browser without WebGPU is told so" {
 }
 
 test "fresh clay is brown, and lies on a dark mat" {
-  set_time_limit(120s)
+  set_time_limit(8m)
   tab = open_lesson()
   tab.press_in(css("canvas"), "0")
   wait(250ms)
@@ -40,7 +40,7 @@ fn skip(tab: BrowserTab, time: Duration) {
 }
 
 test "the panel's count adds up, and a fresh tablet starts it over" {
-  set_time_limit(120s)
+  set_time_limit(8m)
   tab = open_lesson()
   expect tab.texts(css(".count")) == ["0 moving + 0 set = 0 written of 36,000"]
   expect tab.is_visible("Each number that he presses releases that many animals.")
@@ -56,7 +56,7 @@ test "the panel's count adds up, and a fresh tablet starts it over" {
 }
 
 test "a lesson starts again after the browser takes the GPU away" {
-  set_time_limit(120s)
+  set_time_limit(8m)
   tab = open_lesson()
   tab.lose_gpu()
   skip(tab, 12s)

@@ -24,9 +24,9 @@ fn writing(lesson: Lesson, widest: F32) -> Shot {
     lesson.slab.islands.max_by(island => island.seconds) else panic("a slab has islands")
   Shot {
     center: vec2(44, 22)
-      .mix(lesson.boy.reed(0).xy(), smoothstep(3, 6, lesson.seconds()))
+      .mix(lesson.boy.reed(0).xy(), smoothstep(4, 9, lesson.seconds()))
       .mix(last_island.center, smoothstep(50, 100, lesson.seconds())),
-    zoom: 1 / mix(1 / max(widest * 1.2, 3.8), 1 / widest, retreat),
+    zoom: 1 / mix(1 / max(widest * 1.2, 4.4), 1 / widest, retreat),
   }
 }
 
@@ -39,6 +39,6 @@ fn review(seconds: F32, widest: F32) -> Shot {
       slab.size * vec2(0.75, 0.4),
       smoothstep(13, 31, seconds),
     ),
-    zoom: mix(1, widest + 2.2, closeness),
+    zoom: mix(1, widest + 2.8, closeness),
   }
 }

@@ -7,7 +7,7 @@ import ./slab
 pub const radius = 5.5
 
 // The middle of a stroke stays damp for this long, and its edges for less.
-const soak_seconds = 42.0
+const soak_seconds = 36.0
 
 // A straight piece of the finger's path. Its ends are the same if the finger is resting.
 pub data Stroke { from: Vec2, to: Vec2 }
@@ -22,7 +22,7 @@ pub fn Stroke.wet(self, edit tablet: Tablet) {
   for y in low.y.to_int_clamped(0, rows - 1)..=high.y.to_int_clamped(0, rows - 1) {
     for x in low.x.to_int_clamped(0, columns - 1)..=high.x.to_int_clamped(0, columns - 1) {
       at = vec2(F32(x), F32(y)) + 0.5
-      soak = 1 - ((at - @nearest(at)).length() / radius).powi(3)
+      soak = 1 - ((at - @nearest(at)).length() / radius).powi(4)
       if soak <= 0 { continue }
 
       // Water runs off the rim, so that no animal is led over it.

@@ -1,23 +1,20 @@
 // The animals. One that's moving stands out of the clay in bright slip, and one that has set is
 // sunk into it, with a trace of its color left in the hollows.
 import graphics { RenderPass }
-import shading { Quad, Rgb, Rgba, Vec2, direction, gray, mix, rgb, srgb, vec2, white }
+import shading { Quad, Rgb, Rgba, Vec2, direction, gray, mix, smoothstep, srgb, vec2, white }
 import ../rules/animal { Animal, Species, State, grown_up }
 import ../rules/herd { Herd }
 import ../slab
-import ../species { radius }
+import ../species { is_leader, leader_interval, radius }
 import ./atlas { Atlas }
 import ./light { Sun }
 
-// The light that one wall of a hollow throws on the other.
-const bounce = rgb(0.07, 0.04, 0.01)
-
 data Colors { body: Rgb, trim: Rgb, stain: Rgb }
 
-const wool = Colors { body: srgb(0xf0dfbc), trim: srgb(0xc49a6c), stain: srgb(0xd8c8ba) }
-const down = Colors { body: srgb(0xffffff), trim: srgb(0xff8a2a), stain: srgb(0xc4c4d0) }
-const scales = Colors { body: srgb(0x3f98a8), trim: srgb(0x8fe0da), stain: srgb(0x84b8d4) }
-const ochre = Colors { body: srgb(0xdda04a), trim: srgb(0xffe9b0), stain: srgb(0xe0b880) }
+const wool = Colors { body: srgb(0xf0dfbc), trim: srgb(0xb88c62), stain: srgb(0xd0c4bc) }
+const down = Colors { body: srgb(0xffffff), trim: srgb(0xff8a2a), stain: srgb(0xb0b4c8) }
+const scales = Colors { body: srgb(0x3f98a8), trim: srgb(0x8fe0da), stain: srgb(0x70b0d8) }
+const ochre = Colors { body: srgb(0xdda04a), trim: srgb(0xffe9b0), stain: srgb(0xe8b060) }
 const hide = Colors { body: srgb(0xc65c3a), trim: srgb(0xfff0d8), stain: srgb(0xd89c8c) }
 
 table colors(kind: Species) -> Colors {
@@ -34,24 +31,30 @@ data Corner { at: Vec2, sun: Sun, pixel: F32, kind: Species, stride: u16 }
 // How a frame sees the animals. It falls `ahead` of the last tick, by less than a tick.
 pub data View { figures: Atlas, sun: Sun, pixel: F32, ahead: F32 }
 
-// Draws the animals that are in one state.
+// Draws the animals that are in one state. The leaders come last, so that they are on top.
 pub fn draw(edit pass: RenderPass, all: Herd, state: State, seen: View) {
-  camera = pass.camera
+  (camera, remoteness) = (pass.camera, smoothstep(0.02, 0.16, seen.pixel))
   pass.draw(
     :triangle_strip,
     4,
-    all.count,
+    all.count + all.count.ceil_div(leader_interval),
     :premultiplied,
-    (number, index) => {
+    (number, instance) => {
+      is_on_top = instance >= all.count
+      index = if is_on_top { (instance - all.count) * leader_interval } else { instance }
       creature = all.animals.items()[index]
-      if creature.state != state { return none }
+      if creature.state != state or is_leader(index) != is_on_top { return none }
       at = (vec2(F32(number % 2), F32(number / 2)) * 2 - 1) * atlas.reach
       body = quad_of(creature, index, seen.ahead)
       place = body.center + body.across * at.x + body.down * at.y
       (camera.project(place), corner_of(creature, body, at, seen))
     },
     (_, corner, _) => {
-      if state == :set { corner.imprint(seen.figures) } else { corner.living(seen.figures) }
+      if state == :set {
+        corner.imprint(seen.figures, remoteness)
+      } else {
+        corner.living(seen.figures)
+      }
     },
   )
 }
@@ -97,12 +100,16 @@ fn Corner.living(self, figures: Atlas) -> Rgba {
 
 // An imprint's color is what to multiply the clay's by. The sun only gets into a hollow if the clay
 // on that side has been pressed away too.
-fn Corner.imprint(self, figures: Atlas) -> Rgba {
-  here = @sunward(figures, 0)
-  exposure = @sunward(figures, 0.1).coverage * mix(0.25, 1, @sunward(figures, 0.26).coverage)
-  change = (@sun.light(here.slope * -0.8, exposure * 0.42) + bounce) / @sun.light(Vec2.zero(), 1)
+fn Corner.imprint(self, figures: Atlas, remoteness: F32) -> Rgba {
+  (here, beside) = (@sunward(figures, 0), @sunward(figures, 0.08).coverage)
+  exposure = beside * mix(0.2, 1, @sunward(figures, 0.2).coverage)
 
-  // The far lip of the hollow catches the light.
-  lip = max(@sunward(figures, 0.07).coverage - here.coverage, 0)
-  (colors(@kind).stain * change).opaque() * here.coverage + gray(1.6).opaque() * (lip * 0.7)
+  // From afar, a hollow's lit and shaded walls would cancel out, so it's dimmed and more stained.
+  light = @sun.light(here.slope * -1.1, exposure * mix(0.46, 0.3, remoteness))
+  stain = white.mix(colors(@kind).stain, mix(0.7, 1, remoteness))
+  hollow = stain * light / @sun.light(Vec2.zero(), 1)
+
+  // Its far lip catches the sun.
+  lip = max(@sunward(figures, min(0.012 + @pixel * 0.6, 0.1)).coverage - here.coverage, 0)
+  hollow.opaque() * here.coverage + gray(1.5).opaque() * (lip * 0.6)
 }

@@ -26,24 +26,29 @@ fn leg(hip: Vec2, swing: F32, length: F32, width: F32 = 0.22) -> Wedge {
 fn walking_legs(stride: F32, width: F32) -> List<Wedge> {
   (fore, hind) = (vec2(0.26, 0.1), vec2(-0.5, 0.1))
   [
-    leg(fore, sin(stride) * 0.7, 0.68, width: width),
-    leg(fore, sin(stride) * -0.7, 0.68, width: width),
-    leg(hind, cos(stride) * 0.6 - 0.1, 0.68, width: width),
-    leg(hind, cos(stride) * -0.6 - 0.1, 0.68, width: width),
+    leg(fore, sin(stride) * 0.5, 0.68, width: width),
+    leg(fore, sin(stride) * -0.5, 0.68, width: width),
+    leg(hind, cos(stride) * 0.45 - 0.1, 0.68, width: width),
+    leg(hind, cos(stride) * -0.45 - 0.1, 0.68, width: width),
   ]
 }
 
+// A sheep is a plump bale of fleece, with a darker face and a drooping ear.
 fn sheep(stride: F32) -> Figure {
-  nod = sin(stride * 2) * 0.05
+  nod = sin(stride * 2) * 0.04
   Figure {
-    body: walking_legs(stride, 0.22) + [
-      Wedge(-0.62, -0.3, -0.96, -0.02 + nod, 0.22),
-      Wedge(-0.74, -0.1, 0.62, -0.1, 0.7),
-      Wedge(-0.08, -0.1, -0.9, -0.1, 0.8),
-      Wedge(0.2, -0.1, -0.6, -0.1, 0.84),
-      Wedge(0.48, -0.1, -0.3, -0.1, 0.76),
+    body: walking_legs(stride, 0.24) + [
+      Wedge(-0.56, -0.26, -0.9, -0.04 + nod, 0.24),
+      Wedge(-0.58, -0.26, 0.4, -0.46, 0.36),
+      Wedge(-0.58, 0.14, 0.4, 0.34, 0.36),
+      Wedge(-0.64, -0.06, 0.7, -0.06, 0.66),
+      Wedge(0.26, -0.1, 0.74, -0.52, 0.5),
+      Wedge(0.36, -0.06, -0.7, -0.06, 0.82),
     ],
-    trim: [Wedge(0.52, -0.42, 0.2, -0.66, 0.18), Wedge(0.42, -0.38 + nod, 0.98, -0.14 + nod, 0.44)],
+    trim: [
+      Wedge(0.48, -0.52 + nod, 0.98, -0.26 + nod, 0.38),
+      Wedge(0.56, -0.6 + nod, 0.16, -0.62, 0.17),
+    ],
   }
 }
 

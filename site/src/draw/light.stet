@@ -4,6 +4,9 @@ import shading { Rgb, Vec2, Vec3, direction, rgb, saturate }
 const sunlight = rgb(1.08, 0.92, 0.72)
 const skylight = rgb(0.21, 0.18, 0.21)
 
+// The light that one wall of a hollow throws on the other.
+const bounce = rgb(0.24, 0.13, 0.03)
+
 // `toward` points along the ground to the sun, and a ray to it climbs by `rise` for each cell.
 pub data Sun { toward: Vec2, rise: F32 }
 
@@ -13,7 +16,7 @@ pub fn Sun.at(bearing: F32) -> Sun { Sun { toward: direction(bearing), rise: 0.4
 pub fn Sun.light(self, slope: Vec2, exposure: F32) -> Rgb {
   upright = 1 / (1 + slope.length_squared()).sqrt()
   facing = max(1 - slope.dot(@toward) / @rise, 0) * upright
-  sunlight * (facing * exposure) + skylight * upright
+  sunlight * (facing * exposure) + skylight * upright + bounce * (1 - upright)
 }
 
 // The glint of the sun on a wet surface.

@@ -25,11 +25,11 @@ fn whorl(print: Vec2, at: Vec2) -> F32 {
   winding.sin() * 0.075 + (min(print.length_squared(), 1) - 1) * 0.7
 }
 
-// A finger leaves a shallow furrow, combed by the ridges of its skin.
+// How far into a finger's furrow a place is, from 0 to 1. The ridges of the skin comb it.
 pub fn furrow(underfoot: Terrain, at: Vec2) -> F32 {
   var aside: F32 = 0
   for (cell, weight) in ground.corners(at) { aside += underfoot.at(cell).aside * weight }
-  smoothstep(finger.radius - 0.6, finger.radius * 0.4, aside) * ((aside * 5).cos() * 0.022 - 0.4)
+  smoothstep(finger.radius - 0.6, finger.radius * 0.4, aside) * (0.94 + (aside * 5).cos() * 0.06)
 }
 
 // How far into a crack a place is, from 0 to 1. Cracks run and widen as the clay bakes, and close
@@ -40,7 +40,7 @@ pub fn crack(shape: Slab, at: Vec2, seconds_dry: F32, pixel: F32) -> F32 {
     + smoothstep(16, 0, slab.inset(at)) * smoothstep(2, 30, seconds_dry) * 0.3
   if opening <= 0 { return 0 }
   jagged = at + vec2(noise(at * 0.22), noise(at * 0.22 + 40)) * 3 + noise(at * 1.1) * 0.55
-  width = opening * 0.42
+  width = opening * 0.34
   smoothstep(width + pixel, width - pixel, from_seam(jagged / 27 + shape.grain) * 27)
     * min(width / pixel, 1)
 }

@@ -2,7 +2,7 @@
 // last the exposure.
 import browser
 import graphics { Frame, RenderPass, Texture }
-import shading { Rgb, Vec2, black, rgb, smoothstep, transparent, vec2, vec3, white }
+import shading { Rgb, Vec2, black, rgb, rgba, smoothstep, transparent, vec2, vec3, white }
 import ../ground
 import ../lesson { Lesson }
 import ../rules/clay { full_bowl }
@@ -60,16 +60,19 @@ pub fn draw(
 // The teacher turns the tablet this way and that in the light.
 fn sun_on(lesson: Lesson) -> Sun {
   seconds = lesson.master.seconds()
-  Sun.at(sun_bearing + (seconds * 0.45).sin() * smoothstep(3, 10, seconds) * 0.8)
+  Sun.at(
+    sun_bearing
+      + (seconds * 0.45).sin() * smoothstep(3, 10, seconds) * smoothstep(36, 26, seconds) * 0.8
+  )
 }
 
 fn carve(edit pass: RenderPass, lesson: Lesson, pixel_size: F32) {
-  pass.fill(pixel => {
+  pass.fill_with_alpha(:replace, pixel => {
     at = pixel.position_2d()
     seconds_dry = -ground.seconds_left(lesson.tablet.ground, at)
     crack = relief.crack(lesson.slab, at, seconds_dry, pixel_size)
-    height = relief.height(lesson.slab, at, pixel_size) + relief.furrow(lesson.terrain, at)
-    rgb(height - crack * 0.15, 0, crack)
+    furrow = relief.furrow(lesson.terrain, at)
+    rgba(relief.height(lesson.slab, at, pixel_size) - furrow * 0.4 - crack * 0.15, 0, crack, furrow)
   })
 
   writing.carve(edit pass, lesson.tablet.marks)
@@ -114,7 +117,7 @@ fn draw_people(edit pass: RenderPass, lesson: Lesson, view: View) {
 fn shade_panel(edit pass: RenderPass, window: Vec2) {
   pass.fill_with_alpha(:alpha, pixel => {
     from_bottom = (1 - pixel.uv.y) * window.y
-    black.with_alpha(smoothstep(panel_height + 14, panel_height - 18, from_bottom) * 0.88)
+    black.with_alpha(smoothstep(panel_height + 14, panel_height - 18, from_bottom) * 0.94)
   })
 }
 

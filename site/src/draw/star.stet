@@ -6,10 +6,13 @@ import shading { Quad, Rgba, Vec2, direction, noise, saturate, smoothstep, srgb,
 import ../wedge { Wedge }
 import ./light { Sun }
 
-pub const center = vec2(230, 25)
-const radius = 14.0
+pub const center = vec2(234, 21)
 
-const lapis = srgb(0x24408c)
+// The star is measured in units of its own, and each is `scale` cells.
+const radius = 14.0
+const scale = 0.75
+
+const lapis = srgb(0x2c4272)
 const gold = srgb(0xffc63a)
 
 // He began it `seconds` ago, and adds one ray after another.
@@ -17,8 +20,13 @@ pub fn draw(edit pass: RenderPass, seconds: F32, sun: Sun, pixel_size: F32) {
   pass.draw_quads(
     gpu.Buffer.of([seconds]),
     :alpha,
-    _ => Quad.square(center, radius + 1),
-    (pixel, elapsed) => color(pixel.position_2d() - center, elapsed, sun, pixel_size),
+    _ => Quad.square(center, (radius + 1) * scale),
+    (pixel, elapsed) => color(
+      (pixel.position_2d() - center) / scale,
+      elapsed,
+      sun,
+      pixel_size / scale,
+    ),
   )
 }
 
@@ -32,8 +40,10 @@ fn color(at: Vec2, seconds: F32, sun: Sun, pixel_size: F32) -> Rgba {
     vec2(thickness(at + vec2(0.05, 0), seconds), thickness(at + vec2(0, 0.05), seconds)) - here
   ) * 7
   leaf = gold * sun.light(slope, 1) + sun.glint(slope) * 3
-  dab.mix(leaf, smoothstep(-pixel_size, pixel_size, here))
-    .with_alpha(smoothstep(edge, edge - 0.4, at.length()))
+  dab.mix(leaf, smoothstep(-pixel_size, pixel_size, here)).with_alpha(
+    smoothstep(edge, edge - 0.4, at.length())
+      * max(0.8 + brushing * 0.2, saturate(here / pixel_size))
+  )
 }
 
 fn thickness(at: Vec2, seconds: F32) -> F32 {

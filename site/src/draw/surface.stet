@@ -1,7 +1,7 @@
 // Colors and lights the clay, and the reed mat that it lies on.
 import graphics { Texture }
 import shading {
-  Camera2d, Rgb, Vec2, floor, fract, modulo, noise, rgb, saturate, smoothstep, srgb, vec2,
+  Camera2d, Rgb, Vec2, floor, fract, modulo, noise, rgb, saturate, smoothstep, srgb, vec2, white,
 }
 import ../slab
 import ./light { Sun }
@@ -11,10 +11,11 @@ const sodden = srgb(0x3f281e)
 const tacky = srgb(0x7b4d31)
 const just_dry = srgb(0xb68c62)
 const baked = srgb(0xd2b28c)
+const smear = rgb(0.86, 0.7, 0.6)
 const straw = srgb(0x4c3d27)
 
 // A picture of the relief, as `camera` sees it. Red is the clay's height, green is the depth of any
-// wedge that's pressed into it, and blue is a crack.
+// wedge that's pressed into it, blue is a crack, and alpha is a finger's furrow.
 pub data Surface { picture: Texture, camera: Camera2d, pixel: F32 }
 
 // The color steps sharply where the clay turns dry, since that's where the animals stop.
@@ -59,7 +60,7 @@ pub fn Surface.color(self, at: Vec2, seconds_left: F32, sun: Sun) -> Rgb {
   texel = @picture.sample(@uv(at))
   (slope, exposure) = (@slope(at), @exposure(at, sun))
   mottle = rgb(0.9, 0.9, 0.92).mix(rgb(1.08, 1.02, 0.96), noise(at * vec2(0.035, 0.07)))
-  hollow = (1 - saturate(texel.g * 0.3)) * (1 - texel.b * 0.8)
+  hollow = white.mix(smear, texel.a) * (1 - saturate(texel.g * 0.3)) * (1 - texel.b * 0.8)
   lit = clay_color(seconds_left) * mottle * sun.light(slope, exposure) * hollow
     + sun.glint(slope) * (exposure * smoothstep(0, 20, seconds_left))
   (straw * 0.05).mix(lit, coverage)

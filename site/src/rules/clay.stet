@@ -7,7 +7,7 @@ pub const columns = 256
 pub const rows = 144
 pub const cell_count = columns * rows
 
-pub const full_bowl = 14_000_000
+pub const full_bowl = 10_000_000
 pub const wettest = 600 * ticks_per_second
 pub const driest = -120 * ticks_per_second
 
