@@ -16,6 +16,7 @@ const most_ticks_per_frame = 4.0
 
 var screen: HTMLCanvasElement? = none
 var has_gpu: Bool? = none
+var is_handed_in = false
 var seed = u16.wrap(Random.below(65_536))
 
 fn take_fresh_tablet() { @seed = @seed +% 1 }
@@ -39,6 +40,7 @@ task play {
 
   figures = Atlas()
   var current = Lesson(@seed)
+  @is_handed_in = false
   controls.reset()
   aim(canvas, current, 1)
   var last_frame = await Window.next_frame(), ticks_due = 0.0
@@ -47,6 +49,7 @@ task play {
     elapsed = min((now - last_frame) / 1000 * ticks_per_second, most_ticks_per_frame)
     last_frame = now
     for place in controls.take_touches() { current.touch(place) }
+    if @is_handed_in { current.hand_in() }
 
     ticks_due += elapsed
     while ticks_due >= 1 {
@@ -88,7 +91,9 @@ view Page() {
       on.keydown={controls.press_key(event)}
       on.contextmenu={event.prevent_default()}
     ></canvas>
-    if @has_gpu == true { <Panel on.restart={take_fresh_tablet()}/> }
+    if @has_gpu == true {
+      <Panel on.hand_in={@is_handed_in = true} on.restart={take_fresh_tablet()}/>
+    }
     if @has_gpu == false { <p class="notice">"This page needs WebGPU."</p> }
   </main>
 }

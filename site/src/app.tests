@@ -1,34 +1,21 @@
-import test_tabs { BrowserTab, css, open_blank_tab, open_tab, wait }
+import shading { Vec2 }
+import test_tabs { BrowserTab, TestColor, becomes_true, css, open_blank_tab, open_tab, wait }
+import ./viewpoint { Viewpoint }
 
 with test_tabs
 
-fn open_lesson() -> BrowserTab {
+const whole = Viewpoint { window: vec2(792, 534) }
+
+// With reduced motion the view stays on the whole tablet, so a test knows where to look.
+fn open_lesson(is_view_still: Bool = true) -> BrowserTab {
   tab = open_blank_tab()
   tab.add_gpu()
-  tab.resize(640, 400)
+  tab.set_reduced_motion(is_view_still)
+  tab.resize(792, 534)
   tab.set_frame_rate(8)
   tab.visit("/")
   wait(300ms)
   tab
-}
-
-test "a browser without WebGPU is told so" {
-  expect open_tab("/").is_visible("This page needs WebGPU.")
-}
-
-test "fresh clay is brown, and lies on a dark mat" {
-  set_time_limit(8m)
-  tab = open_lesson()
-  tab.press_in(css("canvas"), "0")
-  wait(250ms)
-  (wet, mat) = (tab.color_at(css("canvas"), 320.0, 200.0), tab.color_at(css("canvas"), 4.0, 4.0))
-  expect wet.r > wet.g > wet.b and wet.r > mat.r
-}
-
-// The animals moving, the animals set and the count written, as the panel shows them.
-fn counts(tab: BrowserTab) -> (Int, Int, Int) {
-  numbers = tab.texts(css(".count b")).filter_map(text => text.replace(",", "").to_int())
-  (numbers[0], numbers[1], numbers[2])
 }
 
 // Lets time pass without drawing, which is slow in a test, and then draws a frame.
@@ -39,24 +26,137 @@ fn skip(tab: BrowserTab, time: Duration) {
   wait(125ms)
 }
 
-test "the panel's count adds up, and a fresh tablet starts it over" {
-  set_time_limit(8m)
+fn pixel_of(place: Vec2) -> Vec2 { (place - whole.camera().top_left) * whole.pixels_per_cell() }
+
+fn color(tab: BrowserTab, place: Vec2) -> TestColor {
+  tab.color_at(css("canvas"), pixel_of(place).x, pixel_of(place).y)
+}
+
+// The colors at 40 places along a line on the tablet.
+fn colors(tab: BrowserTab, from: Vec2, to: Vec2) -> List<TestColor> {
+  var found = List<TestColor>()
+  for k in 0..40 { found.push(color(tab, from.mix(to, F32(k) / 40))) }
+  found
+}
+
+fn swipe(tab: BrowserTab, from: Vec2, to: Vec2) {
+  tab.point_at(css("canvas"), pixel_of(from).x, pixel_of(from).y)
+  tab.pointer_down()
+  tab.point_at(css("canvas"), pixel_of(to).x, pixel_of(to).y)
+  tab.pointer_up()
+}
+
+// The animals moving, the animals set and the count written, as the panel shows them.
+fn counts(tab: BrowserTab) -> (Int, Int, Int) {
+  numbers = tab.texts(css(".count b")).filter_map(text => text.replace(",", "").to_int())
+  (numbers[0], numbers[1], numbers[2])
+}
+
+fn is_damp(c: TestColor) -> Bool { 70 < c.r < 150 and c.g < 95 and c.b < 65 }
+fn is_dry(c: TestColor) -> Bool { c.r > 190 and c.g > 150 and 100 < c.b < 180 }
+fn is_shadow(c: TestColor) -> Bool { c.r < 60 }
+fn is_wool(c: TestColor) -> Bool { c.r > 200 and c.g > 185 and 140 < c.b < 200 }
+fn is_feather(c: TestColor) -> Bool { c.r > 215 and c.b > 205 }
+fn is_blue(c: TestColor) -> Bool { Int(c.b) > Int(c.r) + 20 }
+fn is_yellow(c: TestColor) -> Bool { c.r > 150 and c.g > 130 and c.b < 100 }
+fn is_red(c: TestColor) -> Bool { c.r > 175 and c.g < 110 }
+
+test "a browser without WebGPU is told so" {
+  expect open_tab("/").is_visible("This page needs WebGPU.")
+}
+
+test "the reed presses wedges, and all five species come out of them" {
+  set_time_limit(10m)
   tab = open_lesson()
   expect tab.texts(css(".count")) == ["0 moving + 0 set = 0 written of 36,000"]
   expect tab.is_visible("Each number that he presses releases that many animals.")
+  expect colors(tab, vec2(70, 15), vec2(110, 15)).all(is_damp)
+    and is_shadow(color(tab, vec2(255, 143)))
+  expect colors(tab, vec2(30, 32), vec2(60, 32)).any(is_yellow)
 
-  skip(tab, 20s)
+  skip(tab, 30s)
   (moving, set, written) = counts(tab)
-  expect moving > 1000 and moving > set and moving + set == written
+  expect moving > 4000 and set > 0 and moving + set == written
   expect tab.has_text(css(".caption"), "Drag a finger")
+  expect colors(tab, vec2(70, 15), vec2(110, 15)).any(is_shadow)
+  expect colors(tab, vec2(120, 38), vec2(160, 38)).any(is_blue)
+  expect (colors(tab, vec2(30, 8), vec2(130, 8)) + colors(tab, vec2(30, 10), vec2(130, 10))).any(
+    is_feather
+  )
+
+  var pasture = List<TestColor>()
+  for y in 20..90 by 4 {
+    pasture.append(colors(tab, vec2(14, F32(y)), vec2(200, F32(y))))
+  }
+
+  expect pasture.any(is_wool) and pasture.count(is_yellow) > 6 and pasture.any(is_red)
 
   tab.click("Fresh tablet")
   skip(tab, 500ms)
   expect counts(tab) == (0, 0, 0)
 }
 
+test "the rim pales, its imprints keep still, and a wet finger wakes them" {
+  set_time_limit(10m)
+  tab = open_lesson()
+  (from, to) = (vec2(24, 4.6), vec2(110, 3.6))
+  skip(tab, 60s)
+  imprinted = colors(tab, from, to)
+  expect imprinted.count(is_dry) > 8 and imprinted.count(c => c.r < 170) > 4
+
+  skip(tab, 250ms)
+  for k, later in colors(tab, from, to) { expect (Int(later.r) - imprinted[k].r).abs() <= 3 }
+
+  asleep = counts(tab).1
+  swipe(tab, from, to)
+  skip(tab, 500ms)
+  expect counts(tab).1 < asleep - 50
+}
+
+test "a stroke darkens dry clay, and the water in the bowl goes down" {
+  set_time_limit(10m)
+  tab = open_lesson()
+  tab.click("Call the teacher")
+  skip(tab, 115s)
+  expect is_dry(color(tab, vec2(10, 72))) and is_blue(tab.color_at(css("canvas"), 56.0, 450.0))
+  expect tab.texts(css(".water")) == ["100% water"]
+
+  swipe(tab, vec2(10, 10), vec2(10, 134))
+  swipe(tab, vec2(10, 8), vec2(246, 8))
+  swipe(tab, vec2(10, 136), vec2(246, 136))
+  skip(tab, 125ms)
+  expect is_damp(color(tab, vec2(10, 72))) and not is_blue(tab.color_at(css("canvas"), 56.0, 450.0))
+  expect 30 < (tab.texts(css(".water b"))[0].replace("%", "").to_int() else 0) < 60
+}
+
+test "the teacher marks the tablet with a gold star, and once it's dry a fresh one follows" {
+  set_time_limit(10m)
+  tab = open_lesson()
+  (from, to) = (vec2(224, 23), vec2(244, 23))
+  tab.click("Call the teacher")
+  skip(tab, 8s)
+  expect tab.is_visible("The teacher: “I asked for 36,000 head. You are 36,000 short.”")
+  expect colors(tab, from, to).all(is_damp)
+
+  skip(tab, 28s)
+  expect colors(tab, from, to).any(is_blue) and colors(tab, from, to).any(is_yellow)
+
+  tab.set_gpu_drawing(false)
+  wait(150s)
+  expect becomes_true(70s, () => tab.has_text(css(".caption"), "Each number"))
+}
+
+test "the view opens close to the clay, and can be zoomed out to the mat" {
+  set_time_limit(10m)
+  tab = open_lesson(is_view_still: false)
+  expect is_damp(color(tab, vec2(258, 20)))
+  for _ in 0..3 { tab.click("Zoom out") }
+  skip(tab, 125ms)
+  expect is_shadow(color(tab, vec2(258, 20)))
+}
+
 test "a lesson starts again after the browser takes the GPU away" {
-  set_time_limit(8m)
+  set_time_limit(10m)
   tab = open_lesson()
   tab.lose_gpu()
   skip(tab, 12s)

@@ -64,6 +64,8 @@ pub fn Lesson.touch(edit self, place: Vec2?) {
   @fingertip = to
 }
 
+pub fn Lesson.hand_in(edit self) { @master.call() }
+
 pub fn Lesson.tick(edit self) {
   @ticks += 1
   if @fingertip is some(at) { Stroke { from: at, to: at }.wet(edit @tablet) }

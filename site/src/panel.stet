@@ -26,7 +26,7 @@ action take_census(request: census.Request) {
   await sleep(200ms)
 }
 
-pub view Panel(on.restart) {
+pub view Panel(on.hand_in, on.restart) {
   <footer class="panel">
     <p class="water"><b>"{@water_percent}%"</b>" water"</p>
     <p class="caption" role="status">{@caption}</p>
@@ -40,6 +40,7 @@ pub view Panel(on.restart) {
     <div class="tools">
       <Tool label="Zoom out" icon={icons.zoom_out} on.use={controls.zoom_by(0.5)}/>
       <Tool label="Zoom in" icon={icons.zoom_in} on.use={controls.zoom_by(2)}/>
+      <Tool label="Call the teacher" icon={icons.hand} on.use={on.hand_in()}/>
       <Tool label="Fresh tablet" icon={icons.rotate_ccw} on.use={on.restart()}/>
     </div>
     <Tooltips/>

@@ -2,7 +2,7 @@
 import ./rules/clay { full_bowl, ticks_per_second }
 import ./rules/tablet { Tablet, assignment }
 
-// He comes once the tablet has been dry for a moment, or else when the lesson is over.
+// He comes once the tablet has been dry for a moment, when the lesson is over, or when he's called.
 const moment = 3 * ticks_per_second
 const whole_lesson = 300 * ticks_per_second
 
@@ -23,6 +23,8 @@ pub fn Teacher.seconds(self) -> F32 { F32(@reviewed_for) / ticks_per_second }
 pub fn Teacher.is_done(self) -> Bool {
   @seconds() >= sends_for_fresh_clay and @dry_for >= 20 * ticks_per_second
 }
+
+pub fn Teacher.call(edit self) { @waited = max(@waited, whole_lesson) }
 
 pub fn Teacher.tick(edit self, is_all_dry: Bool) {
   @waited += 1
