@@ -11,11 +11,18 @@ pub data Stroke { meaning: Meaning, shape: Wedge }
 
 pub data Entry { species: Species, strokes: List<Stroke>, width: F32 }
 
+spec fn total(strokes: [Stroke]) -> Int { strokes.sum(stroke => stroke.meaning.value) }
+
 pub fn Entry.new(species: Species, number: Size) -> Entry {
-  claim result.strokes.sum(stroke => stroke.meaning.value) == number
+  claim total(result.strokes) == number
 
   var entry = Entry { species, strokes: [], width: sign_width }
-  for shape in sign_for(species) { entry.strokes.push(Stroke { meaning: :stroke, shape }) }
+  for shape in sign_for(species) {
+    invariant total(entry.strokes) == 0
+
+    entry.strokes.push(Stroke { meaning: :stroke, shape })
+  }
+
   entry.add(number / 600, :six_hundred, Wedge(6, 0, 0, 0, 10), 5.5)
   entry.add(number % 600 / 60, :sixty, Wedge(2, -5.5, 2, 6, 3.8), 3.7)
   entry.add(number % 60 / 10, :ten, Wedge(3.2, 0, 0, 0, 4.6), 2.9)
@@ -25,7 +32,11 @@ pub fn Entry.new(species: Species, number: Size) -> Entry {
 
 // Adds a row of numerals, `spacing` apart.
 fn Entry.add(edit self, count: Size, meaning: Meaning, numeral: Wedge, spacing: F32) {
-  for _ in 0..count {
+  claim total(@strokes) == total(old @strokes) + count * meaning.value
+
+  for added in 0..count {
+    invariant total(@strokes) == total(old @strokes) + added * meaning.value
+
     shift = vec2(@width, 0)
     shape = Wedge { ..numeral, head: numeral.head + shift, tail: numeral.tail + shift }
     @strokes.push(Stroke { meaning, shape })

@@ -86,6 +86,7 @@ pub fn Tablet.press(edit self, mark: Mark) -> Bool {
 pub fn Tablet.wet(edit self, cell: Cell, wanted: Moisture) {
   claim @herd.animals.items() == (old @herd).animals.items() and @marks == old @marks
   claim if old @herd.is_accounted_for() { @herd.is_accounted_for() }
+  claim @clay.bowl <= old @clay.bowl
 
   @clay.wet(cell, wanted)
 }
