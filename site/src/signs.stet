@@ -17,11 +17,7 @@ pub fn Entry.new(species: Species, number: Size) -> Entry {
   claim total(result.strokes) == number
 
   var entry = Entry { species, strokes: [], width: sign_width }
-  for shape in sign_for(species) {
-    invariant total(entry.strokes) == 0
-
-    entry.strokes.push(Stroke { meaning: :stroke, shape })
-  }
+  for shape in sign_for(species) { entry.strokes.push(Stroke { meaning: :stroke, shape }) }
 
   entry.add(number / 600, :six_hundred, Wedge(6, 0, 0, 0, 10), 5.5)
   entry.add(number % 600 / 60, :sixty, Wedge(2, -5.5, 2, 6, 3.8), 3.7)
