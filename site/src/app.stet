@@ -60,7 +60,7 @@ task play {
     aim(canvas, current, F32(elapsed) * 0.03)
     scene.draw(canvas, current, controls.seen, figures, F32(ticks_due))
     panel.show(current)
-    if current.master.is_done() and not controls.is_steering { take_fresh_tablet() }
+    if current.teacher.is_done() and not controls.is_steering { take_fresh_tablet() }
   }
 }
 

@@ -2,8 +2,8 @@
 import ./lesson { Lesson }
 
 pub fn caption(lesson: Lesson) -> Text {
-  if lesson.master.has_come() {
-    return "The teacher: “{lesson.master.remark(lesson.tablet)}”"
+  if lesson.teacher.has_come() {
+    return "The teacher: “{lesson.teacher.remark(lesson.tablet)}”"
   }
 
   if lesson.tablet.clay.bowl == 0 {

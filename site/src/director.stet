@@ -9,8 +9,8 @@ pub data Shot { center: Vec2, zoom: F32 }
 pub fn shot(lesson: Lesson, zoom_to_fill: F32) -> Shot {
   // In a tall window the whole tablet would be tiny, so the view stays closer and pans.
   widest = max(zoom_to_fill * 0.8, 1)
-  if lesson.master.has_come() {
-    review(lesson.master.seconds(), widest)
+  if lesson.teacher.has_come() {
+    review(lesson.teacher.seconds(), widest)
   } else {
     writing(lesson, widest)
   }

@@ -34,8 +34,8 @@ pub fn urge(creature: Animal, index: Size, senses: Senses, shape: Slab) -> Urge 
 
   // Newborns burst straight out of their wedge before they look around.
   maturity = F32(creature.pose.growth) / grown_up
-  turn =
-    (facing.cross(wanted).atan2(facing.dot(wanted)) * 0.13).clamp(-sharpest_turn, sharpest_turn)
+  off_course = facing.cross(wanted).atan2(facing.dot(wanted))
+  turn = off_course.clamp(-1, 1) * sharpest_turn
   pace = mix(quirk(index, 1).sqrt() * 2.6, 0.8 + quirk(index, 1) * 0.4, maturity)
   traction = grip(creature, index, senses)
   velocity = facing * (species.speed(creature.species) * pace * traction * (1 + lure * 0.6))
@@ -50,14 +50,12 @@ fn at_most_one(vector: Vec2) -> Vec2 { vector / max(vector.length(), 1) }
 fn call_of_the_finger(senses: Senses) -> (Vec2, F32) {
   on_trail = senses.patch.lure(senses.time)
   fingertip = senses.fingertip else return (senses.patch.course, on_trail)
-  (distance, outward) =
-    ((senses.footing.at - fingertip).length(), (senses.footing.at - fingertip).normalize_or_zero())
-  wheel = outward.perpendicular() - outward * ((distance - 6) / 14).clamp(-0.6, 0.9)
-  nearness = smoothstep(32, 20, distance)
-  (
-    wheel * (nearness * (1 - on_trail * 0.7)) + senses.patch.course * on_trail,
-    max(nearness, on_trail),
-  )
+  offset = senses.footing.at - fingertip
+  outward = offset.normalize_or_zero()
+  wheel = outward.perpendicular() - outward * ((offset.length() - 6) / 14).clamp(-0.6, 0.9)
+  nearness = smoothstep(32, 20, offset.length())
+  course = wheel * (nearness * (1 - on_trail * 0.7)) + senses.patch.course * on_trail
+  (course, max(nearness, on_trail))
 }
 
 // Some notice the dryness much later than others.

@@ -21,8 +21,8 @@ pub type Lesson {
   pub readonly slab: Slab,
   pub readonly tablet: Tablet,
   pub readonly boy: Scribe,
-  pub readonly master: Teacher,
-  pub readonly ticks: Size = 0,
+  pub readonly teacher: Teacher,
+  ticks: Size = 0,
   pub readonly terrain: Terrain,
   pub readonly fingertip: Vec2? = none,
   crowd: Crowd,
@@ -36,7 +36,7 @@ pub fn Lesson.new(seed: u16) -> Lesson {
     slab: shaped,
     tablet: Tablet(shaped.fresh_clay()),
     boy: Scribe(seed, shaped),
-    master: Teacher(),
+    teacher: Teacher(),
     terrain: Terrain(),
     crowd: Crowd(),
     density: Density(),
@@ -64,13 +64,13 @@ pub fn Lesson.touch(edit self, place: Vec2?) {
   @fingertip = to
 }
 
-pub fn Lesson.hand_in(edit self) { @master.call() }
+pub fn Lesson.hand_in(edit self) { @teacher.call() }
 
 pub fn Lesson.tick(edit self) {
   @ticks += 1
   if @fingertip is some(at) { Stroke { from: at, to: at }.wet(edit @tablet) }
-  @master.tick(@tablet.clay.is_all_dry())
-  if not @master.has_come() and @boy.tick(edit @tablet) is some(mark) {
+  @teacher.tick(@tablet.clay.is_all_dry())
+  if not @teacher.has_come() and @boy.tick(edit @tablet) is some(mark) {
     @terrain.dig(Wedge.of(mark))
   }
 

@@ -113,7 +113,7 @@ test "a flock circles a finger that's held still" {
 test "a whole lesson leaves tens of thousands of imprints, spread over the tablet and none off it" {
   set_time_limit(10m)
   var lesson = Lesson(2), most_moving = 0
-  while not lesson.master.has_come() {
+  while not lesson.teacher.has_come() {
     lesson.run_for(1)
     most_moving = max(most_moving, lesson.animals().count(creature => creature.state == :moving))
   }

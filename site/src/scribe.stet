@@ -16,11 +16,12 @@ const roll: [Species; _] = [:sheep, :geese, :fish, :goats, :sheep, :oxen, :geese
 // Where an entry begins, which way it runs, and how large it's written.
 data Spot { start: Vec2, slant: F32, scale: F32 }
 
+// `haste` climbs from 0 to 1 as he panics.
 // The reed left `from` `elapsed` ticks ago, and lands on the first of `pending` after `duration`.
 pub type Scribe {
   rng: Rng,
   shape: Slab,
-  pub readonly haste: F32 = 0,
+  haste: F32 = 0,
   entries: Size = 0,
   line: Size = 0,
   margin: F32 = 26,
@@ -60,7 +61,7 @@ pub fn Scribe.reed(self, ahead: F32) -> Vec3 {
 fn Scribe.begin_entry(edit self, tablet: Tablet) {
   species = roll[@entries % roll.size]
   entry = Entry(species, @next_number(species, tablet.written()))
-  spot = (if @line < slab.line_count { @next_in_line(entry) } else { @find_room(entry, tablet) })
+  spot = if @line < slab.line_count { @next_in_line(entry) } else { @find_room(entry, tablet) }
   if seconds_left(entry, spot, tablet) < 3 or @is_in_thumbprint(entry, spot) { return }
 
   @entries += 1

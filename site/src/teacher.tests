@@ -7,21 +7,21 @@ fn Teacher.wait(edit self, seconds: u16, is_all_dry: Bool) {
 }
 
 test "a last dab of water puts him off, but only until the lesson is over" {
-  var master = Teacher()
-  master.wait(2, true)
-  master.wait(297, false)
-  expect not master.has_come()
+  var teacher = Teacher()
+  teacher.wait(2, true)
+  teacher.wait(297, false)
+  expect not teacher.has_come()
 
-  master.wait(1, false)
-  expect master.has_come()
+  teacher.wait(1, false)
+  expect teacher.has_come()
 
-  master.wait(100, false)
-  expect master.remark(Tablet(Clay.new(_ => 1))).contains("did that one just move?")
-  expect not master.is_done()
+  teacher.wait(100, false)
+  expect teacher.remark(Tablet(Clay.new(_ => 1))).contains("did that one just move?")
+  expect not teacher.is_done()
 }
 
 test "he counts what's missing, notices the water, and comes round" {
-  var master = Teacher(), tablet = Tablet(Clay.new(_ => 1))
+  var teacher = Teacher(), tablet = Tablet(Clay.new(_ => 1))
   expect tablet.press(Mark {
     meaning: :sixty,
     species: :oxen,
@@ -31,16 +31,16 @@ test "he counts what's missing, notices the water, and comes round" {
     width: 1,
   })
 
-  master.wait(10, true)
-  expect master.remark(tablet) == "I asked for 36,000 head. You are 35,940 short."
+  teacher.wait(10, true)
+  expect teacher.remark(tablet) == "I asked for 36,000 head. You are 35,940 short."
 
-  master.wait(7, true)
-  expect master.remark(tablet).contains("as if a goose wrote them")
+  teacher.wait(7, true)
+  expect teacher.remark(tablet).contains("as if a goose wrote them")
   tablet.wet(0, 2)
-  expect master.remark(tablet).contains("a wet finger")
+  expect teacher.remark(tablet).contains("a wet finger")
 
-  master.wait(20, true)
-  expect master.remark(tablet).contains("on my wall") and not master.is_done()
-  master.wait(40, true)
-  expect master.is_done()
+  teacher.wait(20, true)
+  expect teacher.remark(tablet).contains("on my wall") and not teacher.is_done()
+  teacher.wait(40, true)
+  expect teacher.is_done()
 }

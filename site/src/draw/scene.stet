@@ -59,7 +59,7 @@ pub fn draw(
 
 // The teacher turns the tablet this way and that in the light.
 fn sun_on(lesson: Lesson) -> Sun {
-  seconds = lesson.master.seconds()
+  seconds = lesson.teacher.seconds()
   Sun.at(
     sun_bearing
       + (seconds * 0.45).sin() * smoothstep(3, 10, seconds) * smoothstep(36, 26, seconds) * 0.8
@@ -95,7 +95,7 @@ fn draw_clay(
 
 // When the teacher comes, his shadow crosses the tablet and the boy snatches his reed away.
 fn draw_people(edit pass: RenderPass, lesson: Lesson, view: View) {
-  reviewed = lesson.master.seconds()
+  reviewed = lesson.teacher.seconds()
   if reviewed < 2 {
     tip = lesson.boy.reed(if reviewed > 0 { 0 } else { view.ahead }) + vec3(10, 20, 20) * reviewed
     reed.draw(edit pass, tip, view.sun, view.pixel)
