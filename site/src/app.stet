@@ -42,6 +42,7 @@ task play {
   var current = Lesson(@seed)
   @is_handed_in = false
   controls.reset()
+  panel.reset()
   aim(canvas, current, 1)
   var last_frame = await Window.next_frame(), ticks_due = 0.0
   loop {

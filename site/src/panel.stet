@@ -12,6 +12,12 @@ var counted = Census {}
 var water_percent = 100
 var caption = ""
 
+// A census of the last tablet may still be under way, and mustn't be shown for this one.
+pub fn reset() {
+  take_census.stop()
+  @counted = Census {}
+}
+
 pub fn show(lesson: Lesson) {
   @water_percent = (lesson.tablet.clay.bowl * 100).ceil_div(full_bowl)
   @caption = captions.caption(lesson)
