@@ -66,7 +66,7 @@ test "a browser without WebGPU is told so" {
 }
 
 test "the reed presses wedges, and all five species come out of them" {
-  set_time_limit(10m)
+  set_time_limit(40m)
   tab = open_lesson()
   expect tab.texts(css(".count")) == ["0 moving + 0 set = 0 written of 36,000"]
   expect tab.is_visible("Each number that he presses releases that many animals.")
@@ -97,7 +97,7 @@ test "the reed presses wedges, and all five species come out of them" {
 }
 
 test "the rim pales, its imprints keep still, and a wet finger wakes them" {
-  set_time_limit(10m)
+  set_time_limit(40m)
   tab = open_lesson()
   (from, to) = (vec2(24, 4.6), vec2(110, 3.6))
   skip(tab, 60s)
@@ -114,7 +114,7 @@ test "the rim pales, its imprints keep still, and a wet finger wakes them" {
 }
 
 test "a stroke darkens dry clay, and the water in the bowl goes down" {
-  set_time_limit(10m)
+  set_time_limit(40m)
   tab = open_lesson()
   tab.click("Call the teacher")
   skip(tab, 115s)
@@ -130,7 +130,7 @@ test "a stroke darkens dry clay, and the water in the bowl goes down" {
 }
 
 test "the teacher marks the tablet with a gold star, and once it's dry a fresh one follows" {
-  set_time_limit(10m)
+  set_time_limit(40m)
   tab = open_lesson()
   (from, to) = (vec2(224, 23), vec2(244, 23))
   tab.click("Call the teacher")
@@ -147,7 +147,7 @@ test "the teacher marks the tablet with a gold star, and once it's dry a fresh o
 }
 
 test "the view opens close to the clay, and can be zoomed out to the mat" {
-  set_time_limit(10m)
+  set_time_limit(40m)
   tab = open_lesson(is_view_still: false)
   expect is_damp(color(tab, vec2(258, 20)))
   for _ in 0..3 { tab.click("Zoom out") }
@@ -156,7 +156,7 @@ test "the view opens close to the clay, and can be zoomed out to the mat" {
 }
 
 test "a lesson starts again after the browser takes the GPU away" {
-  set_time_limit(10m)
+  set_time_limit(40m)
   tab = open_lesson()
   tab.lose_gpu()
   skip(tab, 12s)

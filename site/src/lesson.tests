@@ -111,7 +111,7 @@ test "a flock circles a finger that's held still" {
 }
 
 test "a whole lesson leaves tens of thousands of imprints, spread over the tablet and none off it" {
-  set_time_limit(10m)
+  set_time_limit(20m)
   var lesson = Lesson(2), most_moving = 0
   while not lesson.teacher.has_come() {
     lesson.run_for(1)

@@ -40,7 +40,7 @@ pub fn crack(shape: Slab, at: Vec2, seconds_dry: F32, pixel: F32) -> F32 {
     + smoothstep(16, 0, slab.inset(at)) * smoothstep(2, 30, seconds_dry) * 0.3
   if opening <= 0 { return 0 }
   jagged = at + vec2(noise(at * 0.22), noise(at * 0.22 + 40)) * 3 + noise(at * 1.1) * 0.55
-  width = opening * 0.34
+  width = opening * 0.4
   smoothstep(width + pixel, width - pixel, from_seam(jagged / 27 + shape.grain) * 27)
     * min(width / pixel, 1)
 }
@@ -48,16 +48,19 @@ pub fn crack(shape: Slab, at: Vec2, seconds_dry: F32, pixel: F32) -> F32 {
 // The plane is split into plates around scattered points. This is about how far a place is from the
 // seam between two of them.
 fn from_seam(at: Vec2) -> F32 {
-  var nearest: F32 = 9, second: F32 = 9
+  var nearest = vec2(9, 0), second = vec2(9, 0)
   for k in 0..9 {
     square = at.map(floor) + vec2(F32(k % 3) - 1, F32(k / 3) - 1)
     seed = (square.x * 2 + square.y * 402).to_int_clamped(-100_000, 100_000)
-    distance = (square + vec2(random(seed), random(seed + 1)) - at).length()
-    second = min(second, max(nearest, distance))
-    nearest = min(nearest, distance)
+    to_point = square + vec2(random(seed), random(seed + 1)) * 0.9 - at
+    if to_point.length_squared() < nearest.length_squared() {
+      (nearest, second) = (to_point, nearest)
+    } else if to_point.length_squared() < second.length_squared() {
+      second = to_point
+    }
   }
 
-  (second - nearest) / 2
+  ((nearest + second) / 2).dot((second - nearest).normalize_or_zero())
 }
 
 // The slab's face falls away to its rim.
