@@ -74,7 +74,13 @@ test "the reed presses wedges, and all five species come out of them" {
     and is_shadow(color(tab, vec2(255, 143)))
   expect colors(tab, vec2(30, 32), vec2(60, 32)).any(is_yellow)
 
-  skip(tab, 30s)
+  // The sheep come first, before there's anything else that's as pale as they are.
+  skip(tab, 4s)
+  expect (colors(tab, vec2(32, 10), vec2(58, 10)) + colors(tab, vec2(32, 17), vec2(58, 17))).any(
+    is_wool
+  )
+
+  skip(tab, 25875ms)
   (moving, set, written) = counts(tab)
   expect moving > 4000 and set > 0 and moving + set == written
   expect tab.has_text(css(".caption"), "Drag a finger")
