@@ -46,6 +46,23 @@ fn swipe(tab: BrowserTab, from: Vec2, to: Vec2) {
   tab.pointer_up()
 }
 
+fn land(tab: BrowserTab, finger: Int, pixel: Vec2) {
+  tab.finger_down(css("canvas"), pixel.x, pixel.y, finger: finger)
+}
+
+fn slide(tab: BrowserTab, finger: Int, pixel: Vec2) {
+  tab.finger_move(css("canvas"), pixel.x, pixel.y, finger: finger)
+}
+
+// Expects that clay has come to cover the mat beside the tablet, and then zooms all the way out.
+fn undo_zoom(tab: BrowserTab) {
+  skip(tab, 500ms)
+  expect not is_shadow(color(tab, vec2(258, 20)))
+  for _ in 0..4 { tab.click("Zoom out") }
+  skip(tab, 125ms)
+  expect is_shadow(color(tab, vec2(258, 20)))
+}
+
 // The animals moving, the animals set and the count written, as the panel shows them.
 fn counts(tab: BrowserTab) -> (Int, Int, Int) {
   numbers = tab.texts(css(".count b")).filter_map(text => text.replace(",", "").to_int())
@@ -133,6 +150,77 @@ test "a stroke darkens dry clay, and the water in the bowl goes down" {
   skip(tab, 125ms)
   expect is_damp(color(tab, vec2(10, 72))) and not is_blue(tab.color_at(css("canvas"), 56.0, 450.0))
   expect 30 < (tab.texts(css(".water b"))[0].replace("%", "").to_int() else 0) < 60
+}
+
+// These share a test because a tablet takes minutes to dry.
+test "a pinch leaves a dry carving alone, and a tap, a drag and the mouse wet it" {
+  set_time_limit(40m)
+  tab = open_lesson()
+  tab.set_gpu_drawing(false)
+  wait(30s)
+  tab.click("Call the teacher")
+  wait(160s)
+  expect becomes_true(40s, () => tab.has_text(css(".caption"), "going on my wall"))
+  skip(tab, 500ms)
+  (spot, carved) = (vec2(122, 80), counts(tab))
+  (first, second) = (pixel_of(spot), pixel_of(spot) + vec2(60, 20))
+  untouched = colors(tab, spot - 6, spot + 6)
+
+  // The fingers land together, or the first has a tenth of a second in which to slide.
+  for is_together in [true, false] {
+    tab.set_gpu_drawing(false)
+    land(tab, 1, first)
+    if not is_together {
+      slide(tab, 1, first - vec2(10, 0))
+      wait(100ms)
+    }
+
+    land(tab, 2, second)
+    slide(tab, 1, first - vec2(60, 20))
+    slide(tab, 2, second + vec2(60, 20))
+    tab.finger_up(finger: 2)
+    wait(500ms)
+    slide(tab, 1, first - vec2(90, 20))
+    tab.finger_up()
+    undo_zoom(tab)
+
+    // One drop anywhere would make him say that it's still wet.
+    expect tab.has_text(css(".caption"), "going on my wall")
+    expect counts(tab) == carved and colors(tab, spot - 6, spot + 6) == untouched
+  }
+
+  // A quick tap wakes imprints.
+  land(tab, 1, pixel_of(vec2(132, 90)))
+  wait(50ms)
+  tab.finger_up()
+  skip(tab, 500ms)
+  expect counts(tab).0 > 0 and colors(tab, vec2(129, 90), vec2(135, 90)).count(is_damp) > 10
+
+  // A second finger that comes late ends the stroke, and zooms.
+  (from, to, beyond) = (vec2(100, 139), vec2(140, 139), vec2(190, 139))
+  unpainted = colors(tab, to + vec2(12, 0), beyond)
+  tab.set_gpu_drawing(false)
+  land(tab, 1, pixel_of(from))
+  for k in 1..=4 {
+    slide(tab, 1, pixel_of(from.mix(to, F32(k) / 4)))
+    wait(250ms)
+  }
+
+  land(tab, 2, pixel_of(to - 10))
+  slide(tab, 1, pixel_of(beyond))
+  tab.finger_up(finger: 2)
+  tab.finger_up()
+  undo_zoom(tab)
+  expect colors(tab, from - vec2(4, 0), to + vec2(4, 0)).count(is_damp) > 36
+  expect colors(tab, to + vec2(12, 0), beyond) == unpainted
+
+  // The mouse's water shows in the next frame.
+  corner = vec2(246, 72)
+  expect not is_damp(color(tab, corner))
+  tab.point_at(css("canvas"), pixel_of(corner).x, pixel_of(corner).y)
+  tab.pointer_down()
+  wait(125ms)
+  expect is_damp(color(tab, corner))
 }
 
 test "the teacher marks the tablet with a gold star, and once it's dry a fresh one follows" {
