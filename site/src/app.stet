@@ -49,7 +49,7 @@ task play {
     now = await Window.next_frame()
     elapsed = min((now - last_frame) / 1000 * ticks_per_second, most_ticks_per_frame)
     last_frame = now
-    for place in controls.take_touches() { current.touch(place) }
+    for place in controls.take_touches(now) { current.touch(place) }
     if @is_handed_in { current.hand_in() }
 
     ticks_due += elapsed

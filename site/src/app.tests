@@ -152,8 +152,7 @@ test "a stroke darkens dry clay, and the water in the bowl goes down" {
   expect 30 < (tab.texts(css(".water b"))[0].replace("%", "").to_int() else 0) < 60
 }
 
-// These share a test because a tablet takes minutes to dry.
-test "a pinch leaves a dry carving alone, and a tap, a drag and the mouse wet it" {
+test "a pinch leaves a dry carving alone, and a quick tap wakes it" {
   set_time_limit(40m)
   tab = open_lesson()
   tab.set_gpu_drawing(false)
@@ -189,16 +188,21 @@ test "a pinch leaves a dry carving alone, and a tap, a drag and the mouse wet it
     expect counts(tab) == carved and colors(tab, spot - 6, spot + 6) == untouched
   }
 
-  // A quick tap wakes imprints.
   land(tab, 1, pixel_of(vec2(132, 90)))
   wait(50ms)
   tab.finger_up()
   skip(tab, 500ms)
   expect counts(tab).0 > 0 and colors(tab, vec2(129, 90), vec2(135, 90)).count(is_damp) > 10
+}
 
-  // A second finger that comes late ends the stroke, and zooms.
-  (from, to, beyond) = (vec2(100, 139), vec2(140, 139), vec2(190, 139))
-  unpainted = colors(tab, to + vec2(12, 0), beyond)
+test "a late second finger ends the stroke and zooms, and the mouse paints at once" {
+  set_time_limit(40m)
+  tab = open_lesson()
+  tab.click("Call the teacher")
+  skip(tab, 115s)
+  (from, to, beyond) = (vec2(60, 6), vec2(100, 6), vec2(150, 6))
+  expect is_dry(color(tab, from)) and is_dry(color(tab, to))
+
   tab.set_gpu_drawing(false)
   land(tab, 1, pixel_of(from))
   for k in 1..=4 {
@@ -206,21 +210,22 @@ test "a pinch leaves a dry carving alone, and a tap, a drag and the mouse wet it
     wait(250ms)
   }
 
-  land(tab, 2, pixel_of(to - 10))
+  land(tab, 2, pixel_of(from - vec2(20, 0)))
   slide(tab, 1, pixel_of(beyond))
   tab.finger_up(finger: 2)
   tab.finger_up()
   undo_zoom(tab)
-  expect colors(tab, from - vec2(4, 0), to + vec2(4, 0)).count(is_damp) > 36
-  expect colors(tab, to + vec2(12, 0), beyond) == unpainted
+  expect not colors(tab, from - vec2(4, 0), to + vec2(4, 0)).any(is_dry)
+  expect colors(tab, to + vec2(7, 0), beyond).count(is_dry) > 36
+  expect is_dry(color(tab, from - vec2(20, 0)))
 
-  // The mouse's water shows in the next frame.
-  corner = vec2(246, 72)
-  expect not is_damp(color(tab, corner))
-  tab.point_at(css("canvas"), pixel_of(corner).x, pixel_of(corner).y)
+  tab.point_at(css("canvas"), pixel_of(vec2(10, 72)).x, pixel_of(vec2(10, 72)).y)
+  expect is_dry(color(tab, vec2(10, 72)))
   tab.pointer_down()
   wait(125ms)
-  expect is_damp(color(tab, corner))
+
+  // The dark clay shows between the ripples.
+  expect colors(tab, vec2(10, 67), vec2(10, 77)).count(is_damp) > 15
 }
 
 test "the teacher marks the tablet with a gold star, and once it's dry a fresh one follows" {

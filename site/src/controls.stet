@@ -47,7 +47,7 @@ pub fn move(event: PointerEvent) {
 
 pub fn lift(event: PointerEvent) { @hand.lift(event) }
 
-pub fn take_touches() -> List<Vec2?> { @hand.take_touches() }
+pub fn take_touches(now: F64) -> List<Vec2?> { @hand.take_touches(now) }
 
 pub fn turn_wheel(event: PointerEvent) { steer(gestures.wheel(event, always_zooms: true)) }
 

@@ -2,11 +2,18 @@
 import shading { Vec2 }
 import extra/gestures { Motion, Pointers }
 
+// A second finger that lands within this long of the first makes the whole touch a pinch.
+const pinch_ms = 250.0
+
+// Water can't be taken back, so a finger's first places are held while it may yet be a pinch.
+type Held { landed_at: F64, places: List<Vec2> = [] }
+
 // `touches` has every place that has been painted since the last frame, with none for each time
 // that the finger was lifted.
 pub type Hand {
   pointers: Pointers,
   pub readonly is_painting: Bool = false,
+  held: Held? = none,
   touches: List<Vec2?> = [],
 }
 
@@ -15,26 +22,57 @@ pub fn Hand.new() -> Hand { Hand { pointers: Pointers() } }
 // One finger or the main button paints. Two fingers or another button move the view. `place` is
 // the clay that's under the pointer.
 pub fn Hand.press(edit self, event: PointerEvent, place: Vec2) {
+  @release_if_due(event.time_stamp)
+  if event.touch { @held = none }
+  @end_stroke()
+
   @pointers.press(event)
-  @is_painting = @pointers.count() == 1 and event.button == 0
-  @touches.push(if @is_painting { place } else { none })
+  if @pointers.count() > 1 or event.button != 0 { return }
+  @is_painting = true
+  if event.touch { @held = Held { landed_at: event.time_stamp } }
+  @paint(place)
 }
 
 // Returns how the view should move, if it should.
 pub fn Hand.move(edit self, event: PointerEvent, place: Vec2) -> Motion? {
   motion = @pointers.move(event)
   if not @is_painting { return motion }
-  @touches.push(place)
+  @paint(place)
   none
 }
 
 pub fn Hand.lift(edit self, event: PointerEvent) {
   @pointers.cancel(event)
+  @end_stroke()
+}
+
+// `now` is a frame's time, which is on the same clock as the events' stamps.
+pub fn Hand.take_touches(edit self, now: F64) -> List<Vec2?> {
+  @release_if_due(now)
+  replace(edit @touches, [])
+}
+
+// What was meant for one tablet mustn't land on the next.
+pub fn Hand.forget_touches(edit self) {
+  @touches.clear()
+  if edit @held is some(held) { held.places.clear() }
+}
+
+fn Hand.paint(edit self, place: Vec2) {
+  if edit @held is some(held) { held.places.push(place) } else { @touches.push(place) }
+}
+
+fn Hand.end_stroke(edit self) {
+  @release()
   @is_painting = false
   @touches.push(none)
 }
 
-pub fn Hand.take_touches(edit self) -> List<Vec2?> { replace(edit @touches, []) }
+fn Hand.release_if_due(edit self, now: F64) {
+  if @held is some(held) and now - held.landed_at > pinch_ms { @release() }
+}
 
-// What was meant for one tablet mustn't land on the next.
-pub fn Hand.forget_touches(edit self) { @touches.clear() }
+fn Hand.release(edit self) {
+  held = @held.take() else return
+  for place in held.places { @touches.push(place) }
+}

@@ -54,7 +54,7 @@ fn Screen.lift(edit self, id: Int, is_finger: Bool = true) {
 }
 
 fn Screen.frame(edit self) {
-  for touch in @hand.take_touches() {
+  for touch in @hand.take_touches(@now) {
     if touch is some(place) {
       if not @is_touched { @strokes.push([]) }
       @strokes[@strokes.size - 1].push(place)
