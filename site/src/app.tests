@@ -1,4 +1,5 @@
-import shading { Vec2 }
+import math { tau }
+import shading { Vec2, direction }
 import test_tabs { BrowserTab, TestColor, becomes_true, css, open_blank_tab, open_tab, wait }
 import ./viewpoint { Viewpoint }
 
@@ -36,6 +37,17 @@ fn color(tab: BrowserTab, place: Vec2) -> TestColor {
 fn colors(tab: BrowserTab, from: Vec2, to: Vec2) -> List<TestColor> {
   var found = List<TestColor>()
   for k in 0..40 { found.push(color(tab, from.mix(to, F32(k) / 40))) }
+  found
+}
+
+// The colors at 60 pixels around a circle.
+fn ring(tab: BrowserTab, center: Vec2, radius: F32) -> List<TestColor> {
+  var found = List<TestColor>()
+  for k in 0..60 {
+    pixel = center + direction(F32(k) * (tau / 60)) * radius
+    found.push(tab.color_at(css("canvas"), pixel.x, pixel.y))
+  }
+
   found
 }
 
@@ -226,6 +238,34 @@ test "a late second finger ends the stroke and zooms, and the mouse paints at on
 
   // The dark clay shows between the ripples.
   expect colors(tab, vec2(10, 67), vec2(10, 77)).count(is_damp) > 15
+}
+
+test "seen close up, a dab on clay that has been dry for a minute is round" {
+  set_time_limit(40m)
+  tab = open_lesson()
+  spot = vec2(68, 126)
+  tab.click("Call the teacher")
+  skip(tab, 115s)
+  expect is_dry(color(tab, spot))
+
+  // An arrow key moves the view by a tenth of the window.
+  var seen = copy whole
+  tab.set_gpu_drawing(false)
+  for _ in 0..2 { tab.click("Zoom in") }
+  for _ in 0..10 { tab.press_in(css("canvas"), "left") }
+  for _ in 0..10 { tab.press_in(css("canvas"), "down") }
+  seen.approach(seen.center, 4, 1)
+  seen.drag(Vec2.zero(), seen.window * vec2(1, -1), 1)
+  skip(tab, 60s)
+
+  cell = seen.pixels_per_cell()
+  center = (spot - seen.camera().top_left) * cell
+  around = ring(tab, center, 5.75 * cell)
+  land(tab, 1, center)
+  tab.finger_up()
+  wait(250ms)
+  expect ring(tab, center, 5.2 * cell).all(c => c.g < 110)
+  for k, later in ring(tab, center, 5.75 * cell) { expect later.g > around[k].g - 20 }
 }
 
 test "the teacher marks the tablet with a gold star, and once it's dry a fresh one follows" {
