@@ -12,12 +12,14 @@ const trail_seconds = 90.0
 
 // `bank` points away from the boy's wedges, so that the herds part around his writing. `course`
 // leads onto the finger's trail and along it. The finger passed `aside` cells away, at
-// `touched_at`.
+// `touched_at`. `from_furrow` is the nearest that it has ever passed, which doesn't jump where one
+// trail gives way to another.
 pub data Patch {
   bank: Vec2 = Vec2.zero(),
   course: Vec2 = Vec2.zero(),
   aside: F32 = trail_reach,
   touched_at: F32 = 0,
+  from_furrow: F32 = trail_reach,
 }
 
 pub type Terrain { patches: gpu.Buffer<Patch> } where patches.size == cell_count
@@ -50,6 +52,7 @@ pub fn Terrain.lay_trail(edit self, stroke: Stroke, time: F32) {
     at = slab.middle_of(cell)
     inward = stroke.nearest(at) - at
     aside = inward.length()
+    patch.from_furrow = min(patch.from_furrow, aside)
     if aside < patch.aside or (aside < finger.radius and time - patch.touched_at > 4) {
       sideways = inward - onward * inward.dot(onward)
       patch.course = (onward + sideways * (aside * 0.05)).normalize_or_zero()

@@ -28,7 +28,7 @@ fn whorl(print: Vec2, at: Vec2) -> F32 {
 // How far into a finger's furrow a place is, from 0 to 1. The ridges of the skin comb it.
 pub fn furrow(underfoot: Terrain, at: Vec2) -> F32 {
   var aside: F32 = 0
-  for (cell, weight) in ground.corners(at) { aside += underfoot.at(cell).aside * weight }
+  for (cell, weight) in ground.corners(at) { aside += underfoot.at(cell).from_furrow * weight }
   smoothstep(finger.radius - 0.6, finger.radius * 0.4, aside) * (0.94 + (aside * 5).cos() * 0.06)
 }
 

@@ -11,6 +11,7 @@ import ../viewpoint { Viewpoint, panel_height }
 import ./atlas { Atlas }
 import ./bowl { Bowl }
 import ./creatures { View }
+import ./dampness { Dampness }
 import ./light { Sun }
 import ./reed
 import ./relief
@@ -31,10 +32,11 @@ pub fn draw(
   var frame = Frame.new(canvas)
   (width, height, camera) = (frame.width, frame.height, seen.camera())
   view = View { figures, sun: sun_on(lesson), pixel: camera.size.y / F32(height), ahead }
+  damp = Dampness(lesson.tablet.ground)
 
   carved = frame.render_to_texture(width, height, transparent, (edit pass) => {
     pass.camera = camera
-    carve(edit pass, lesson, view.pixel)
+    carve(edit pass, lesson, damp, view.pixel)
   })
 
   // Imprints get a layer of their own, so that a heap of them is no darker than one.
@@ -45,7 +47,7 @@ pub fn draw(
 
   lit = frame.render_to_texture(width, height, transparent, (edit pass) => {
     pass.camera = camera
-    draw_clay(edit pass, lesson, carved, imprints, view)
+    draw_clay(edit pass, damp, carved, imprints, view)
     creatures.draw(edit pass, lesson.tablet.herd, :moving, view)
     draw_people(edit pass, lesson, view)
     shade_panel(edit pass, seen.window)
@@ -66,10 +68,10 @@ fn sun_on(lesson: Lesson) -> Sun {
   )
 }
 
-fn carve(edit pass: RenderPass, lesson: Lesson, pixel_size: F32) {
+fn carve(edit pass: RenderPass, lesson: Lesson, damp: Dampness, pixel_size: F32) {
   pass.fill_with_alpha(:replace, pixel => {
     at = pixel.position_2d()
-    seconds_dry = -ground.seconds_left(lesson.tablet.ground, at)
+    seconds_dry = -ground.seconds_left(lesson.tablet.ground, at) * (1 - damp.share(at))
     crack = relief.crack(lesson.slab, at, seconds_dry, pixel_size)
     furrow = relief.furrow(lesson.terrain, at)
     rgba(relief.height(lesson.slab, at, pixel_size) - furrow * 0.4 - crack * 0.15, 0, crack, furrow)
@@ -80,7 +82,7 @@ fn carve(edit pass: RenderPass, lesson: Lesson, pixel_size: F32) {
 
 fn draw_clay(
   edit pass: RenderPass,
-  lesson: Lesson,
+  damp: Dampness,
   carved: Texture,
   imprints: Texture,
   view: View,
@@ -88,7 +90,7 @@ fn draw_clay(
   face = Surface { picture: carved, camera: pass.camera, pixel: view.pixel }
   pass.fill(pixel => {
     at = pixel.position_2d()
-    bare = face.color(at, ground.seconds_left(lesson.tablet.ground, at), view.sun)
+    bare = face.color(at, damp.in_pixel(at, view.pixel), view.sun)
     bare * imprints.load(pixel.column(), pixel.row()).rgb()
   })
 }

@@ -4,6 +4,7 @@ import shading {
   Camera2d, Rgb, Vec2, floor, fract, modulo, noise, rgb, saturate, smoothstep, srgb, vec2, white,
 }
 import ../slab
+import ./dampness { Wetness }
 import ./light { Sun }
 import ./relief
 
@@ -18,11 +19,10 @@ const straw = srgb(0x4c3d27)
 // wedge that's pressed into it, blue is a crack, and alpha is a finger's furrow.
 pub data Surface { picture: Texture, camera: Camera2d, pixel: F32 }
 
-// The color steps sharply where the clay turns dry, since that's where the animals stop.
-pub fn clay_color(seconds_left: F32) -> Rgb {
-  damp = sodden.mix(tacky, (max(seconds_left, 0) / -22).exp() * 0.85 + 0.15)
-  dry = just_dry.mix(baked, smoothstep(0, -16, seconds_left))
-  dry.mix(damp, smoothstep(-0.6, 0.6, seconds_left))
+pub fn clay_color(wetness: Wetness) -> Rgb {
+  damp = sodden.mix(tacky, (max(wetness.seconds_left, 0) / -22).exp() * 0.85 + 0.15)
+  dry = just_dry.mix(baked, smoothstep(0, 16, wetness.seconds_dry))
+  dry.mix(damp, wetness.damp_share)
 }
 
 fn Surface.uv(self, at: Vec2) -> Vec2 { (at - @camera.top_left) / @camera.size }
@@ -53,7 +53,7 @@ fn Surface.exposure(self, at: Vec2, sun: Sun) -> F32 {
   smoothstep(sun.rise * 1.25, sun.rise * 0.75, blocked)
 }
 
-pub fn Surface.color(self, at: Vec2, seconds_left: F32, sun: Sun) -> Rgb {
+pub fn Surface.color(self, at: Vec2, wetness: Wetness, sun: Sun) -> Rgb {
   coverage = smoothstep(-@pixel, @pixel, slab.inset(at))
   if coverage == 0 { return mat(at, sun) }
 
@@ -61,8 +61,8 @@ pub fn Surface.color(self, at: Vec2, seconds_left: F32, sun: Sun) -> Rgb {
   (slope, exposure) = (@slope(at), @exposure(at, sun))
   mottle = rgb(0.9, 0.9, 0.92).mix(rgb(1.08, 1.02, 0.96), noise(at * vec2(0.035, 0.07)))
   hollow = white.mix(smear, texel.a) * (1 - saturate(texel.g * 0.3)) * (1 - texel.b * 0.8)
-  lit = clay_color(seconds_left) * mottle * sun.light(slope, exposure) * hollow
-    + sun.glint(slope) * (exposure * smoothstep(0, 20, seconds_left))
+  lit = clay_color(wetness) * mottle * sun.light(slope, exposure) * hollow
+    + sun.glint(slope) * (exposure * smoothstep(0, 20, wetness.seconds_left))
   (straw * 0.05).mix(lit, coverage)
 }
 

@@ -1,38 +1,48 @@
 import gpu
 import shading { direction, random }
 import ../finger { Stroke }
-import ../ground
 import ../rules/clay { Clay, Moisture, driest, ticks_per_second }
 import ../rules/tablet { Tablet }
+import ./dampness { Dampness }
 
 type Baking = Int where 1 <= it <= 120
 type Age = Int where 0 <= it <= 34
 
 // The clay's color, before it's lit.
-type Picture { moisture: gpu.Buffer<Moisture> }
+type Picture { damp: Dampness }
 
-fn Picture.new(of: Clay) -> Picture { Picture { moisture: gpu.Buffer.of(of.moisture) } }
+fn Picture.new(of: Clay) -> Picture { Picture { damp: Dampness(gpu.Buffer.of(of.moisture)) } }
 
-fn Picture.green(self, at: Vec2) -> F32 { clay_color(ground.seconds_left(@moisture, at)).g }
+fn Picture.green(self, at: Vec2) -> F32 { clay_color(@damp.in_pixel(at, 0)).g }
 
-fn Picture.is_dark(self, at: Vec2) -> Bool { @green(at) < (tacky.g + just_dry.g) / 2 }
+fn Picture.is_dark(self, at: Vec2) -> Bool { @damp.in_pixel(at, 0).damp_share > 0.5 }
+
+// Whether the dark patch ends here, give or take a quarter of a cell.
+fn Picture.has_edge(self, at: Vec2, outward: Vec2) -> Bool {
+  @is_dark(at - outward * 0.25) and not @is_dark(at + outward * 0.25)
+}
+
+fn after(age: Age, wetted: Clay) -> Clay {
+  Clay.new(cell => i32(max(wetted.moisture[cell] - age * ticks_per_second, driest)))
+}
+
+// How far from a stroke's middle the clay is still damp.
+fn reach_after(age: Age) -> F32 { finger.radius * (1 - F32(age) / 36).pow(0.25) }
 
 // Goes around a stroke that was made `age` seconds ago, on clay that had been dry for `baking`.
 fn expect_smooth(from: Vec2, way: Vec2, length: F32, baking: Baking, age: Age) {
   stroke = Stroke { from, to: from + way * length }
   var tablet = Tablet(Clay.new(_ => i32(-baking * ticks_per_second)))
   stroke.wet(edit tablet)
-  picture =
-    Picture(Clay.new(cell => i32(max(tablet.clay.moisture[cell] - age * ticks_per_second, driest))))
+  picture = Picture(after(age, tablet.clay))
 
-  reach = finger.radius * (1 - F32(age) / 36).pow(0.25)
+  reach = reach_after(age)
   var palest: F32 = 0, darkest: F32 = 1
   for k in 0..200 {
     afar = stroke.from.mix(stroke.to, 0.5) + direction(F32(k) * 0.0315) * (length / 2 + 6)
     middle = stroke.nearest(afar)
     outward = (afar - middle).normalize_or_zero()
-    expect picture.is_dark(middle + outward * (reach - 0.2))
-    expect not picture.is_dark(middle + outward * (reach + 0.15))
+    expect picture.has_edge(middle + outward * reach, outward)
 
     beside = picture.green(middle + outward * (reach + 0.4))
     (palest, darkest) = (max(palest, beside), min(darkest, beside))
@@ -53,6 +63,26 @@ test "a dab is round, wherever it is and however long the clay has baked" (
 
 test "a stroke has smooth sides, at any slant" (slant: u8, baking: Baking, age: Age) {
   expect_smooth(vec2(120.3, 70.6), direction(F32(slant) * 0.025), 40, baking, age)
+}
+
+test "a dab that overlaps an older one leaves both round" {
+  age: Age = each(2, 10, 20, 30)
+  first = vec2(50.3, 50.6)
+  second = first + direction(F32(each(0..6))) * 5
+  var tablet = Tablet(Clay.new(_ => driest))
+  Stroke { from: first, to: first }.wet(edit tablet)
+  tablet = Tablet(after(age, tablet.clay))
+  Stroke { from: second, to: second }.wet(edit tablet)
+  picture = Picture(tablet.clay)
+
+  // The corners where they meet are filled in, over about two cells.
+  dabs = [(first, reach_after(age)), (second, reach_after(0))]
+  for k in 0..200 {
+    ((center, reach), (other, other_reach)) = (dabs[k % 2], dabs[1 - k % 2])
+    outward = direction(F32(k) * 0.0315)
+    at = center + outward * reach
+    if (at - other).length() > other_reach + 2 { expect picture.has_edge(at, outward) }
+  }
 }
 
 test "whatever the clay holds, dark is within a cell of damp, and pale of dry" (
