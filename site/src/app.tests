@@ -1,6 +1,8 @@
 import math { tau }
 import shading { Vec2, direction }
-import test_tabs { BrowserTab, TestColor, becomes_true, css, open_blank_tab, open_tab, wait }
+import test_tabs {
+  BoundingBox, BrowserTab, TestColor, becomes_true, css, open_blank_tab, open_tab, wait,
+}
 import ./viewpoint { Viewpoint }
 
 with test_tabs
@@ -73,6 +75,20 @@ fn undo_zoom(tab: BrowserTab) {
   for _ in 0..4 { tab.click("Zoom out") }
   skip(tab, 125ms)
   expect is_shadow(color(tab, vec2(258, 20)))
+}
+
+fn is_covered(tab: BrowserTab, tablet: BoundingBox) -> Bool {
+  tab.bounding_boxes(css(".panel p, .panel button")).any(box => box.overlaps(tablet))
+}
+
+// Finds a dry tablet in the picture, by its sunlit top and left rims.
+fn tablet_in_picture(tab: BrowserTab) -> BoundingBox {
+  middle = tab.bounding_box(css("canvas")).width / 2
+  var x = 0.0, y = 0.0
+  while tab.color_at(css("canvas"), middle, y).r < 150 { y += 1 }
+  while tab.color_at(css("canvas"), x, y + 100).r < 150 { x += 1 }
+  width = (middle - x) * 2
+  BoundingBox { x, y, width, height: width * 144 / 253 }
 }
 
 // The animals moving, the animals set and the count written, as the panel shows them.
@@ -292,6 +308,21 @@ test "the view opens close to the clay, and can be zoomed out to the mat" {
   for _ in 0..3 { tab.click("Zoom out") }
   skip(tab, 125ms)
   expect is_shadow(color(tab, vec2(258, 20)))
+}
+
+test "zoomed out, the finished tablet is clear of the last remark, the count and the buttons" {
+  set_time_limit(40m)
+  tab = open_lesson()
+  tab.set_gpu_drawing(false)
+  tab.click("Call the teacher")
+  tab.click("Zoom out")
+  wait(190s)
+  expect becomes_true(40s, () => tab.has_text(css(".caption"), "going on my wall"))
+  for (width, height) in [(792, 534), (780, 390), (390, 780), (1280, 760)] {
+    tab.resize(width, height)
+    skip(tab, 125ms)
+    expect not is_covered(tab, tablet_in_picture(tab))
+  }
 }
 
 test "a lesson starts again after the browser takes the GPU away" {
