@@ -325,6 +325,31 @@ test "zoomed out, the finished tablet is clear of the last remark, the count and
   }
 }
 
+test "in a window of any shape, the view leaves room for all of the panel, whatever it says" {
+  set_time_limit(40m)
+  tab = open_lesson()
+  tab.set_gpu_drawing(false)
+
+  // After 13 seconds, the hint and the count are both longer.
+  for pause in [0s, 13s] {
+    wait(pause)
+    for width in [280, 320, 480, 481, 640, 860, 861, 1000, 2400] {
+      for height in [240, 390, 600, 1200] {
+        tab.resize(width, height)
+        seen = Viewpoint { window: vec2(F32(width), F32(height)) }
+        corner = seen.camera().top_left * -seen.pixels_per_cell()
+        size = vec2(256, 144) * seen.pixels_per_cell()
+        expect not is_covered(tab, BoundingBox {
+          x: corner.x,
+          y: corner.y,
+          width: size.x,
+          height: size.y,
+        })
+      }
+    }
+  }
+}
+
 test "a lesson starts again after the browser takes the GPU away" {
   set_time_limit(40m)
   tab = open_lesson()
