@@ -5,12 +5,12 @@ main { color: #d9c3a0; font: 16px/1.35 "Iowan Old Style", "Palatino Linotype", P
 canvas { position: fixed; inset: 0; width: 100%; height: 100%; touch-action: none; cursor: pointer; }
 .notice { position: fixed; inset: 45% 1rem auto; text-align: center; }
 
-/* It's as high as panel_height in src/viewpoint.stet, and the canvas draws the bowl at its left. */
+/* The view fits the tablet above this box, so keep its parts inside. The canvas draws the bowl at its left. */
 .panel {
   position: fixed;
   inset: auto 0 0;
   box-sizing: border-box;
-  height: 84px;
+  min-height: 84px;
   padding: 10px 16px;
   display: grid;
   grid-template: "water caption tools" auto "water count tools" auto / 190px 1fr 190px;
@@ -33,20 +33,21 @@ canvas { position: fixed; inset: 0; width: 100%; height: 100%; touch-action: non
 
 @media (max-width: 860px) {
   .panel {
-    padding: 4px 8px 4px 112px;
-    grid-template: "water tools" auto "count count" auto / 1fr auto;
+    padding: 10px 8px 4px 112px;
+    grid-template: "caption caption" auto "water tools" auto "count count" auto / 1fr auto;
     font-size: 14px;
     text-align: left;
   }
 
   .water { padding: 0; }
+}
 
-  .caption {
-    position: absolute;
-    inset: auto 12px calc(100% + 20px);
-    padding: 6px 10px;
-    border-radius: 8px;
-    background: #140d06b0;
-    text-align: center;
-  }
+/* Text that may wrap has its room kept, so that the tablet doesn't jump when the words change. */
+@media (max-width: 740px) {
+  .caption { min-height: 2lh; align-content: end; }
+}
+
+@media (max-width: 500px) {
+  .caption { min-height: 3lh; }
+  .count { min-height: 2lh; }
 }

@@ -68,7 +68,7 @@ task play {
 // Fits the view to the canvas, and moves it a `share` of the way to where the director wants it.
 fn aim(canvas: HTMLCanvasElement, current: Lesson, share: F32) {
   graphics.resize_to_display(canvas)
-  controls.resize(vec2(F32(canvas.client_width), F32(canvas.client_height)))
+  controls.resize(vec2(F32(canvas.client_width), F32(canvas.client_height)), panel.height())
   if window.match_media("(prefers-reduced-motion: reduce)").matches { return }
   controls.drift(director.shot(current, controls.seen.zoom_to_fill()), share)
 }

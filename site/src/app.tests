@@ -7,8 +7,6 @@ import ./viewpoint { Viewpoint }
 
 with test_tabs
 
-const whole = Viewpoint { window: vec2(792, 534) }
-
 // With reduced motion the view stays on the whole tablet, so a test knows where to look.
 fn open_lesson(is_view_still: Bool = true) -> BrowserTab {
   tab = open_blank_tab()
@@ -29,10 +27,25 @@ fn skip(tab: BrowserTab, time: Duration) {
   wait(125ms)
 }
 
-fn pixel_of(place: Vec2) -> Vec2 { (place - whole.camera().top_left) * whole.pixels_per_cell() }
+// The view when it's all the way out.
+fn whole(tab: BrowserTab) -> Viewpoint {
+  box = tab.bounding_box(css(".panel"))
+  Viewpoint { window: vec2(F32(box.width), F32(box.y + box.height)), panel_height: F32(box.height) }
+}
+
+fn pixel_of(tab: BrowserTab, place: Vec2) -> Vec2 {
+  seen = whole(tab)
+  (place - seen.camera().top_left) * seen.pixels_per_cell()
+}
+
+fn point_at(tab: BrowserTab, place: Vec2) {
+  pixel = pixel_of(tab, place)
+  tab.point_at(css("canvas"), pixel.x, pixel.y)
+}
 
 fn color(tab: BrowserTab, place: Vec2) -> TestColor {
-  tab.color_at(css("canvas"), pixel_of(place).x, pixel_of(place).y)
+  pixel = pixel_of(tab, place)
+  tab.color_at(css("canvas"), pixel.x, pixel.y)
 }
 
 // The colors at 40 places along a line on the tablet.
@@ -54,9 +67,9 @@ fn ring(tab: BrowserTab, center: Vec2, radius: F32) -> List<TestColor> {
 }
 
 fn swipe(tab: BrowserTab, from: Vec2, to: Vec2) {
-  tab.point_at(css("canvas"), pixel_of(from).x, pixel_of(from).y)
+  point_at(tab, from)
   tab.pointer_down()
-  tab.point_at(css("canvas"), pixel_of(to).x, pixel_of(to).y)
+  point_at(tab, to)
   tab.pointer_up()
 }
 
@@ -190,7 +203,7 @@ test "a pinch leaves a dry carving alone, and a quick tap wakes it" {
   expect becomes_true(40s, () => tab.has_text(css(".caption"), "going on my wall"))
   skip(tab, 500ms)
   (spot, carved) = (vec2(122, 80), counts(tab))
-  (first, second) = (pixel_of(spot), pixel_of(spot) + vec2(60, 20))
+  (first, second) = (pixel_of(tab, spot), pixel_of(tab, spot) + vec2(60, 20))
   untouched = colors(tab, spot - 6, spot + 6)
 
   // The fingers land together, or the first has a tenth of a second in which to slide.
@@ -216,7 +229,7 @@ test "a pinch leaves a dry carving alone, and a quick tap wakes it" {
     expect counts(tab) == carved and colors(tab, spot - 6, spot + 6) == untouched
   }
 
-  land(tab, 1, pixel_of(vec2(132, 90)))
+  land(tab, 1, pixel_of(tab, vec2(132, 90)))
   wait(50ms)
   tab.finger_up()
   skip(tab, 500ms)
@@ -232,14 +245,14 @@ test "a late second finger ends the stroke and zooms, and the mouse paints at on
   expect is_dry(color(tab, from)) and is_dry(color(tab, to))
 
   tab.set_gpu_drawing(false)
-  land(tab, 1, pixel_of(from))
+  land(tab, 1, pixel_of(tab, from))
   for k in 1..=4 {
-    slide(tab, 1, pixel_of(from.mix(to, F32(k) / 4)))
+    slide(tab, 1, pixel_of(tab, from.mix(to, F32(k) / 4)))
     wait(250ms)
   }
 
-  land(tab, 2, pixel_of(from - vec2(20, 0)))
-  slide(tab, 1, pixel_of(beyond))
+  land(tab, 2, pixel_of(tab, from - vec2(20, 0)))
+  slide(tab, 1, pixel_of(tab, beyond))
   tab.finger_up(finger: 2)
   tab.finger_up()
   undo_zoom(tab)
@@ -247,7 +260,7 @@ test "a late second finger ends the stroke and zooms, and the mouse paints at on
   expect colors(tab, to + vec2(7, 0), beyond).count(is_dry) > 36
   expect is_dry(color(tab, from - vec2(20, 0)))
 
-  tab.point_at(css("canvas"), pixel_of(vec2(10, 72)).x, pixel_of(vec2(10, 72)).y)
+  point_at(tab, vec2(10, 72))
   expect is_dry(color(tab, vec2(10, 72)))
   tab.pointer_down()
   wait(125ms)
@@ -265,7 +278,7 @@ test "seen close up, a dab on clay that has been dry for a minute is round" {
   expect is_dry(color(tab, spot))
 
   // An arrow key moves the view by a tenth of the window.
-  var seen = copy whole
+  var seen = whole(tab)
   tab.set_gpu_drawing(false)
   for _ in 0..2 { tab.click("Zoom in") }
   for _ in 0..10 { tab.press_in(css("canvas"), "left") }
@@ -333,18 +346,13 @@ test "in a window of any shape, the view leaves room for all of the panel, whate
   // After 13 seconds, the hint and the count are both longer.
   for pause in [0s, 13s] {
     wait(pause)
-    for width in [280, 320, 480, 481, 640, 860, 861, 1000, 2400] {
+    for width in [280, 320, 480, 481, 501, 640, 741, 860, 861, 1000, 2400] {
       for height in [240, 390, 600, 1200] {
         tab.resize(width, height)
-        seen = Viewpoint { window: vec2(F32(width), F32(height)) }
-        corner = seen.camera().top_left * -seen.pixels_per_cell()
-        size = vec2(256, 144) * seen.pixels_per_cell()
-        expect not is_covered(tab, BoundingBox {
-          x: corner.x,
-          y: corner.y,
-          width: size.x,
-          height: size.y,
-        })
+        corner = pixel_of(tab, Vec2.zero())
+        size = pixel_of(tab, vec2(256, 144)) - corner
+        tablet = BoundingBox { x: corner.x, y: corner.y, width: size.x, height: size.y }
+        expect not is_covered(tab, tablet)
       }
     }
   }

@@ -5,7 +5,7 @@ import ./director { Shot }
 import ./hand { Hand }
 import ./viewpoint { Viewpoint }
 
-pub var seen = Viewpoint { window: vec2(1, 1) }
+pub var seen = Viewpoint { window: vec2(1, 1), panel_height: 0 }
 
 // Once the person has moved the view, the director leaves it alone.
 pub var is_steering = false
@@ -14,12 +14,15 @@ var hand = Hand()
 fn pixel_at(x: F64, y: F64) -> Vec2 { vec2(F32(x), F32(y)) }
 
 pub fn reset() {
-  @seen = Viewpoint { window: @seen.window }
+  @seen = Viewpoint { window: @seen.window, panel_height: @seen.panel_height }
   @is_steering = false
   @hand.forget_touches()
 }
 
-pub fn resize(window: Vec2) { @seen.window = window.max(vec2(1, 1)) }
+pub fn resize(window: Vec2, panel_height: F32) {
+  @seen.window = window.max(vec2(1, 1))
+  @seen.panel_height = panel_height
+}
 
 // Goes a `share` of the way to the director's shot, but never slides the clay under a finger.
 pub fn drift(shot: Shot, share: F32) {

@@ -1,5 +1,6 @@
 // The count, the caption and the buttons along the bottom of the window.
 import icons { Icon }
+import page
 import widgets/tooltips { Tooltips }
 import ./captions
 import ./census { Census }
@@ -23,6 +24,9 @@ pub fn show(lesson: Lesson) {
   @caption = captions.caption(lesson)
   if not take_census.running { take_census(census.Request(lesson.tablet)) }
 }
+
+// It depends on how the text wraps, so it's measured. A panel that isn't drawn yet takes no room.
+pub fn height() -> F32 { F32(page.rect(".panel")?.height else 0) }
 
 // Frames go on while the GPU answers, and the pause keeps the digits readable.
 action take_census(request: census.Request) {

@@ -2,18 +2,16 @@
 import shading { Camera2d, Vec2, mix, vec2 }
 import ./slab
 
-// This many pixels along the bottom of the window are left for the bowl and the count.
-pub const panel_height = 84.0
-
 const most_zoom = 10.0
 
 // The tablet, with a little of the mat around it.
 const stage = slab.size + vec2(8, 6)
 
-// At a `zoom` of 1, the whole tablet just fits. `window` is in CSS pixels.
-pub data Viewpoint { window: Vec2, center: Vec2 = slab.size / 2, zoom: F32 = 1 }
+// At a `zoom` of 1, the whole tablet just fits above the panel that runs along the bottom of the
+// window. Both are measured in CSS pixels.
+pub data Viewpoint { window: Vec2, panel_height: F32, center: Vec2 = slab.size / 2, zoom: F32 = 1 }
 
-fn Viewpoint.room(self) -> Vec2 { (@window - vec2(0, panel_height)).max(vec2(1, 1)) }
+fn Viewpoint.room(self) -> Vec2 { (@window - vec2(0, @panel_height)).max(vec2(1, 1)) }
 
 pub fn Viewpoint.pixels_per_cell(self) -> F32 {
   min(@room().x / stage.x, @room().y / stage.y) * @zoom

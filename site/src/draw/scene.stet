@@ -7,7 +7,7 @@ import ../ground
 import ../lesson { Lesson }
 import ../rules/clay { full_bowl }
 import ../teacher
-import ../viewpoint { Viewpoint, panel_height }
+import ../viewpoint { Viewpoint }
 import ./atlas { Atlas }
 import ./bowl { Bowl }
 import ./creatures { View }
@@ -50,7 +50,7 @@ pub fn draw(
     draw_clay(edit pass, damp, carved, imprints, view)
     creatures.draw(edit pass, lesson.tablet.herd, :moving, view)
     draw_people(edit pass, lesson, view)
-    shade_panel(edit pass, seen.window)
+    shade_panel(edit pass, seen)
     draw_water(edit pass, lesson, seen.window, view.sun)
   })
 
@@ -116,10 +116,10 @@ fn draw_people(edit pass: RenderPass, lesson: Lesson, view: View) {
 }
 
 // The panel's text has to be readable over pale clay.
-fn shade_panel(edit pass: RenderPass, window: Vec2) {
+fn shade_panel(edit pass: RenderPass, seen: Viewpoint) {
   pass.fill_with_alpha(:alpha, pixel => {
-    from_bottom = (1 - pixel.uv.y) * window.y
-    black.with_alpha(smoothstep(panel_height + 14, panel_height - 18, from_bottom) * 0.94)
+    from_bottom = (1 - pixel.uv.y) * seen.window.y
+    black.with_alpha(smoothstep(seen.panel_height + 14, seen.panel_height - 18, from_bottom) * 0.94)
   })
 }
 
