@@ -3,9 +3,7 @@
 import gpu
 import shading { Vec2, smoothstep, vec2 }
 import ../ground
-import ../rules/clay {
-  Cell, Moisture, cell_count, columns, driest, rows, ticks_per_second, wettest,
-}
+import ../rules/clay { Cell, Moisture, cell_count, columns, driest, rows, ticks_per_second }
 
 // A guess at a cell from its neighbors can be out by about this many ticks.
 const leeway = 4 * ticks_per_second
