@@ -124,7 +124,7 @@ test "a browser without WebGPU is told so" {
 }
 
 test "the reed presses wedges, and all five species come out of them" {
-  set_time_limit(40m)
+  set_time_limit(160m)
   tab = open_lesson()
   expect tab.texts(css(".count")) == ["0 moving + 0 set = 0 written of 36,000"]
   expect tab.is_visible("Each number that he presses releases that many animals.")
@@ -161,7 +161,7 @@ test "the reed presses wedges, and all five species come out of them" {
 }
 
 test "the rim pales, its imprints keep still, and a wet finger wakes them" {
-  set_time_limit(40m)
+  set_time_limit(160m)
   tab = open_lesson()
   (from, to) = (vec2(24, 4.6), vec2(110, 3.6))
   skip(tab, 60s)
@@ -178,7 +178,7 @@ test "the rim pales, its imprints keep still, and a wet finger wakes them" {
 }
 
 test "a stroke darkens dry clay, and the water in the bowl goes down" {
-  set_time_limit(40m)
+  set_time_limit(160m)
   tab = open_lesson()
   tab.click("Call the teacher")
   skip(tab, 115s)
@@ -193,8 +193,9 @@ test "a stroke darkens dry clay, and the water in the bowl goes down" {
   expect 30 < (tab.texts(css(".water b"))[0].replace("%", "").to_int() else 0) < 60
 }
 
-test "a pinch leaves a dry carving alone, and a quick tap wakes it" {
-  set_time_limit(40m)
+// Drying takes minutes on a test's GPU, so this test and the next each have several cases.
+test "a finished carving is left alone by a pinch, clear of the panel, and woken by a tap" {
+  set_time_limit(160m)
   tab = open_lesson()
   tab.set_gpu_drawing(false)
   wait(30s)
@@ -229,6 +230,14 @@ test "a pinch leaves a dry carving alone, and a quick tap wakes it" {
     expect counts(tab) == carved and colors(tab, spot - 6, spot + 6) == untouched
   }
 
+  // It's clear of his last remark, the count and the buttons.
+  for (width, height) in [(780, 390), (390, 780), (1280, 760), (792, 534)] {
+    tab.resize(width, height)
+    skip(tab, 125ms)
+    expect not is_covered(tab, tablet_in_picture(tab))
+  }
+
+  // A quick tap wakes imprints.
   land(tab, 1, pixel_of(tab, vec2(132, 90)))
   wait(50ms)
   tab.finger_up()
@@ -236,8 +245,8 @@ test "a pinch leaves a dry carving alone, and a quick tap wakes it" {
   expect counts(tab).0 > 0 and colors(tab, vec2(129, 90), vec2(135, 90)).count(is_damp) > 10
 }
 
-test "a late second finger ends the stroke and zooms, and the mouse paints at once" {
-  set_time_limit(40m)
+test "a late second finger ends the stroke, the mouse paints at once, and a dab is round" {
+  set_time_limit(160m)
   tab = open_lesson()
   tab.click("Call the teacher")
   skip(tab, 115s)
@@ -267,14 +276,10 @@ test "a late second finger ends the stroke and zooms, and the mouse paints at on
 
   // The dark clay shows between the ripples.
   expect colors(tab, vec2(10, 67), vec2(10, 77)).count(is_damp) > 15
-}
+  tab.pointer_up()
 
-test "seen close up, a dab on clay that has been dry for a minute is round" {
-  set_time_limit(40m)
-  tab = open_lesson()
+  // A dab is seen close up, on clay that has been dry for a minute.
   spot = vec2(68, 126)
-  tab.click("Call the teacher")
-  skip(tab, 115s)
   expect is_dry(color(tab, spot))
 
   // An arrow key moves the view by a tenth of the window.
@@ -298,7 +303,7 @@ test "seen close up, a dab on clay that has been dry for a minute is round" {
 }
 
 test "the teacher marks the tablet with a gold star, and once it's dry a fresh one follows" {
-  set_time_limit(40m)
+  set_time_limit(160m)
   tab = open_lesson()
   (from, to) = (vec2(224, 23), vec2(244, 23))
   tab.click("Call the teacher")
@@ -315,7 +320,7 @@ test "the teacher marks the tablet with a gold star, and once it's dry a fresh o
 }
 
 test "the view opens close to the clay, and can be zoomed out to the mat" {
-  set_time_limit(40m)
+  set_time_limit(160m)
   tab = open_lesson(is_view_still: false)
   expect is_damp(color(tab, vec2(258, 20)))
   for _ in 0..3 { tab.click("Zoom out") }
@@ -323,23 +328,8 @@ test "the view opens close to the clay, and can be zoomed out to the mat" {
   expect is_shadow(color(tab, vec2(258, 20)))
 }
 
-test "zoomed out, the finished tablet is clear of the last remark, the count and the buttons" {
-  set_time_limit(40m)
-  tab = open_lesson()
-  tab.set_gpu_drawing(false)
-  tab.click("Call the teacher")
-  tab.click("Zoom out")
-  wait(190s)
-  expect becomes_true(40s, () => tab.has_text(css(".caption"), "going on my wall"))
-  for (width, height) in [(792, 534), (780, 390), (390, 780), (1280, 760)] {
-    tab.resize(width, height)
-    skip(tab, 125ms)
-    expect not is_covered(tab, tablet_in_picture(tab))
-  }
-}
-
 test "in a window of any shape, the view leaves room for all of the panel, whatever it says" {
-  set_time_limit(40m)
+  set_time_limit(160m)
   tab = open_lesson()
   tab.set_gpu_drawing(false)
 
@@ -359,7 +349,7 @@ test "in a window of any shape, the view leaves room for all of the panel, whate
 }
 
 test "a lesson starts again after the browser takes the GPU away" {
-  set_time_limit(40m)
+  set_time_limit(160m)
   tab = open_lesson()
   tab.lose_gpu()
   skip(tab, 12s)
