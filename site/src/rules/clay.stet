@@ -21,6 +21,8 @@ pub type Moisture = i32 where driest <= it <= wettest
 pub type Clay { pub readonly moisture: List<Moisture>, pub readonly bowl: Size }
   where moisture.size == cell_count
   claim @bowl <= full_bowl
+  // The bowl never refills.
+  claim every method { @bowl <= old @bowl }
 
 pub fn Clay.new(moisture_of: fn(Cell) -> Moisture) -> Clay {
   claim result.bowl == full_bowl
@@ -28,7 +30,13 @@ pub fn Clay.new(moisture_of: fn(Cell) -> Moisture) -> Clay {
   Clay { moisture: List.filled_by(cell_count, cell => moisture_of(cell)), bowl: full_bowl }
 }
 
-pub fn drops(moisture: Moisture) -> Int { max(Int(moisture), 0) }
+pub spec fn Clay.water(self) -> Int { @bowl + @moisture.sum(drops) }
+
+pub fn drops(moisture: Moisture) -> Int {
+  claim result == (if moisture > 0 { Int(moisture) } else { 0 })
+
+  max(Int(moisture), 0)
+}
 
 pub fn Clay.is_damp(self, cell: Cell) -> Bool {
   claim result == (drops(@moisture[cell]) > 0)
@@ -36,32 +44,49 @@ pub fn Clay.is_damp(self, cell: Cell) -> Bool {
   @moisture[cell] > 0
 }
 
-pub fn Clay.is_all_dry(self) -> Bool { @moisture.all(moisture => moisture <= 0) }
+pub fn Clay.is_all_dry(self) -> Bool {
+  claim result == every cell in 0..cell_count { drops(@moisture[cell]) == 0 }
 
-// One tick of sun takes a drop from every cell that has one.
+  @moisture.all(moisture => moisture <= 0)
+}
+
 pub fn Clay.bake(edit self) {
-  claim @bowl == old @bowl
-  claim every cell in 0..cell_count {
-    drops(@moisture[cell]) == max(drops((old @moisture)[cell]) - 1, 0)
-  }
+  claim is_baked_once(old self, self)
 
   for edit moisture in @moisture { moisture = max(moisture - 1, driest) }
 }
 
-// Tops a cell up to `wanted` drops, or as near to that as the bowl allows.
+// One tick of sun takes a drop from every cell that has one, and bakes the others a little more.
+pub spec fn is_baked_once(before: Clay, after: Clay) -> Bool {
+  after.bowl == before.bowl and every cell in 0..cell_count {
+    drops(after.moisture[cell]) == max(drops(before.moisture[cell]) - 1, 0)
+      and (after.moisture[cell] == before.moisture[cell] - 1 or after.moisture[cell] == driest)
+  }
+}
+
 pub fn Clay.wet(edit self, cell: Cell, wanted: Moisture) {
-  spec had = drops(old @moisture[cell])
-
-  claim drops(@moisture[cell]) == max(had, min(Int(wanted), had + old @bowl))
-  claim every other in 0..cell_count { other == cell or @moisture[other] == (old @moisture)[other] }
-
-  // Water is neither made nor spilled, and none goes back into the bowl.
-  claim @bowl + @moisture.sum(drops) == old @bowl + (old @moisture).sum(drops)
-  claim @bowl <= old @bowl
+  claim is_topped_up(old self, self, cell, wanted)
+  claim is_only_wetted(old self, self)
 
   held = drops(@moisture[cell])
   poured = min(Int(wanted) - held, @bowl)
   if poured <= 0 { return }
   @moisture[cell] = i32(held + poured)
   @bowl -= poured
+}
+
+// One cell comes up to `wanted` drops, or as near to that as the bowl allows, and no other changes.
+pub spec fn is_topped_up(before: Clay, after: Clay, cell: Cell, wanted: Moisture) -> Bool {
+  had = drops(before.moisture[cell])
+  drops(after.moisture[cell]) == max(had, min(Int(wanted), had + before.bowl))
+    and every other in 0..cell_count {
+      other == cell or after.moisture[other] == before.moisture[other]
+    }
+}
+
+// Water is neither made nor spilled, none goes back into the bowl, and no cell is left drier.
+pub spec fn is_only_wetted(before: Clay, after: Clay) -> Bool {
+  after.water() == before.water()
+    and after.bowl <= before.bowl
+    and every cell in 0..cell_count { after.moisture[cell] >= before.moisture[cell] }
 }

@@ -41,6 +41,7 @@ pub type Tablet {
 
 pub fn Tablet.new(take fresh: Clay) -> Tablet {
   claim result.marks.is_empty() and result.herd.is_accounted_for()
+  claim result.clay == fresh and result.ground.items() == fresh.moisture
 
   Tablet { ground: gpu.Buffer.of(fresh.moisture), clay: fresh, herd: Herd() }
 }
@@ -68,7 +69,7 @@ pub fn Tablet.press(edit self, mark: Mark) -> Bool {
 
   claim result == (@clay.is_damp(mark.place.cell()) and before + mark.meaning.value < assignment)
   claim @marks == (if result { old @marks + [mark] } else { old @marks })
-  claim @clay == old @clay
+  claim @clay == old @clay and @ground.items() == (old @ground).items()
   claim if old @herd.is_accounted_for() { @herd.is_accounted_for() }
   claim every k in 0..before { @herd.animals.items()[k] == (old @herd).animals.items()[k] }
   claim every k in before..@herd.count {
@@ -86,7 +87,8 @@ pub fn Tablet.press(edit self, mark: Mark) -> Bool {
 pub fn Tablet.wet(edit self, cell: Cell, wanted: Moisture) {
   claim @herd.animals.items() == (old @herd).animals.items() and @marks == old @marks
   claim if old @herd.is_accounted_for() { @herd.is_accounted_for() }
-  claim @clay.bowl <= old @clay.bowl
+  claim clay.is_topped_up(old @clay, @clay, cell, wanted) and clay.is_only_wetted(old @clay, @clay)
+  claim @ground.items() == (old @ground).items()
 
   @clay.wet(cell, wanted)
 }
@@ -95,7 +97,10 @@ pub fn Tablet.wet(edit self, cell: Cell, wanted: Moisture) {
 pub fn Tablet.tick(edit self, urges: gpu.Buffer<Urge>) {
   require urges.size == herd.capacity
   claim herd.all_follow((old @herd).animals.items(), @herd.animals.items(), @clay.moisture)
-  claim @marks == old @marks and @clay.bowl == old @clay.bowl
+  claim clay.is_baked_once(old @clay, @clay) and @marks == old @marks
+
+  // The picture and the instincts read the same clay as the rule did.
+  claim @ground.items() == @clay.moisture
   claim if old @herd.is_accounted_for() { @herd.is_accounted_for() }
 
   @clay.bake()
