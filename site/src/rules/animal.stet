@@ -73,7 +73,7 @@ pub fn Animal.tick(edit self, is_on_damp: Bool, urge: Urge) {
 }
 
 // A creature moves exactly when the clay beneath it is damp, and its imprint keeps the pose that it
-// stopped in. It never changes its species, and never jumps.
+// stopped in. It never changes its species, and never goes more than half a cell along an axis.
 pub spec fn follows_the_clay(before: Animal, after: Animal, is_on_damp: Bool) -> Bool {
   if before.state == :unwritten { return after == before }
   (from, to) = (before.pose.place, after.pose.place)
@@ -81,6 +81,6 @@ pub spec fn follows_the_clay(before: Animal, after: Animal, is_on_damp: Bool) ->
     and (to != from) == is_on_damp
     and (if is_on_damp { after.state == :moving } else { after.state == :set })
     and (is_on_damp or after.pose == before.pose)
-    and -longest_step <= to.x - from.x <= longest_step
-    and -longest_step <= to.y - from.y <= longest_step
+    and -grains_per_cell <= 2 * (to.x - from.x) <= grains_per_cell
+    and -grains_per_cell <= 2 * (to.y - from.y) <= grains_per_cell
 }

@@ -13,9 +13,11 @@ const golden_turn: u16 = 25_033
 // The first `count` slots hold animals, and the rest wait for their numbers to be written.
 pub type Herd { pub readonly animals: gpu.Buffer<Animal>, pub readonly count: Headcount }
   where animals.size == capacity
+  claim every method {
+    if old @is_accounted_for() { @is_accounted_for() }
+  }
 
-// A type's claim can't read a Buffer. So `new` claims this instead, and each method that edits a
-// Herd has to claim that it keeps it.
+// A type's claim can't read a Buffer. So `new` claims this instead, and every method keeps it.
 pub spec fn Herd.is_accounted_for(self) -> Bool {
   every k in 0..capacity { (@animals.items()[k].state != :unwritten) == (k < @count) }
 }
@@ -30,11 +32,8 @@ pub fn Herd.new() -> Herd {
 pub fn Herd.release(edit self, number: Size, species: Species, place: Place) {
   proved require @count + number <= capacity
   claim @count == old @count + number
-  claim if old @is_accounted_for() { @is_accounted_for() }
   claim every k in 0..old @count { @animals.items()[k] == (old @animals).items()[k] }
-  claim every k in old @count..@count {
-    @animals.items()[k].species == species and @animals.items()[k].pose.place == place
-  }
+  claim every k in old @count..@count { is_newborn(@animals.items()[k], species, place) }
 
   (first, end) = (@count, @count + number)
   @animals.each((k, edit slot) => {
@@ -47,10 +46,13 @@ pub fn Herd.release(edit self, number: Size, species: Species, place: Place) {
   @count = end
 }
 
+pub spec fn is_newborn(creature: Animal, species: Species, place: Place) -> Bool {
+  creature.state == :moving and creature.species == species and creature.pose.place == place
+}
+
 pub fn Herd.tick(edit self, ground: gpu.Buffer<Moisture>, urges: gpu.Buffer<Urge>) {
   require ground.size == clay.cell_count and urges.size == capacity
   claim @count == old @count
-  claim if old @is_accounted_for() { @is_accounted_for() }
   claim all_follow((old @animals).items(), @animals.items(), ground.items())
 
   @animals.each((k, edit creature) => {

@@ -38,6 +38,9 @@ pub type Tablet {
   claim @herd.count == @marks.sum(mark => mark.meaning.value)
   // He never finishes.
   claim @herd.count < assignment
+  claim every method {
+    if old @herd.is_accounted_for() { @herd.is_accounted_for() }
+  }
 
 pub fn Tablet.new(take fresh: Clay) -> Tablet {
   claim result.marks.is_empty() and result.herd.is_accounted_for()
@@ -53,7 +56,7 @@ pub fn Tablet.written(self) -> Size {
 }
 
 // The animals, moving and set together, always equal the count written so far. A new tablet meets
-// the requirement, and `press`, `wet` and `tick` each keep it.
+// the requirement, and every method keeps it.
 pub proof fn animals_equal_the_count(tablet: Tablet) {
   require tablet.herd.is_accounted_for()
   claim herd.moving_and_set(tablet.herd.animals.items())
@@ -70,11 +73,9 @@ pub fn Tablet.press(edit self, mark: Mark) -> Bool {
   claim result == (@clay.is_damp(mark.place.cell()) and before + mark.meaning.value < assignment)
   claim @marks == (if result { old @marks + [mark] } else { old @marks })
   claim @clay == old @clay and @ground.items() == (old @ground).items()
-  claim if old @herd.is_accounted_for() { @herd.is_accounted_for() }
   claim every k in 0..before { @herd.animals.items()[k] == (old @herd).animals.items()[k] }
   claim every k in before..@herd.count {
-    @herd.animals.items()[k].species == mark.species
-      and @herd.animals.items()[k].pose.place == mark.place
+    herd.is_newborn(@herd.animals.items()[k], mark.species, mark.place)
   }
 
   number = mark.meaning.value
@@ -86,7 +87,6 @@ pub fn Tablet.press(edit self, mark: Mark) -> Bool {
 
 pub fn Tablet.wet(edit self, cell: Cell, wanted: Moisture) {
   claim @herd.animals.items() == (old @herd).animals.items() and @marks == old @marks
-  claim if old @herd.is_accounted_for() { @herd.is_accounted_for() }
   claim clay.is_topped_up(old @clay, @clay, cell, wanted) and clay.is_only_wetted(old @clay, @clay)
   claim @ground.items() == (old @ground).items()
 
@@ -101,7 +101,6 @@ pub fn Tablet.tick(edit self, urges: gpu.Buffer<Urge>) {
 
   // The picture and the instincts read the same clay as the rule did.
   claim @ground.items() == @clay.moisture
-  claim if old @herd.is_accounted_for() { @herd.is_accounted_for() }
 
   @clay.bake()
   @ground = gpu.Buffer.of(@clay.moisture)
