@@ -1,7 +1,7 @@
 // The viewer's fingertip, which wets the clay from the bowl and leaves a trail for herds to follow.
 import shading { Vec2, saturate, vec2 }
 import ./rules/clay { columns, rows, ticks_per_second }
-import ./rules/tablet { Tablet }
+import ./rules/tablet { Tablet, is_only_wetted }
 import ./slab
 
 pub const radius = 5.5
@@ -18,6 +18,8 @@ pub fn Stroke.nearest(self, at: Vec2) -> Vec2 {
 }
 
 pub fn Stroke.wet(self, edit tablet: Tablet) {
+  claim is_only_wetted(old tablet, tablet)
+
   (low, high) = (@from.min(@to) - radius, @from.max(@to) + radius)
   for y in low.y.to_int_clamped(0, rows - 1)..=high.y.to_int_clamped(0, rows - 1) {
     for x in low.x.to_int_clamped(0, columns - 1)..=high.x.to_int_clamped(0, columns - 1) {

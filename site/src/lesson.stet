@@ -29,8 +29,19 @@ pub type Lesson {
   density: Density,
   urges: gpu.Buffer<Urge>,
 }
+  claim every pub method {
+    if old @tablet.herd.is_accounted_for() { @tablet.herd.is_accounted_for() }
+  }
+  // There's only one bowl, and nothing that he has written is rubbed out.
+  claim every pub method { @tablet.clay.bowl <= old @tablet.clay.bowl }
+  claim every pub method { @tablet.marks.starts_with(old @tablet.marks) }
+  // Only time and the finger change the tablet.
+  claim every pub method except [tick, touch] { identical(@tablet, old @tablet) }
 
 pub fn Lesson.new(seed: u16) -> Lesson {
+  claim result.tablet.herd.is_accounted_for() and result.tablet.marks.is_empty()
+  claim result.tablet.clay.bowl == clay.full_bowl
+
   shaped = Slab(seed)
   Lesson {
     slab: shaped,
@@ -48,6 +59,9 @@ pub fn Lesson.seconds(self) -> F32 { F32(@ticks) / ticks_per_second }
 
 // Moves the finger to a place on the clay, or lifts it if that's none.
 pub fn Lesson.touch(edit self, place: Vec2?) {
+  claim tablet.is_only_wetted(old @tablet, @tablet)
+  claim if place is none { @fingertip is none and @tablet.clay == old @tablet.clay }
+
   to = place else {
     @fingertip = none
     return
@@ -67,6 +81,20 @@ pub fn Lesson.touch(edit self, place: Vec2?) {
 pub fn Lesson.hand_in(edit self) { @teacher.call() }
 
 pub fn Lesson.tick(edit self) {
+  spec count = old @tablet.herd.count
+
+  claim @ticks == old @ticks + 1 and Tablet.tick.calls.size == 1
+  claim herd.all_follow(
+    (old @tablet).herd.animals.items()[..count],
+    @tablet.herd.animals.items()[..count],
+    @tablet.clay.moisture,
+  )
+
+  claim @tablet.ground.items() == @tablet.clay.moisture
+  claim clay.loses_only_to_the_sun(old @tablet.clay, @tablet.clay)
+  claim if old @fingertip is none { clay.is_baked_once(old @tablet.clay, @tablet.clay) }
+  claim if old @teacher.has_come() { @tablet.marks == old @tablet.marks }
+
   @ticks += 1
   if @fingertip is some(at) { Stroke { from: at, to: at }.wet(edit @tablet) }
   @teacher.tick(@tablet.clay.is_all_dry())

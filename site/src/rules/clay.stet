@@ -60,8 +60,15 @@ pub fn Clay.bake(edit self) {
 pub spec fn is_baked_once(before: Clay, after: Clay) -> Bool {
   after.bowl == before.bowl and every cell in 0..cell_count {
     drops(after.moisture[cell]) == max(drops(before.moisture[cell]) - 1, 0)
-      and (after.moisture[cell] == before.moisture[cell] - 1 or after.moisture[cell] == driest)
+      and after.moisture[cell] == max(before.moisture[cell] - 1, driest)
   }
+}
+
+// Whatever was poured meanwhile, the only water that's gone is a drop from each cell that was damp
+// in the sun. Those are the cells that haven't begun to bake.
+pub spec fn loses_only_to_the_sun(before: Clay, after: Clay) -> Bool {
+  after.water() == before.water() - after.moisture.count(moisture => moisture >= 0)
+    and every cell in 0..cell_count { after.moisture[cell] >= before.moisture[cell] - 1 }
 }
 
 pub fn Clay.wet(edit self, cell: Cell, wanted: Moisture) {

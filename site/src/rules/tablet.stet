@@ -93,6 +93,14 @@ pub fn Tablet.wet(edit self, cell: Cell, wanted: Moisture) {
   @clay.wet(cell, wanted)
 }
 
+// Water has gone from the bowl onto the clay, if any, and nothing else has happened.
+pub spec fn is_only_wetted(before: Tablet, after: Tablet) -> Bool {
+  clay.is_only_wetted(before.clay, after.clay)
+    and after.marks == before.marks
+    and after.herd.count == before.herd.count
+    and after.herd.animals.items() == before.herd.animals.items()
+}
+
 // The sun dries the clay a little, and then each animal follows its urge, if its clay lets it.
 pub fn Tablet.tick(edit self, urges: gpu.Buffer<Urge>) {
   require urges.size == herd.capacity
