@@ -10,6 +10,11 @@ import ./draw/scene
 import ./lesson { Lesson }
 import ./panel { Panel }
 import ./rules/clay { ticks_per_second }
+import ./rules/tablet { Tablet }
+
+// The page only makes or changes a tablet by way of its lesson.
+claim never uses Tablet.new except [Lesson.new]
+claim never uses Tablet.tick except [Lesson.tick]
 
 // A hidden tab gets no frames, so the lesson waits for it and doesn't rush to catch up.
 const most_ticks_per_frame = 4.0

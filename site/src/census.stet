@@ -1,6 +1,7 @@
 // Counts the animals where they really are, on the GPU.
 import gpu
-import ./rules/tablet { Tablet }
+import ./rules/herd
+import ./rules/tablet { Tablet, animals_equal_the_count }
 
 pub data Census { moving: Int = 0, set: Int = 0, written: Int = 0 }
 
@@ -8,6 +9,10 @@ pub data Census { moving: Int = 0, set: Int = 0, written: Int = 0 }
 pub type Request { moving: gpu.Value<u32>, set: gpu.Value<u32>, written: Int }
 
 pub fn Request.new(tablet: Tablet) -> Request {
+  proved require tablet.herd.is_accounted_for()
+  claim result.written == herd.moving_and_set(tablet.herd.animals.items())
+
+  proof animals_equal_the_count(tablet)
   Request {
     moving: tablet.herd.animals.count(creature => creature.state == :moving),
     set: tablet.herd.animals.count(creature => creature.state == :set),

@@ -20,6 +20,8 @@ pub fn reset() {
 }
 
 pub fn show(lesson: Lesson) {
+  proved require lesson.tablet.herd.is_accounted_for()
+
   @water_percent = (lesson.tablet.clay.bowl * 100).ceil_div(full_bowl)
   @caption = captions.caption(lesson)
   if not take_census.running { take_census(census.Request(lesson.tablet)) }

@@ -29,6 +29,8 @@ pub fn draw(
   figures: Atlas,
   ahead: F32,
 ) {
+  proved require lesson.tablet.herd.is_accounted_for()
+
   var frame = Frame.new(canvas)
   (width, height, camera) = (frame.width, frame.height, seen.camera())
   view = View { figures, sun: sun_on(lesson), pixel: camera.size.y / F32(height), ahead }
