@@ -3,7 +3,7 @@ import browser
 import gpu
 import graphics
 import shading { vec2 }
-import ./controls
+import ./controls { Controls }
 import ./director
 import ./draw/atlas { Atlas }
 import ./draw/scene
@@ -21,6 +21,7 @@ const most_ticks_per_frame = 4.0
 
 var screen: HTMLCanvasElement? = none
 var has_gpu: Bool? = none
+var controls = Controls()
 var is_handed_in = false
 var seed = u16.wrap(Random.below(65_536))
 
@@ -46,7 +47,7 @@ task play {
   figures = Atlas()
   var current = Lesson(@seed)
   @is_handed_in = false
-  controls.reset()
+  @controls.reset()
   panel.reset()
   aim(canvas, current, 1)
   var last_frame = await Window.next_frame(), ticks_due = 0.0
@@ -54,7 +55,7 @@ task play {
     now = await Window.next_frame()
     elapsed = min((now - last_frame) / 1000 * ticks_per_second, most_ticks_per_frame)
     last_frame = now
-    for place in controls.take_touches(now) { current.touch(place) }
+    for place in @controls.take_touches(now) { current.touch(place) }
     if @is_handed_in { current.hand_in() }
 
     ticks_due += elapsed
@@ -64,18 +65,18 @@ task play {
     }
 
     aim(canvas, current, F32(elapsed) * 0.03)
-    scene.draw(canvas, current, controls.seen, figures, F32(ticks_due))
+    scene.draw(canvas, current, @controls.seen, figures, F32(ticks_due))
     panel.show(current)
-    if current.teacher.is_done() and not controls.is_steering { take_fresh_tablet() }
+    if current.teacher.is_done() and not @controls.has_moved_view() { take_fresh_tablet() }
   }
 }
 
 // Fits the view to the canvas, and moves it a `share` of the way to where the director wants it.
 fn aim(canvas: HTMLCanvasElement, current: Lesson, share: F32) {
   graphics.resize_to_display(canvas)
-  controls.resize(vec2(F32(canvas.client_width), F32(canvas.client_height)), panel.height())
+  @controls.resize(vec2(F32(canvas.client_width), F32(canvas.client_height)), panel.height())
   if window.match_media("(prefers-reduced-motion: reduce)").matches { return }
-  controls.drift(director.shot(current, controls.seen.zoom_to_fill()), share)
+  @controls.drift(director.shot(current, @controls.seen.zoom_to_fill()), share)
 }
 
 view Page() {
@@ -86,19 +87,23 @@ view Page() {
       aria-label="A clay tablet drying in the sun, with herds of tiny wedge animals running over it."
       tabindex="0"
       on.mount={@screen = element}
-      on.pointerdown={controls.press(event)}
-      on.pointermove={controls.move(event)}
-      on.pointerup={controls.lift(event)}
-      on.pointercancel={controls.lift(event)}
+      on.pointerdown={@controls.press(event)}
+      on.pointermove={@controls.move(event)}
+      on.pointerup={@controls.lift(event)}
+      on.pointercancel={@controls.lift(event)}
       on.wheel={
         event.prevent_default()
-        controls.turn_wheel(event)
+        @controls.turn_wheel(event)
       }
-      on.keydown={controls.press_key(event)}
+      on.keydown={@controls.press_key(event)}
       on.contextmenu={event.prevent_default()}
     ></canvas>
     if @has_gpu == true {
-      <Panel on.hand_in={@is_handed_in = true} on.restart={take_fresh_tablet()}/>
+      <Panel
+        on.zoom={@controls.zoom_by(value)}
+        on.hand_in={@is_handed_in = true}
+        on.restart={take_fresh_tablet()}
+      />
     }
     if @has_gpu == false { <p class="notice">"This page needs WebGPU."</p> }
   </main>

@@ -5,55 +5,78 @@ import ./director { Shot }
 import ./hand { Hand }
 import ./viewpoint { Viewpoint }
 
-pub var seen = Viewpoint { window: vec2(1, 1), panel_height: 0 }
+pub type Controls {
+  pub readonly seen: Viewpoint = Viewpoint { window: vec2(1, 1), panel_height: 0 },
+  is_steering: Bool = false,
+  hand: Hand = Hand(),
+}
+  // If the person moves the view, they are steering, and they stay so until the next tablet.
+  claim every pub method except [reset, resize, drift] {
+    @is_steering or identical(@seen, old @seen)
+  }
+  claim every pub method except [reset] {
+    if old @is_steering { @is_steering }
+  }
 
-// Once the person has moved the view, the director leaves it alone.
-pub var is_steering = false
-var hand = Hand()
+pub fn Controls.new() -> Controls { Controls {} }
+
+pub fn Controls.has_moved_view(self) -> Bool { @is_steering }
 
 fn pixel_at(x: F64, y: F64) -> Vec2 { vec2(F32(x), F32(y)) }
 
-pub fn reset() {
+pub fn Controls.reset(edit self) {
+  claim not @is_steering
+
   @seen = Viewpoint { window: @seen.window, panel_height: @seen.panel_height }
   @is_steering = false
   @hand.forget_touches()
 }
 
-pub fn resize(window: Vec2, panel_height: F32) {
-  @seen.window = window.max(vec2(1, 1))
-  @seen.panel_height = panel_height
+pub fn Controls.resize(edit self, window: Vec2, panel_height: F32) {
+  claim @is_steering == old @is_steering
+
+  @seen.resize(window, panel_height)
 }
 
-// Goes a `share` of the way to the director's shot, but never slides the clay under a finger.
-pub fn drift(shot: Shot, share: F32) {
-  @seen.approach(shot.center, shot.zoom, if @is_steering or @hand.is_painting { 0 } else { share })
+// Goes a `share` of the way to the director's shot. It leaves the view alone once the person has
+// moved it, and never slides the clay under a finger.
+pub fn Controls.drift(edit self, shot: Shot, share: F32) {
+  claim if old @is_steering or old @hand.is_painting { identical(@seen, old @seen) }
+  claim @is_steering == old @is_steering
+
+  if @is_steering or @hand.is_painting { return }
+  @seen.approach(shot.center, shot.zoom, share)
 }
 
-fn steer(motion: Motion) {
+fn Controls.steer(edit self, motion: Motion) {
   to = pixel_at(motion.x, motion.y)
   @seen.drag(to - pixel_at(motion.dx, motion.dy), to, F32(motion.scale))
   @is_steering = true
 }
 
-pub fn zoom_by(scale: F32) {
+pub fn Controls.zoom_by(edit self, scale: F32) {
   @seen.approach(@seen.center, @seen.zoom * scale, 1)
   @is_steering = true
 }
 
-fn clay_under(event: PointerEvent) -> Vec2 { @seen.under(pixel_at(event.x, event.y)) }
-
-pub fn press(event: PointerEvent) { @hand.press(event, clay_under(event)) }
-
-pub fn move(event: PointerEvent) {
-  if @hand.move(event, clay_under(event)) is some(motion) { steer(motion) }
+fn Controls.clay_under(self, event: PointerEvent) -> Vec2 {
+  @seen.under(pixel_at(event.x, event.y))
 }
 
-pub fn lift(event: PointerEvent) { @hand.lift(event) }
+pub fn Controls.press(edit self, event: PointerEvent) { @hand.press(event, @clay_under(event)) }
 
-pub fn take_touches(now: F64) -> List<Vec2?> { @hand.take_touches(now) }
+pub fn Controls.move(edit self, event: PointerEvent) {
+  if @hand.move(event, @clay_under(event)) is some(motion) { @steer(motion) }
+}
 
-pub fn turn_wheel(event: PointerEvent) { steer(gestures.wheel(event, always_zooms: true)) }
+pub fn Controls.lift(edit self, event: PointerEvent) { @hand.lift(event) }
 
-pub fn press_key(event: KeyEvent) {
-  if gestures.key(event, @seen.window.x, @seen.window.y) is some(motion) { steer(motion) }
+pub fn Controls.take_touches(edit self, now: F64) -> List<Vec2?> { @hand.take_touches(now) }
+
+pub fn Controls.turn_wheel(edit self, event: PointerEvent) {
+  @steer(gestures.wheel(event, always_zooms: true))
+}
+
+pub fn Controls.press_key(edit self, event: KeyEvent) {
+  if gestures.key(event, @seen.window.x, @seen.window.y) is some(motion) { @steer(motion) }
 }

@@ -4,7 +4,6 @@ import page
 import widgets/tooltips { Tooltips }
 import ./captions
 import ./census { Census }
-import ./controls
 import ./lesson { Lesson }
 import ./rules/clay { full_bowl }
 import ./rules/tablet { assignment }
@@ -38,7 +37,7 @@ action take_census(request: census.Request) {
   await sleep(200ms)
 }
 
-pub view Panel(on.hand_in, on.restart) {
+pub view Panel(on.zoom: F32, on.hand_in, on.restart) {
   <footer class="panel">
     <p class="water"><b>"{@water_percent}%"</b>" water"</p>
     <p class="caption" role="status">{@caption}</p>
@@ -50,8 +49,8 @@ pub view Panel(on.hand_in, on.restart) {
       <span><b>{@counted.written.with_commas()}</b>" written of {assignment.with_commas()}"</span>
     </p>
     <div class="tools">
-      <Tool label="Zoom out" icon={icons.zoom_out} on.use={controls.zoom_by(0.5)}/>
-      <Tool label="Zoom in" icon={icons.zoom_in} on.use={controls.zoom_by(2)}/>
+      <Tool label="Zoom out" icon={icons.zoom_out} on.use={on.zoom(0.5)}/>
+      <Tool label="Zoom in" icon={icons.zoom_in} on.use={on.zoom(2)}/>
       <Tool label="Call the teacher" icon={icons.hand} on.use={on.hand_in()}/>
       <Tool label="Fresh tablet" icon={icons.rotate_ccw} on.use={on.restart()}/>
     </div>

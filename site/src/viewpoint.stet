@@ -28,6 +28,11 @@ pub fn Viewpoint.camera(self) -> Camera2d {
   Camera2d { top_left: @under(Vec2.zero()), size: @window / @pixels_per_cell() }
 }
 
+pub fn Viewpoint.resize(edit self, window: Vec2, panel_height: F32) {
+  (@window, @panel_height) = (window.max(vec2(1, 1)), panel_height)
+  @look_at(@center)
+}
+
 // Zooms by `scale`, and brings the clay that was under one pixel to another.
 pub fn Viewpoint.drag(edit self, from: Vec2, to: Vec2, scale: F32) {
   held = @under(from)

@@ -1,0 +1,105 @@
+import ./slab
+
+const close_up = Shot { center: vec2(100, 60), zoom: 4 }
+const elsewhere = Shot { center: vec2(180, 90), zoom: 3 }
+
+fn opened() -> Controls {
+  var controls = Controls()
+  controls.resize(vec2(1000, 700), 100)
+  controls.drift(close_up, 1)
+  controls
+}
+
+fn is_near(one: Vec2, other: Vec2) -> Bool { (one - other).length() < 0.01 }
+
+fn Controls.shows(self, shot: Shot) -> Bool {
+  is_near(@seen.center, shot.center) and (@seen.zoom - shot.zoom).abs() < 0.01
+}
+
+// The places that have been painted, once any that were held back are due.
+fn Controls.painted(edit self) -> List<Vec2> { @take_touches(1000).filter_map(touch => touch) }
+
+type Look = wheel | button | arrow | right_drag | pinch
+
+fn Controls.look(edit self, way: Look) {
+  match way {
+    :wheel => @turn_wheel(PointerEvent { x: 300, y: 200, dy: -100 })
+    :button => @zoom_by(2)
+    :arrow => @press_key(KeyEvent { key: "ArrowLeft", target_is_self: true })
+    :right_drag => {
+      @press(PointerEvent { x: 300, y: 200, button: 2 })
+      @move(PointerEvent { x: 400, y: 250 })
+      @lift(PointerEvent { x: 400, y: 250, button: 2 })
+    }
+    :pinch => {
+      for id in 1..=2 {
+        @press(PointerEvent { id, touch: true, x: F64(id) * 200, y: 200 })
+      }
+
+      @move(PointerEvent { id: 2, touch: true, x: 600, y: 200 })
+      for id in 1..=2 { @lift(PointerEvent { id, touch: true }) }
+    }
+  }
+}
+
+test "each way of looking paints nothing, and takes the view over until the next tablet" {
+  var controls = opened()
+  expect controls.shows(close_up) and not controls.has_moved_view()
+
+  controls.look(each(Look.all))
+  expect not controls.shows(close_up) and controls.has_moved_view()
+  expect controls.painted().is_empty()
+
+  chosen = copy controls.seen
+  controls.drift(elsewhere, 1)
+  expect controls.seen == chosen
+
+  controls.reset()
+  controls.drift(elsewhere, 1)
+  expect controls.shows(elsewhere)
+}
+
+test "the wheel zooms in and out around the pointer" {
+  var controls = opened()
+  held = controls.seen.under(vec2(300, 200))
+  controls.look(:wheel)
+  expect controls.seen.zoom > 4.2 and is_near(controls.seen.under(vec2(300, 200)), held)
+
+  controls.turn_wheel(PointerEvent { x: 300, y: 200, dy: 100 })
+  expect controls.shows(close_up)
+
+  for _ in 0..50 {
+    controls.turn_wheel(PointerEvent { x: 300, y: 200, dy: 100 })
+  }
+
+  expect controls.shows(Shot { center: slab.size / 2, zoom: 1 })
+}
+
+test "the right button drags the clay along" {
+  var controls = opened()
+  held = controls.seen.under(vec2(300, 200))
+  controls.look(:right_drag)
+  expect is_near(controls.seen.under(vec2(400, 250)), held)
+}
+
+test "the director waits while a stroke is painted, and then goes on" {
+  (touch, pen) = each((false, false), (true, false), (false, true))
+  var controls = opened()
+  (from, to) = (controls.seen.under(vec2(300, 200)), controls.seen.under(vec2(400, 250)))
+  controls.press(PointerEvent { touch, pen, x: 300, y: 200 })
+  controls.drift(elsewhere, 0.5)
+  controls.move(PointerEvent { touch, pen, x: 400, y: 250 })
+  expect controls.shows(close_up) and controls.painted() == [from, to]
+
+  controls.lift(PointerEvent { touch, pen, x: 400, y: 250 })
+  controls.drift(elsewhere, 1)
+  expect controls.shows(elsewhere) and not controls.has_moved_view()
+}
+
+test "a view at the tablet's edge stays within it when the window widens" {
+  var controls = opened()
+  for _ in 0..30 { controls.look(:arrow) }
+  edge = controls.seen.under(Vec2.zero()).x
+  controls.resize(vec2(2000, 700), 100)
+  expect edge < 0 and (controls.seen.under(Vec2.zero()).x - edge).abs() < 0.01
+}
