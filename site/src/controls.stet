@@ -41,10 +41,10 @@ pub fn Controls.resize(edit self, window: Vec2, panel_height: F32) {
 // Goes a `share` of the way to the director's shot. It leaves the view alone once the person has
 // moved it, and never slides the clay under a finger.
 pub fn Controls.drift(edit self, shot: Shot, share: F32) {
-  claim if old @is_steering or old @hand.is_painting { identical(@seen, old @seen) }
+  claim if old @is_steering or old @hand.is_down() { identical(@seen, old @seen) }
   claim @is_steering == old @is_steering
 
-  if @is_steering or @hand.is_painting { return }
+  if @is_steering or @hand.is_down() { return }
   @seen.approach(shot.center, shot.zoom, share)
 }
 

@@ -103,3 +103,19 @@ test "a view at the tablet's edge stays within it when the window widens" {
   controls.resize(vec2(2000, 700), 100)
   expect edge < 0 and (controls.seen.under(Vec2.zero()).x - edge).abs() < 0.01
 }
+
+test "the director also waits for fingers that rest on the clay and don't paint" {
+  var controls = opened()
+  for id in 1..=2 {
+    controls.press(PointerEvent { id, touch: true, x: F64(id) * 200, y: 200 })
+  }
+
+  for id in 1..=2 {
+    controls.drift(elsewhere, 0.5)
+    expect controls.shows(close_up)
+    controls.lift(PointerEvent { id, touch: true })
+  }
+
+  controls.drift(elsewhere, 1)
+  expect controls.shows(elsewhere)
+}

@@ -12,12 +12,15 @@ type Held { landed_at: F64, places: List<Vec2> = [] }
 // that the finger was lifted.
 pub type Hand {
   pointers: Pointers,
-  pub readonly is_painting: Bool = false,
+  is_painting: Bool = false,
   held: Held? = none,
   touches: List<Vec2?> = [],
 }
 
 pub fn Hand.new() -> Hand { Hand { pointers: Pointers() } }
+
+// Whether any pointer is down, painting or not.
+pub fn Hand.is_down(self) -> Bool { @pointers.count() > 0 }
 
 // One finger or the main button paints. Two fingers or another button move the view. `place` is
 // the clay that's under the pointer.
