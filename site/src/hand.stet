@@ -8,11 +8,11 @@ const pinch_ms = 250.0
 // Water can't be taken back, so a finger's first places are held while it may yet be a pinch.
 type Held { landed_at: F64, places: List<Vec2> = [] }
 
-// `touches` has every place that has been painted since the last frame, with none for each time
-// that the finger was lifted.
+// `painter` is the id of the pointer that's painting. `touches` has every place that has been
+// painted since the last frame, with none for each time that the finger was lifted.
 pub type Hand {
   pointers: Pointers,
-  is_painting: Bool = false,
+  painter: Int? = none,
   held: Held? = none,
   touches: List<Vec2?> = [],
 }
@@ -31,22 +31,27 @@ pub fn Hand.press(edit self, event: PointerEvent, place: Vec2) {
 
   @pointers.press(event)
   if @pointers.count() > 1 or event.button != 0 { return }
-  @is_painting = true
+  @painter = event.id
   if event.touch { @held = Held { landed_at: event.time_stamp } }
   @paint(place)
 }
 
 // Returns how the view should move, if it should.
 pub fn Hand.move(edit self, event: PointerEvent, place: Vec2) -> Motion? {
+  // A move that only looks, or that's another pointer's, paints nothing.
+  claim if result is not none or old @painter != event.id {
+    identical(@touches, old @touches) and identical(@held, old @held)
+  }
+
   motion = @pointers.move(event)
-  if not @is_painting { return motion }
+  if @painter != event.id { return motion }
   @paint(place)
   none
 }
 
 pub fn Hand.lift(edit self, event: PointerEvent) {
   @pointers.cancel(event)
-  @end_stroke()
+  if @painter == event.id { @end_stroke() }
 }
 
 // `now` is a frame's time, which is on the same clock as the events' stamps.
@@ -67,7 +72,7 @@ fn Hand.paint(edit self, place: Vec2) {
 
 fn Hand.end_stroke(edit self) {
   @release()
-  @is_painting = false
+  @painter = none
   @touches.push(none)
 }
 

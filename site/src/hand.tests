@@ -139,3 +139,16 @@ test "a fresh tablet gets none of what a finger drew on the last one" {
   screen.frame()
   expect screen.strokes == [[slid_to]]
 }
+
+test "a mouse that hovers, or is let go over the clay, doesn't affect a finger's stroke" {
+  var screen = Screen {}
+  screen.press(0)
+  landed_on = screen.place()
+  expect not screen.slide(1, is_finger: false)
+  screen.lift(1, is_finger: false)
+  expect not screen.slide(0)
+  slid_to = screen.place()
+  screen.lift(0)
+  screen.frame()
+  expect screen.strokes == [[landed_on, slid_to]]
+}
