@@ -11,6 +11,7 @@ import ./lesson { Lesson }
 import ./panel { Panel }
 import ./rules/clay { ticks_per_second }
 import ./rules/tablet { Tablet }
+import ./teacher { Teacher }
 
 // The page only makes or changes a tablet by way of its lesson.
 claim never uses Tablet.new except [Lesson.new]
@@ -44,6 +45,8 @@ task play {
   run while @has_gpu == true and @screen is some(canvas)
   restart on @seed
 
+  claim never uses take_fresh_tablet except [move_on_if_due]
+
   figures = Atlas()
   var current = Lesson(@seed)
   @is_handed_in = false
@@ -67,8 +70,15 @@ task play {
     aim(canvas, current, F32(elapsed) * 0.03)
     scene.draw(canvas, current, @controls.seen, figures, F32(ticks_due))
     panel.show(current)
-    if current.teacher.is_done() and not @controls.has_moved_view() { take_fresh_tablet() }
+    move_on_if_due(current.teacher, @controls)
   }
+}
+
+// A fresh tablet comes once the teacher is done, but not to someone who has moved the view.
+fn move_on_if_due(master: Teacher, viewer: Controls) {
+  claim (take_fresh_tablet called) == (master.is_done() and not viewer.is_steering)
+
+  if master.is_done() and not viewer.is_steering { take_fresh_tablet() }
 }
 
 // Fits the view to the canvas, and moves it a `share` of the way to where the director wants it.

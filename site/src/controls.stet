@@ -7,7 +7,7 @@ import ./viewpoint { Viewpoint }
 
 pub type Controls {
   pub readonly seen: Viewpoint = Viewpoint { window: vec2(1, 1), panel_height: 0 },
-  is_steering: Bool = false,
+  pub readonly is_steering: Bool = false,
   hand: Hand = Hand(),
 }
   // If the person moves the view, they are steering, and they stay so until the next tablet.
@@ -19,8 +19,6 @@ pub type Controls {
   }
 
 pub fn Controls.new() -> Controls { Controls {} }
-
-pub fn Controls.has_moved_view(self) -> Bool { @is_steering }
 
 fn pixel_at(x: F64, y: F64) -> Vec2 { vec2(F32(x), F32(y)) }
 

@@ -44,10 +44,10 @@ fn Controls.look(edit self, way: Look) {
 
 test "each way of looking paints nothing, and takes the view over until the next tablet" {
   var controls = opened()
-  expect controls.shows(close_up) and not controls.has_moved_view()
+  expect controls.shows(close_up) and not controls.is_steering
 
   controls.look(each(Look.all))
-  expect not controls.shows(close_up) and controls.has_moved_view()
+  expect not controls.shows(close_up) and controls.is_steering
   expect controls.painted().is_empty()
 
   chosen = copy controls.seen
@@ -93,7 +93,7 @@ test "the director waits while a stroke is painted, and then goes on" {
 
   controls.lift(PointerEvent { touch, pen, x: 400, y: 250 })
   controls.drift(elsewhere, 1)
-  expect controls.shows(elsewhere) and not controls.has_moved_view()
+  expect controls.shows(elsewhere) and not controls.is_steering
 }
 
 test "a view at the tablet's edge stays within it when the window widens" {
