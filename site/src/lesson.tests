@@ -1,4 +1,5 @@
 import shading { vec2 }
+import ./captions
 import ./rules/animal { Animal, Species }
 import ./rules/clay { Clay }
 import ./rules/tablet { Mark }
@@ -94,13 +95,33 @@ test "a finger that's lifted and put down elsewhere wets nothing in between" {
   expect lesson.animals()[..600].all(sheep => sheep.state == :set)
 }
 
-test "a flock circles a finger that's held still" {
+// Pours what's left of the bowl along the top of the tablet, far from any flock.
+fn Lesson.empty_bowl(edit self) {
+  for cell in 0..600 { @tablet.wet(cell, clay.wettest) }
+  expect @tablet.clay.bowl == 0
+}
+
+test "once the bowl is empty, the caption says so, and a stroke wakes nothing" {
+  var lesson = stranded_flock(vec2(128, 72))
+  expect not captions.caption(lesson).contains("empty")
+
+  lesson.empty_bowl()
+  expect captions.caption(lesson).starts_with("The bowl is empty")
+
+  lesson.touch(vec2(100, 72))
+  lesson.touch(vec2(128, 72))
+  lesson.run_for(1)
+  expect lesson.animals()[..600].all(sheep => sheep.state == :set)
+}
+
+test "a flock circles a finger that's held still, even with an empty bowl" {
   center = vec2(128, 72)
   var lesson = stranded_flock(center)
   for y in 50..95 by 3 {
     Stroke { from: vec2(105, F32(y)), to: vec2(150, F32(y)) }.wet(edit lesson.tablet)
   }
 
+  if each(false, true) { lesson.empty_bowl() }
   held = center + vec2(8, 0)
   lesson.touch(held)
   lesson.run_for(10)

@@ -39,7 +39,7 @@ pub fn Teacher.remark(self, tablet: Tablet) -> Text {
     return "I asked for {assignment.with_commas()} head. You are {(assignment - tablet.written()).with_commas()} short."
   }
 
-  if seconds < 18 { return on_water(tablet.clay.bowl * 100 / full_bowl) }
+  if seconds < 18 { return on_water(tablet.clay.bowl) }
   if @dry_for == 0 { return "It's still wet. And… did that one just move?" }
   if seconds < 24 {
     return "And what are all these scratches? They look almost like…"
@@ -49,8 +49,8 @@ pub fn Teacher.remark(self, tablet: Tablet) -> Text {
   "As arithmetic, it's a disgrace. Take it to the kiln. It's going on my wall."
 }
 
-table on_water(percent_left: Int) -> Str {
-  100  => "Your last lines look as if a goose wrote them."
-  0    => "And you've used up the whole bowl. That was for the class."
-  else => "And somebody has been dragging a wet finger through it."
+table on_water(drops_left: Int) -> Str {
+  clay.full_bowl => "Your last lines look as if a goose wrote them."
+  0              => "And you've used up the whole bowl. That was for the class."
+  else           => "And somebody has been dragging a wet finger through it."
 }

@@ -44,3 +44,14 @@ test "he counts what's missing, notices the water, and comes round" {
   teacher.wait(40, true)
   expect teacher.is_done()
 }
+
+test "he only says that the bowl is used up once its last drop has gone" {
+  var teacher = Teacher(), tablet = Tablet(Clay.new(_ => 0))
+  teacher.wait(17, true)
+  for cell in 0..999 { tablet.wet(cell, 10_000) }
+  tablet.wet(999, 9999)
+  expect tablet.clay.bowl == 1 and teacher.remark(tablet).contains("a wet finger")
+
+  tablet.wet(999, 10_000)
+  expect teacher.remark(tablet).contains("used up the whole bowl")
+}
