@@ -15,3 +15,28 @@ test "a stroke on the mat takes no water" {
   Stroke { from: vec2(-500, -90), to: vec2(1, 1) }.wet(edit tablet)
   expect tablet.clay.bowl == full_bowl
 }
+
+// Somewhere on the tablet, or on the mat around it.
+fn somewhere(at: (u8, u8)) -> Vec2 { vec2(F32(at.0) * 1.1, F32(at.1) * 0.7) - 12 }
+
+test "a stroke wets the clay under its path, and none that's further off or at the rim" (
+  start: (u8, u8),
+  end: (u8, u8),
+) {
+  (from, to) = (somewhere(start), somewhere(end))
+  var tablet = Tablet(Clay.new(_ => 0))
+  Stroke { from, to }.wet(edit tablet)
+
+  for cell in 0..clay.cell_count {
+    at = slab.middle_of(cell)
+    is_beside = (at - from).dot(to - from) > 0 and (at - to).dot(from - to) > 0
+    distance = if is_beside {
+      (at - from).cross(to - from).abs() / (to - from).length()
+    } else {
+      min((at - from).length(), (at - to).length())
+    }
+
+    if distance > 5.51 or slab.inset(at) < 1.5 { expect not tablet.clay.is_damp(cell) }
+    if distance < 5.4 and slab.inset(at) > 2 { expect tablet.clay.is_damp(cell) }
+  }
+}

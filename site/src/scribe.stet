@@ -126,6 +126,9 @@ fn seconds_left(entry: Entry, spot: Spot, tablet: Tablet) -> F32 {
 
 // The more he hurries, the further each wedge strays from where it belongs.
 fn Scribe.mark_for(edit self, stroke: signs.Stroke, species: Species, spot: Spot) -> Mark {
+  // However badly it's written, it means the same.
+  claim result.meaning == stroke.meaning and result.species == species
+
   sloppiness = 0.06 + @haste * @haste
   head = spot.locate(stroke.shape.head + vec2(@slip(0.8), @slip(2)) * sloppiness)
   span = spot.locate(stroke.shape.tail) - spot.locate(stroke.shape.head)

@@ -20,3 +20,13 @@ test "the rim dries first, and the clay between the islands dries before they do
     expect 100 < strait < min(slab.seconds_until_dry(one), slab.seconds_until_dry(next))
   }
 }
+
+test "any fresh tablet is dry off its rim, and dries out in about three and a half minutes" (
+  seed: u16,
+) {
+  fresh = Slab(seed).fresh_clay()
+  expect 190 * ticks_per_second < (fresh.moisture.max() else 0) <= 220 * ticks_per_second
+  for cell in 0..clay.cell_count {
+    if fresh.is_damp(cell) { expect inset(middle_of(cell)) > 0 }
+  }
+}
