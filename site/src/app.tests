@@ -177,7 +177,7 @@ test "the rim pales, its imprints keep still, and a wet finger wakes them" {
   expect counts(tab).1 < asleep - 50
 }
 
-test "a stroke darkens dry clay, and the water in the bowl goes down" {
+test "a stroke darkens dry clay, and the water in the bowl goes down until there's none" {
   set_time_limit(160m)
   tab = open_lesson()
   tab.click("Call the teacher")
@@ -191,6 +191,24 @@ test "a stroke darkens dry clay, and the water in the bowl goes down" {
   skip(tab, 125ms)
   expect is_damp(color(tab, vec2(10, 72))) and not is_blue(tab.color_at(css("canvas"), 56.0, 450.0))
   expect 30 < (tab.texts(css(".water b"))[0].replace("%", "").to_int() else 0) < 60
+
+  // Scrubbing the rest of the dry border takes more than is left.
+  expect is_blue(tab.color_at(css("canvas"), 56.0, 482.0))
+  tab.set_gpu_drawing(false)
+  swipe(tab, vec2(246, 10), vec2(246, 134))
+  for y in [13, 18, 126, 131] { swipe(tab, vec2(10, F32(y)), vec2(246, F32(y))) }
+  skip(tab, 125ms)
+  expect tab.texts(css(".water")) == ["0% water"]
+  expect not is_blue(tab.color_at(css("canvas"), 56.0, 482.0))
+
+  // Now a finger neither darkens the clay nor makes ripples.
+  (from, to) = (vec2(20, 30), vec2(20, 40))
+  point_at(tab, from.mix(to, 0.5))
+  expect is_dry(color(tab, from.mix(to, 0.5)))
+  before = colors(tab, from, to)
+  tab.pointer_down()
+  wait(125ms)
+  for k, later in colors(tab, from, to) { expect (later.b - before[k].b).abs() <= 3 }
 }
 
 // Drying takes minutes on a test's GPU, so this test and the next each have several cases.
@@ -319,13 +337,36 @@ test "the teacher marks the tablet with a gold star, and once it's dry a fresh o
   expect becomes_true(70s, () => tab.has_text(css(".caption"), "Each number"))
 }
 
-test "the view opens close to the clay, and can be zoomed out to the mat" {
+test "the view opens close to the clay, and the buttons and the wheel zoom it" {
   set_time_limit(160m)
   tab = open_lesson(is_view_still: false)
   expect is_damp(color(tab, vec2(258, 20)))
   for _ in 0..3 { tab.click("Zoom out") }
   skip(tab, 125ms)
   expect is_shadow(color(tab, vec2(258, 20)))
+
+  tab.scroll_by(css("canvas"), 0.0, -300.0)
+  skip(tab, 125ms)
+  expect is_damp(color(tab, vec2(258, 20)))
+
+  tab.scroll_by(css("canvas"), 0.0, 300.0)
+  skip(tab, 125ms)
+  expect is_shadow(color(tab, vec2(258, 20)))
+}
+
+test "the view stays close under a held finger, and draws back once that's lifted" {
+  set_time_limit(160m)
+  tab = open_lesson(is_view_still: false)
+
+  // The director shows the teacher the whole tablet.
+  tab.click("Call the teacher")
+  land(tab, 1, vec2(400, 200))
+  skip(tab, 5s)
+  expect is_damp(color(tab, vec2(258, 20)))
+
+  tab.finger_up()
+  skip(tab, 5500ms)
+  expect colors(tab, vec2(259, 10), vec2(259, 130)).all(is_shadow)
 }
 
 test "in a window of any shape, the view leaves room for all of the panel, whatever it says" {
