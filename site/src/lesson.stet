@@ -83,6 +83,7 @@ pub fn Lesson.hand_in(edit self) { @teacher.call() }
 pub fn Lesson.tick(edit self) {
   spec count = old @tablet.herd.count
 
+  // Each animal takes one step or sets, by the clay that the picture will show.
   claim @ticks == old @ticks + 1 and Tablet.tick.calls.size == 1
   claim herd.all_follow(
     (old @tablet).herd.animals.items()[..count],
@@ -91,8 +92,12 @@ pub fn Lesson.tick(edit self) {
   )
 
   claim @tablet.ground.items() == @tablet.clay.moisture
+
+  // A finger that rests on the clay may pour more water as the sun takes it.
   claim clay.loses_only_to_the_sun(old @tablet.clay, @tablet.clay)
   claim if old @fingertip is none { clay.is_baked_once(old @tablet.clay, @tablet.clay) }
+
+  // He writes no more once the teacher has the tablet.
   claim if old @teacher.has_come() { @tablet.marks == old @tablet.marks }
 
   @ticks += 1
