@@ -17,6 +17,9 @@ import ./teacher { Teacher }
 claim never uses Tablet.new except [Lesson.new]
 claim never uses Tablet.tick except [Lesson.tick]
 
+// It only forgets that the view was moved when a new lesson begins.
+claim never uses Controls.reset except [begin_lesson]
+
 // A hidden tab gets no frames, so the lesson waits for it and doesn't rush to catch up.
 const most_ticks_per_frame = 4.0
 
@@ -48,10 +51,7 @@ task play {
   claim never uses take_fresh_tablet except [move_on_if_due]
 
   figures = Atlas()
-  var current = Lesson(@seed)
-  @is_handed_in = false
-  @controls.reset()
-  panel.reset()
+  var current = begin_lesson()
   aim(canvas, current, 1)
   var last_frame = await Window.next_frame(), ticks_due = 0.0
   loop {
@@ -72,6 +72,13 @@ task play {
     panel.show(current)
     move_on_if_due(current.teacher, @controls)
   }
+}
+
+fn begin_lesson() -> Lesson {
+  @is_handed_in = false
+  @controls.reset()
+  panel.reset()
+  Lesson(@seed)
 }
 
 // A fresh tablet comes once the teacher is done, but not to someone who has moved the view.
