@@ -1,3 +1,4 @@
+import ./finger { Stroke }
 import ./slab
 
 const close_up = Shot { center: vec2(100, 60), zoom: 4 }
@@ -18,6 +19,17 @@ fn Controls.shows(self, shot: Shot) -> Bool {
 
 // The places that have been painted, once any that were held back are due.
 fn Controls.painted(edit self) -> List<Vec2> { @take_touches(1000).filter_map(touch => touch) }
+
+// The lines that the finger has drawn on the clay, as the lesson would join its places up.
+fn Controls.lines(edit self) -> List<Stroke> {
+  var lines = List<Stroke>(), last: Vec2? = none
+  for touch in @take_touches(1000) {
+    if touch is some(to) { lines.push(Stroke { from: last else to, to }) }
+    last = touch
+  }
+
+  lines
+}
 
 type Look = wheel | button | arrow | right_drag | pinch
 
@@ -118,4 +130,13 @@ test "the director also waits for fingers that rest on the clay and don't paint"
 
   controls.drift(elsewhere, 1)
   expect controls.shows(elsewhere)
+}
+
+test "an arrow key that's pressed during a stroke draws no line" {
+  var controls = opened()
+  controls.press(PointerEvent { x: 300, y: 200 })
+  for _ in 0..3 { controls.look(:arrow) }
+  controls.move(PointerEvent { x: 301, y: 200 })
+  lengths = controls.lines().map(line => (line.to - line.from).length())
+  expect lengths.size == 2 and lengths.all(length => length < 1)
 }
