@@ -140,3 +140,50 @@ test "an arrow key that's pressed during a stroke draws no line" {
   lengths = controls.lines().map(line => (line.to - line.from).length())
   expect lengths.size == 2 and lengths.all(length => length < 1)
 }
+
+// What can happen between two moves of a pointer that's painting.
+type Meanwhile =
+  | key(Key)
+  | scroll(i8)
+  | zoom(is_in: Bool)
+  | resize(wider: u8, taller: u8, panel: u8)
+  | drift
+
+table Key | key_name: Text {
+  left    | "ArrowLeft"
+  down    | "ArrowDown"
+  closer  | "+"
+  all_out | "0"
+}
+
+fn Controls.undergo(edit self, event: Meanwhile) {
+  match event {
+    :key(key) => @press_key(KeyEvent { key: key.key_name, target_is_self: true })
+    :scroll(turn) => @turn_wheel(PointerEvent { x: 700, y: 100, dy: F64(turn) })
+    :zoom(is_in) => @zoom_by(if is_in { 2 } else { 0.5 })
+    :resize(wider, taller, panel) => @resize(vec2(F32(wider), F32(taller)) + 700, F32(panel))
+    :drift => @drift(elsewhere, 0.5)
+  }
+}
+
+test "a stroke only follows the pointer's own moves, whatever moves the view meanwhile" (
+  touch: Bool,
+  moves: List<(List<Meanwhile>, u8, u8)>,
+) {
+  var controls = opened()
+  controls.press(PointerEvent { touch, x: 300, y: 200 })
+  var to = controls.seen.under(vec2(300, 200))
+  var drawn: List<Stroke> = [Stroke { from: to, to }]
+  for (events, x, y) in moves {
+    before = copy controls.seen
+    for event in events { controls.undergo(event) }
+    controls.move(PointerEvent { touch, x: F64(x), y: F64(y) })
+
+    // It goes on unbroken if the clay has stayed put, and otherwise begins again.
+    from = copy to
+    to = controls.seen.under(vec2(F32(x), F32(y)))
+    drawn.push(Stroke { from: if controls.seen == before { from } else { to }, to })
+  }
+
+  expect controls.lines() == drawn
+}
