@@ -5,8 +5,12 @@ import ./director { Shot }
 import ./hand { Hand }
 import ./viewpoint { Viewpoint }
 
+const unmeasured = Viewpoint { window: vec2(1, 1), panel_height: 0 }
+
+// `pointed_in` is the view as it was when a pointer last landed or moved.
 pub type Controls {
-  pub readonly seen: Viewpoint = Viewpoint { window: vec2(1, 1), panel_height: 0 },
+  pub readonly seen: Viewpoint = unmeasured,
+  pointed_in: Viewpoint = unmeasured,
   pub readonly is_steering: Bool = false,
   hand: Hand = Hand(),
 }
@@ -61,9 +65,15 @@ fn Controls.clay_under(self, event: PointerEvent) -> Vec2 {
   @seen.under(pixel_at(event.x, event.y))
 }
 
-pub fn Controls.press(edit self, event: PointerEvent) { @hand.press(event, @clay_under(event)) }
+pub fn Controls.press(edit self, event: PointerEvent) {
+  @pointed_in = @seen
+  @hand.press(event, @clay_under(event))
+}
 
 pub fn Controls.move(edit self, event: PointerEvent) {
+  // Clay that has slid past the pointer wasn't stroked.
+  if @seen != @pointed_in { @hand.break_stroke() }
+  @pointed_in = @seen
   if @hand.move(event, @clay_under(event)) is some(motion) { @steer(motion) }
 }
 

@@ -6,7 +6,7 @@ import extra/gestures { Motion, Pointers }
 const pinch_ms = 250.0
 
 // Water can't be taken back, so a finger's first places are held while it may yet be a pinch.
-type Held { landed_at: F64, places: List<Vec2> = [] }
+type Held { landed_at: F64, places: List<Vec2?> = [] }
 
 // `painter` is the id of the pointer that's painting. `touches` has every place that has been
 // painted since the last frame, with none for each time that the finger was lifted.
@@ -49,6 +49,11 @@ pub fn Hand.move(edit self, event: PointerEvent, place: Vec2) -> Motion? {
   none
 }
 
+// The stroke goes on from wherever the painter moves next, with no line to there.
+pub fn Hand.break_stroke(edit self) {
+  if @painter is not none { @paint(none) }
+}
+
 pub fn Hand.lift(edit self, event: PointerEvent) {
   @pointers.cancel(event)
   if @painter == event.id { @end_stroke() }
@@ -66,7 +71,7 @@ pub fn Hand.forget_touches(edit self) {
   if edit @held is some(held) { held.places.clear() }
 }
 
-fn Hand.paint(edit self, place: Vec2) {
+fn Hand.paint(edit self, place: Vec2?) {
   if edit @held is some(held) { held.places.push(place) } else { @touches.push(place) }
 }
 
