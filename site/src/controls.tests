@@ -187,3 +187,10 @@ test "a stroke only follows the pointer's own moves, whatever moves the view mea
 
   expect controls.lines() == drawn
 }
+
+test "a click on the bowl doesn't wet the clay that's hidden behind it" {
+  var controls = opened()
+  controls.press(PointerEvent { x: 56, y: 650 })
+  controls.lift(PointerEvent { x: 56, y: 650 })
+  expect controls.painted().is_empty()
+}
