@@ -194,3 +194,23 @@ test "a click on the bowl doesn't wet the clay that's hidden behind it" {
   controls.lift(PointerEvent { x: 56, y: 650 })
   expect controls.painted().is_empty()
 }
+
+test "a pointer paints wherever the clay is in sight, and not behind the panel or out of the window" (
+  touch: Bool,
+  first: (u8, u8),
+  rest: List<(u8, u8)>,
+) {
+  var controls = opened(), drawn = List<Stroke>(), last: Vec2? = none
+  for k, (across, down) in [first] + rest {
+    (x, y) = (F32(across) * 5 - 100, F32(down) * 4 - 100)
+    event = PointerEvent { touch, x, y }
+    if k == 0 { controls.press(event) } else { controls.move(event) }
+
+    is_in_sight = 0 <= x <= 1000 and 0 <= y <= 600
+    to = controls.seen.under(vec2(x, y))
+    if is_in_sight { drawn.push(Stroke { from: last else to, to }) }
+    last = if is_in_sight { to } else { none }
+  }
+
+  expect controls.lines() == drawn and controls.shows(close_up)
+}
