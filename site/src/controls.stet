@@ -61,8 +61,10 @@ pub fn Controls.zoom_by(edit self, scale: F32) {
   @is_steering = true
 }
 
-fn Controls.clay_under(self, event: PointerEvent) -> Vec2 {
-  @seen.under(pixel_at(event.x, event.y))
+// The clay goes on behind the panel and beyond the window, but it can't be touched there.
+fn Controls.clay_under(self, event: PointerEvent) -> Vec2? {
+  pixel = pixel_at(event.x, event.y)
+  if @seen.is_in_sight(pixel) { @seen.under(pixel) } else { none }
 }
 
 pub fn Controls.press(edit self, event: PointerEvent) {

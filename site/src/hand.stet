@@ -23,8 +23,8 @@ pub fn Hand.new() -> Hand { Hand { pointers: Pointers() } }
 pub fn Hand.is_down(self) -> Bool { @pointers.count() > 0 }
 
 // One finger or the main button paints. Two fingers or another button move the view. `place` is
-// the clay that's under the pointer.
-pub fn Hand.press(edit self, event: PointerEvent, place: Vec2) {
+// the clay that's under the pointer, if any is in sight there.
+pub fn Hand.press(edit self, event: PointerEvent, place: Vec2?) {
   @release_if_due(event.time_stamp)
   if event.touch { @held = none }
   @end_stroke()
@@ -37,7 +37,7 @@ pub fn Hand.press(edit self, event: PointerEvent, place: Vec2) {
 }
 
 // Returns how the view should move, if it should.
-pub fn Hand.move(edit self, event: PointerEvent, place: Vec2) -> Motion? {
+pub fn Hand.move(edit self, event: PointerEvent, place: Vec2?) -> Motion? {
   // A move that only looks, or that's another pointer's, paints nothing.
   claim if result is not none or old @painter != event.id {
     identical(@touches, old @touches) and identical(@held, old @held)

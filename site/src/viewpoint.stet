@@ -24,6 +24,11 @@ pub fn Viewpoint.under(self, pixel: Vec2) -> Vec2 {
   @center + (pixel - @room() / 2) / @pixels_per_cell()
 }
 
+// Whether a pixel is in the window, and not behind the panel.
+pub fn Viewpoint.is_in_sight(self, pixel: Vec2) -> Bool {
+  0 <= pixel.x <= @room().x and 0 <= pixel.y <= @room().y
+}
+
 pub fn Viewpoint.camera(self) -> Camera2d {
   Camera2d { top_left: @under(Vec2.zero()), size: @window / @pixels_per_cell() }
 }
