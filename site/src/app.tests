@@ -369,6 +369,38 @@ test "the view stays close under a held finger, and draws back once that's lifte
   expect colors(tab, vec2(259, 10), vec2(259, 130)).all(is_shadow)
 }
 
+// A stroke along the bottom of a fresh tablet is far from the first animals and the reed's shadow.
+const quiet_from = vec2(40, 125)
+const quiet_to = vec2(90, 125)
+
+// A finger leaves a darker smear, even on clay that's too wet to take water.
+fn smeared_places(tab: BrowserTab, before: [TestColor]) -> Int {
+  later = colors(tab, quiet_from, quiet_to)
+  var count = 0
+  for k, earlier in before {
+    if later[k].g < earlier.g - 5 { count += 1 }
+  }
+
+  count
+}
+
+test "a touch that the browser takes for itself leaves no mark" {
+  set_time_limit(160m)
+  tab = open_lesson()
+  before = colors(tab, quiet_from, quiet_to)
+  land(tab, 1, pixel_of(tab, quiet_from))
+  slide(tab, 1, pixel_of(tab, quiet_to))
+  tab.cancel_touch()
+  skip(tab, 375ms)
+  expect smeared_places(tab, before) == 0
+
+  land(tab, 1, pixel_of(tab, quiet_from))
+  slide(tab, 1, pixel_of(tab, quiet_to))
+  tab.finger_up()
+  skip(tab, 375ms)
+  expect smeared_places(tab, before) > 30
+}
+
 test "in a window of any shape, the view leaves room for all of the panel, whatever it says" {
   set_time_limit(160m)
   tab = open_lesson()
