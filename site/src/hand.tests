@@ -15,7 +15,7 @@ data Gap { pause: Pause, has_frame: Bool }
 // What fingers go on to do once there have been two. `which` picks one of those that are down.
 type Fumble = slide(which: u8) | lift(which: u8) | add
 
-type Ending = lifted | joined(then: List<(Gap, Fumble)>)
+type Ending = lifted | canceled | joined(then: List<(Gap, Fumble)>)
 
 // All that happens from when a first pointer lands until the last one has lifted.
 data Gesture { before: Gap, is_finger: Bool, slides: List<Gap>, last: Gap, ending: Ending }
@@ -49,6 +49,11 @@ fn Screen.slide(edit self, id: Int, is_finger: Bool = true) -> Bool {
 }
 
 fn Screen.lift(edit self, id: Int, is_finger: Bool = true) {
+  event = @event(id, is_finger: is_finger)
+  @hand.lift(event)
+}
+
+fn Screen.cancel(edit self, id: Int, is_finger: Bool) {
   event = @event(id, is_finger: is_finger)
   @hand.lift(event)
 }
@@ -90,7 +95,9 @@ fn Screen.pinch(edit self, fumbles: [(Gap, Fumble)]) {
   for id in down { @lift(id) }
 }
 
-test "a first pointer paints its whole stroke, unless it began a pinch" (gestures: List<Gesture>) {
+test "a first pointer paints its whole stroke, unless it began a pinch or was canceled as soon" (
+  gestures: List<Gesture>,
+) {
   var screen = Screen {}, painted = List<List<Vec2>>()
   for gesture in gestures {
     screen.pass(gesture.before)
@@ -106,10 +113,12 @@ test "a first pointer paints its whole stroke, unless it began a pinch" (gesture
     }
 
     screen.pass(gesture.last)
-    is_look = gesture.is_finger and gesture.ending is :joined(_) and screen.now - landed <= 250
-    if not is_look { painted.push(stroke) }
+    is_withdrawn =
+      gesture.is_finger and gesture.ending is not :lifted and screen.now - landed <= 250
+    if not is_withdrawn { painted.push(stroke) }
     match gesture.ending {
       :lifted => screen.lift(0, is_finger: gesture.is_finger)
+      :canceled => screen.cancel(0, gesture.is_finger)
       :joined(fumbles) => screen.pinch(fumbles)
     }
   }
