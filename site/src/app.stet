@@ -107,7 +107,7 @@ view Page() {
       on.pointerdown={@controls.press(event)}
       on.pointermove={@controls.move(event)}
       on.pointerup={@controls.lift(event)}
-      on.pointercancel={@controls.lift(event)}
+      on.pointercancel={@controls.cancel(event)}
       on.wheel={
         event.prevent_default()
         @controls.turn_wheel(event)

@@ -81,6 +81,8 @@ pub fn Controls.move(edit self, event: PointerEvent) {
 
 pub fn Controls.lift(edit self, event: PointerEvent) { @hand.lift(event) }
 
+pub fn Controls.cancel(edit self, event: PointerEvent) { @hand.cancel(event) }
+
 pub fn Controls.take_touches(edit self, now: F64) -> List<Vec2?> { @hand.take_touches(now) }
 
 pub fn Controls.turn_wheel(edit self, event: PointerEvent) {

@@ -59,6 +59,13 @@ pub fn Hand.lift(edit self, event: PointerEvent) {
   if @painter == event.id { @end_stroke() }
 }
 
+// The browser cancels a touch that turns out to be a palm, or a swipe of its own.
+pub fn Hand.cancel(edit self, event: PointerEvent) {
+  @release_if_due(event.time_stamp)
+  if @painter == event.id { @held = none }
+  @lift(event)
+}
+
 // `now` is a frame's time, which is on the same clock as the events' stamps.
 pub fn Hand.take_touches(edit self, now: F64) -> List<Vec2?> {
   @release_if_due(now)

@@ -55,7 +55,7 @@ fn Screen.lift(edit self, id: Int, is_finger: Bool = true) {
 
 fn Screen.cancel(edit self, id: Int, is_finger: Bool) {
   event = @event(id, is_finger: is_finger)
-  @hand.lift(event)
+  @hand.cancel(event)
 }
 
 fn Screen.frame(edit self) {
