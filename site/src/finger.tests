@@ -40,3 +40,20 @@ test "a stroke wets the clay under its path, and none that's further off or at t
     if distance < 5.4 and slab.inset(at) > 2 { expect tablet.clay.is_damp(cell) }
   }
 }
+
+// Dry clay, and a bowl whose other drops have been poured along the top rim.
+fn nearly_out(drops_left: Int) -> Tablet {
+  var tablet = Tablet(Clay.new(_ => 0))
+  for cell in 0..3 * columns {
+    tablet.wet(cell, i32(min(tablet.clay.bowl - drops_left, clay.wettest)))
+  }
+
+  expect tablet.clay.bowl == drops_left
+  tablet
+}
+
+test "the last of the water goes where a quick stroke upward began" {
+  var tablet = nearly_out(200_000)
+  Stroke { from: vec2(60, 120), to: vec2(60, 60) }.wet(edit tablet)
+  expect tablet.clay.is_damp(110 * columns + 60) and not tablet.clay.is_damp(60 * columns + 60)
+}
