@@ -1,3 +1,4 @@
+import shading { direction }
 import ./rules/clay { Clay, full_bowl }
 
 test "a quick stroke leaves an unbroken bridge, as wide as the finger" {
@@ -56,4 +57,28 @@ test "the last of the water goes where a quick stroke upward began" {
   var tablet = nearly_out(200_000)
   Stroke { from: vec2(60, 120), to: vec2(60, 60) }.wet(edit tablet)
   expect tablet.clay.is_damp(110 * columns + 60) and not tablet.clay.is_damp(60 * columns + 60)
+}
+
+test "a stroke that empties the bowl is whole as far as it gets, whichever way it goes" (
+  heading: u16,
+  share: u8,
+) {
+  (from, way) = (vec2(128, 74), direction(slab.angle_of(heading)))
+  var tablet = nearly_out(Int(share) * 1500)
+  Stroke { from, to: from + way * 60 }.wet(edit tablet)
+  expect tablet.clay.bowl == 0
+
+  var last_damp: F32 = 0, first_dry: F32 = 60
+  for cell in 3 * columns..clay.cell_count {
+    offset = slab.middle_of(cell) - from
+    (along, aside) = (offset.dot(way), offset.cross(way).abs())
+    if tablet.clay.is_damp(cell) {
+      last_damp = max(last_damp, along)
+    } else if along > 0 and aside < 5 {
+      first_dry = min(first_dry, along)
+    }
+  }
+
+  // Its end may be ragged, by up to the length of a fingertip.
+  expect last_damp - first_dry < 8
 }
