@@ -9,6 +9,9 @@ pub const radius = 5.5
 // The middle of a stroke stays damp for this long, and its edges for less.
 const soak_seconds = 36.0
 
+// In cells.
+const longest_piece = 2.0
+
 // A straight piece of the finger's path. Its ends are the same if the finger is resting.
 pub data Stroke { from: Vec2, to: Vec2 }
 
@@ -17,7 +20,19 @@ pub fn Stroke.nearest(self, at: Vec2) -> Vec2 {
   @from + span * saturate((at - @from).dot(span) / max(span.length_squared(), 0.001))
 }
 
+// It goes a little at a time, so that if the bowl runs out, the water is where the stroke began.
 pub fn Stroke.wet(self, edit tablet: Tablet) {
+  claim is_only_wetted(old tablet, tablet)
+
+  count = ((@to - @from).length() / longest_piece).ceil().to_int_clamped(1, columns)
+  step = (@to - @from) / F32(count)
+  for k in 0..count {
+    from = @from + step * F32(k)
+    Stroke { from, to: from + step }.wet_all_at_once(edit tablet)
+  }
+}
+
+fn Stroke.wet_all_at_once(self, edit tablet: Tablet) {
   claim is_only_wetted(old tablet, tablet)
 
   (low, high) = (@from.min(@to) - radius, @from.max(@to) + radius)
