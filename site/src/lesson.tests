@@ -1,5 +1,6 @@
 import shading { vec2 }
 import ./captions
+import ./draw/relief
 import ./rules/animal { Animal, Species }
 import ./rules/clay { Clay }
 import ./rules/tablet { Mark }
@@ -112,6 +113,14 @@ test "once the bowl is empty, the caption says so, and a stroke wakes nothing" {
   lesson.touch(vec2(128, 72))
   lesson.run_for(1)
   expect lesson.animals()[..600].all(sheep => sheep.state == :set)
+}
+
+test "a dry finger leaves no furrow in dry clay" {
+  var lesson = stranded_flock(vec2(128, 72))
+  lesson.empty_bowl()
+  lesson.touch(vec2(100, 72))
+  lesson.touch(vec2(150, 72))
+  expect relief.furrow(lesson.terrain, vec2(128, 72)) == 0
 }
 
 test "a flock circles a finger that's held still, even with an empty bowl" {
