@@ -123,6 +123,34 @@ test "a dry finger leaves no furrow in dry clay" {
   expect relief.furrow(lesson.terrain, vec2(128, 72)) == 0
 }
 
+test "a stroke furrows the soft clay under it and no dry clay, however much water there is" (
+  start: (u8, u8),
+  end: (u8, u8),
+  cells_poured: u16,
+) {
+  set_time_limit(10m)
+
+  // The left half is damp. Filling about 590 cells along the top rim empties the bowl.
+  var lesson = Lesson(1)
+  lesson.tablet = Tablet(Clay.new(cell => if cell % clay.columns < 128 { 2000 } else { 0 }))
+  for cell in 0..560 + cells_poured % 50 { lesson.tablet.wet(cell, clay.wettest) }
+
+  stroke = Stroke {
+    from: vec2(F32(start.0), F32(start.1) * 0.25),
+    to: vec2(255 - F32(end.0), 143 - F32(end.1) * 0.25),
+  }
+
+  lesson.touch(stroke.from)
+  lesson.touch(stroke.to)
+  for cell, moisture in lesson.tablet.clay.moisture {
+    at = slab.middle_of(cell)
+    if moisture <= 0 { expect relief.furrow(lesson.terrain, at) == 0 }
+    if moisture > 30 * ticks_per_second and (stroke.nearest(at) - at).length() < 2 {
+      expect relief.furrow(lesson.terrain, at) > 0.8
+    }
+  }
+}
+
 test "a flock circles a finger that's held still, even with an empty bowl" {
   center = vec2(128, 72)
   var lesson = stranded_flock(center)
