@@ -1,6 +1,6 @@
 // The viewer's fingertip, which wets the clay from the bowl and leaves a trail for herds to follow.
 import shading { Vec2, saturate, vec2 }
-import ./rules/clay { columns, rows, ticks_per_second }
+import ./rules/clay { Moisture, columns, rows, ticks_per_second }
 import ./rules/tablet { Tablet, is_only_wetted }
 import ./slab
 
@@ -11,6 +11,11 @@ const soak_seconds = 36.0
 
 // In cells.
 const longest_piece = 2.0
+
+// This goes from 0 for clay that's as soft as the middle of a stroke, to 1 for clay that's dry.
+pub fn firmness(moisture: Moisture) -> F32 {
+  saturate(1 - F32(moisture) / (soak_seconds * ticks_per_second))
+}
 
 // A straight piece of the finger's path. Its ends are the same if the finger is resting.
 pub data Stroke { from: Vec2, to: Vec2 }

@@ -68,13 +68,12 @@ pub fn Lesson.touch(edit self, place: Vec2?) {
   }
 
   stroke = Stroke { from: @fingertip else to, to }
-  if @fingertip is not none {
-    // A tremor has no direction that's worth following.
-    if (to - stroke.from).length() < 1.5 { return }
-    @terrain.lay_trail(stroke, @seconds())
-  }
+  is_dragged = @fingertip is not none
 
+  // A tremor has no direction that's worth following.
+  if is_dragged and (to - stroke.from).length() < 1.5 { return }
   stroke.wet(edit @tablet)
+  if is_dragged { @terrain.lay_trail(stroke, @seconds(), @tablet.clay) }
   @fingertip = to
 }
 

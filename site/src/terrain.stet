@@ -2,7 +2,7 @@
 import gpu
 import shading { Vec2, saturate, smoothstep }
 import ./finger { Stroke }
-import ./rules/clay { Cell, cell_count }
+import ./rules/clay { Cell, Clay, cell_count }
 import ./slab
 import ./wedge { Wedge }
 
@@ -12,8 +12,8 @@ const trail_seconds = 90.0
 
 // `bank` points away from the boy's wedges, so that the herds part around his writing. `course`
 // leads onto the finger's trail and along it. The finger passed `aside` cells away, at
-// `touched_at`. `from_furrow` is the nearest that it has ever passed, which doesn't jump where one
-// trail gives way to another.
+// `touched_at`. `from_furrow` is the nearest that it has ever passed while the clay was soft, which
+// doesn't jump where one trail gives way to another.
 pub data Patch {
   bank: Vec2 = Vec2.zero(),
   course: Vec2 = Vec2.zero(),
@@ -46,13 +46,17 @@ pub fn Terrain.dig(edit self, pit: Wedge) {
 }
 
 // A patch belongs to the nearest trail, unless a later one is drawn right over it.
-pub fn Terrain.lay_trail(edit self, stroke: Stroke, time: F32) {
+pub fn Terrain.lay_trail(edit self, stroke: Stroke, time: F32, under: Clay) {
+  moisture = gpu.Buffer.of(under.moisture)
   onward = (stroke.to - stroke.from).normalize_or_zero()
   @patches.each((cell, edit patch) => {
     at = slab.middle_of(cell)
     inward = stroke.nearest(at) - at
     aside = inward.length()
-    patch.from_furrow = min(patch.from_furrow, aside)
+
+    // The firmer the clay, the more it's marked as if it were at the finger's edge.
+    kept_out = finger.radius * finger.firmness(moisture.items()[cell])
+    patch.from_furrow = min(patch.from_furrow, max(aside, kept_out))
     if aside < patch.aside or (aside < finger.radius and time - patch.touched_at > 4) {
       sideways = inward - onward * inward.dot(onward)
       patch.course = (onward + sideways * (aside * 0.05)).normalize_or_zero()
