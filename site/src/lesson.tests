@@ -87,6 +87,20 @@ test "a stranded flock wakes, and crosses a bridge the way that it was painted" 
   expect mostly(woken, sheep => (place(sheep) - start).dot(way) > 30)
 }
 
+test "a flock turns back when its bridge is painted again, the other way" {
+  (west, east) = (vec2(70, 72), vec2(190, 72))
+  var lesson = stranded_flock(vec2(128, 72))
+  for (from, to) in [(west, east), (east, west)] {
+    lesson.touch(from)
+    lesson.touch(to)
+    lesson.touch(none)
+    lesson.run_for(2)
+  }
+
+  lesson.run_for(3)
+  expect mostly(moving(lesson.animals()[..600], :sheep), sheep => facing(sheep).x < -0.5)
+}
+
 test "a finger that's lifted and put down elsewhere wets nothing in between" {
   var lesson = stranded_flock(vec2(128, 72))
   lesson.touch(vec2(60, 72))
