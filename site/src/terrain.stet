@@ -45,7 +45,8 @@ pub fn Terrain.dig(edit self, pit: Wedge) {
   })
 }
 
-// A patch belongs to the nearest trail, unless a later one is drawn right over it.
+// A patch belongs to the nearest trail, unless another is drawn right over it, some time later or
+// in another direction.
 pub fn Terrain.lay_trail(edit self, stroke: Stroke, time: F32, under: Clay) {
   moisture = gpu.Buffer.of(under.moisture)
   onward = (stroke.to - stroke.from).normalize_or_zero()
@@ -57,7 +58,9 @@ pub fn Terrain.lay_trail(edit self, stroke: Stroke, time: F32, under: Clay) {
     // The firmer the clay, the more it's marked as if it were at the finger's edge.
     kept_out = finger.radius * finger.firmness(moisture.items()[cell])
     patch.from_furrow = min(patch.from_furrow, max(aside, kept_out))
-    if aside < patch.aside or (aside < finger.radius and time - patch.touched_at > 4) {
+
+    is_outdated = time - patch.touched_at > 4 or patch.course.dot(onward) < 0.5
+    if aside < patch.aside or (aside < finger.radius and is_outdated) {
       sideways = inward - onward * inward.dot(onward)
       patch.course = (onward + sideways * (aside * 0.05)).normalize_or_zero()
       (patch.aside, patch.touched_at) = (aside, time)
