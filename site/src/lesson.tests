@@ -101,6 +101,24 @@ test "a flock turns back when its bridge is painted again, the other way" {
   expect mostly(moving(lesson.animals()[..600], :sheep), sheep => facing(sheep).x < -0.5)
 }
 
+test "a flock winds in along a spiral" {
+  set_time_limit(120s)
+  center = vec2(128, 72)
+  var lesson = stranded_flock(center + vec2(30, 0))
+
+  // It makes two turns, with dry clay between them.
+  for k in 0..157 {
+    lesson.touch(center + direction(F32(k) * 0.08) * (30 - F32(k) * 0.165))
+  }
+
+  lesson.touch(none)
+  lesson.run_for(28)
+  expect mostly(moving(lesson.animals()[..600], :sheep), sheep => {
+    outward = place(sheep) - center
+    outward.length() < 23 and outward.normalize_or_zero().cross(facing(sheep)) > 0.6
+  })
+}
+
 test "a finger that's lifted and put down elsewhere wets nothing in between" {
   var lesson = stranded_flock(vec2(128, 72))
   lesson.touch(vec2(60, 72))
