@@ -354,6 +354,19 @@ test "the view opens close to the clay, and the buttons and the wheel zoom it" {
   expect is_shadow(color(tab, vec2(258, 20)))
 }
 
+test "the arrow keys move the view after a button has zoomed it" {
+  set_time_limit(160m)
+  tab = open_lesson()
+  tab.set_gpu_drawing(false)
+  tab.click("Zoom in")
+  skip(tab, 0s)
+  expect is_damp(color(tab, vec2(258, 20)))
+
+  for _ in 0..6 { tab.press("right") }
+  skip(tab, 0s)
+  expect is_shadow(color(tab, vec2(258, 20)))
+}
+
 test "the view stays close under a held finger, and draws back once that's lifted" {
   set_time_limit(160m)
   tab = open_lesson(is_view_still: false)
