@@ -367,6 +367,25 @@ test "the arrow keys move the view after a button has zoomed it" {
   expect is_shadow(color(tab, vec2(258, 20)))
 }
 
+test "the keys that move the view work wherever the focus is" {
+  set_time_limit(160m)
+  tab = open_lesson()
+
+  // At first nothing has it, and then each stop for the Tab key does in turn.
+  for _ in 0..=tab.count(css("canvas, button")) {
+    tab.press("+")
+    skip(tab, 0s)
+    expect is_damp(color(tab, vec2(258, 20)))
+
+    for _ in 0..6 { tab.press("right") }
+    skip(tab, 0s)
+    expect is_shadow(color(tab, vec2(258, 20)))
+
+    tab.press("0")
+    tab.press("tab")
+  }
+}
+
 test "the view stays close under a held finger, and draws back once that's lifted" {
   set_time_limit(160m)
   tab = open_lesson(is_view_still: false)
