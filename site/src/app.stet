@@ -97,7 +97,7 @@ fn aim(canvas: HTMLCanvasElement, current: Lesson, share: F32) {
 }
 
 view Page() {
-  <main class="dark">
+  <main class="dark" on.keydown={@controls.press_key(event)}>
     <h1 class="sr-only">"Homework in Wet Clay"</h1>
     <canvas
       role="img"
@@ -112,7 +112,6 @@ view Page() {
         event.prevent_default()
         @controls.turn_wheel(event)
       }
-      on.keydown={@controls.press_key(event)}
       on.contextmenu={event.prevent_default()}
     ></canvas>
     if @has_gpu == true {

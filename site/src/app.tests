@@ -362,6 +362,7 @@ test "the arrow keys move the view after a button has zoomed it" {
   skip(tab, 0s)
   expect is_damp(color(tab, vec2(258, 20)))
 
+  tab.set_gpu_drawing(false)
   for _ in 0..6 { tab.press("right") }
   skip(tab, 0s)
   expect is_shadow(color(tab, vec2(258, 20)))
@@ -377,10 +378,12 @@ test "the keys that move the view work wherever the focus is" {
     skip(tab, 0s)
     expect is_damp(color(tab, vec2(258, 20)))
 
+    tab.set_gpu_drawing(false)
     for _ in 0..6 { tab.press("right") }
     skip(tab, 0s)
     expect is_shadow(color(tab, vec2(258, 20)))
 
+    tab.set_gpu_drawing(false)
     tab.press("0")
     tab.press("tab")
   }

@@ -90,5 +90,7 @@ pub fn Controls.turn_wheel(edit self, event: PointerEvent) {
 }
 
 pub fn Controls.press_key(edit self, event: KeyEvent) {
-  if gestures.key(event, @seen.window.x, @seen.window.y) is some(motion) { @steer(motion) }
+  // No button has a use for these keys, so they work wherever the focus is.
+  for_view = KeyEvent { ..event, target_is_self: true }
+  if gestures.key(for_view, @seen.window.x, @seen.window.y) is some(motion) { @steer(motion) }
 }
