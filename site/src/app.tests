@@ -436,6 +436,28 @@ test "a touch that the browser takes for itself leaves no mark" {
   expect smeared_places(tab, before) > 30
 }
 
+test "someone with only a keyboard can aim a fingertip and draw a stroke" {
+  set_time_limit(160m)
+  tab = open_lesson()
+  before = colors(tab, quiet_from, quiet_to)
+  tab.set_gpu_drawing(false)
+  expect not tab.is_visible(css(".fingertip"))
+
+  // It starts in the middle, and goes two cells for each press.
+  tab.press("tab")
+  for _ in 0..26 { tab.press("shift+down") }
+  for _ in 0..19 { tab.press("shift+left") }
+  tab.key_down("space")
+  for _ in 0..25 { tab.press("left") }
+  tab.key_up("space")
+  skip(tab, 0s)
+  expect smeared_places(tab, before) > 30
+
+  box = tab.bounding_box(css(".fingertip"))
+  middle = vec2(F32(box.x + box.width / 2), F32(box.y + box.height / 2))
+  expect (middle - pixel_of(tab, vec2(40, 124))).length() < 2
+}
+
 test "in a window of any shape, the view leaves room for all of the panel, whatever it says" {
   set_time_limit(160m)
   tab = open_lesson()
