@@ -5,6 +5,12 @@ main { color: #d9c3a0; font: 16px/1.35 "Iowan Old Style", "Palatino Linotype", P
 canvas { position: fixed; inset: 0; width: 100%; height: 100%; touch-action: none; cursor: pointer; }
 .notice { position: fixed; inset: 45% 1rem auto; text-align: center; }
 
+/* The keyboard's fingertip is also the sign that the canvas has the focus. */
+.for-keys { display: none; pointer-events: none; }
+canvas:focus-visible ~ .for-keys { display: block; }
+.fingertip { position: fixed; box-sizing: border-box; aspect-ratio: 1; translate: -50% -50%; border: 2px solid #fff1d6; border-radius: 50%; box-shadow: 0 0 0 2px #000a; }
+.for-keys p { position: fixed; inset: 8px 8px auto; width: fit-content; margin: 0 auto; padding: 2px 12px; border-radius: 12px; background: #000c; text-align: center; }
+
 /* The view fits the tablet above this box, so keep its parts inside. The canvas draws the bowl at its left. */
 .panel {
   position: fixed;

@@ -2,11 +2,12 @@
 import browser
 import gpu
 import graphics
-import shading { vec2 }
+import shading { Vec2, vec2 }
 import ./controls { Controls }
 import ./director
 import ./draw/atlas { Atlas }
 import ./draw/scene
+import ./finger
 import ./lesson { Lesson }
 import ./panel { Panel }
 import ./rules/clay { ticks_per_second }
@@ -112,9 +113,17 @@ view Page() {
         event.prevent_default()
         @controls.turn_wheel(event)
       }
+      on.keydown={if @controls.use_key_finger(event) { event.stop_propagation() }}
+      on.keyup={if event.key == " " { @controls.lift_key_finger() }}
+      on.focus={explain_keys()}
+      on.blur={@controls.lift_key_finger()}
       on.contextmenu={event.prevent_default()}
     ></canvas>
     if @has_gpu == true {
+      <Fingertip
+        at={@controls.keyed.pixel(@controls.seen)}
+        radius={finger.radius * @controls.seen.pixels_per_cell()}
+      />
       <Panel
         on.zoom={@controls.zoom_by(value)}
         on.hand_in={@is_handed_in = true}
@@ -123,4 +132,26 @@ view Page() {
     }
     if @has_gpu == false { <p class="notice">"This page needs WebGPU."</p> }
   </main>
+}
+
+// The words lie over the tablet, so they don't stay.
+action explain_keys() {
+  restart if running
+
+  await sleep(8s)
+}
+
+// The style sheet only shows this while the keyboard's focus is on the canvas.
+view Fingertip(at: Vec2, radius: F32) {
+  <div class="for-keys">
+    <div
+      class="fingertip"
+      style.left="{at.x}px"
+      style.top="{at.y}px"
+      style.width="{radius * 2}px"
+    ></div>
+    if explain_keys.running {
+      <p>"Shift and the arrow keys aim your finger. Hold Space to press it down."</p>
+    }
+  </div>
 }

@@ -453,9 +453,25 @@ test "someone with only a keyboard can aim a fingertip and draw a stroke" {
   skip(tab, 0s)
   expect smeared_places(tab, before) > 30
 
+  // Once Space is let go, a plain arrow leaves the fingertip where it is.
+  tab.set_gpu_drawing(false)
+  tab.press("left")
   box = tab.bounding_box(css(".fingertip"))
   middle = vec2(F32(box.x + box.width / 2), F32(box.y + box.height / 2))
   expect (middle - pixel_of(tab, vec2(40, 124))).length() < 2
+
+  // It lifts if the focus leaves while Space is held, so a plain arrow no longer drags it.
+  tab.key_down("space")
+  tab.press("tab")
+  expect not tab.is_visible(css(".fingertip"))
+  tab.key_up("space")
+  tab.press("shift+tab")
+  tab.press("left")
+  expect tab.bounding_box(css(".fingertip")) == box
+
+  expect tab.has_text(css(".for-keys p"), "Hold Space")
+  wait(8s)
+  expect not tab.is_visible(css(".for-keys p"))
 }
 
 test "in a window of any shape, the view leaves room for all of the panel, whatever it says" {

@@ -3,6 +3,7 @@ import shading { Vec2, vec2 }
 import extra/gestures { Motion }
 import ./director { Shot }
 import ./hand { Hand }
+import ./key_finger { KeyFinger }
 import ./viewpoint { Viewpoint }
 
 const unmeasured = Viewpoint { window: vec2(1, 1), panel_height: 0 }
@@ -13,6 +14,7 @@ pub type Controls {
   pointed_in: Viewpoint = unmeasured,
   pub readonly is_steering: Bool = false,
   hand: Hand = Hand(),
+  pub readonly keyed: KeyFinger = KeyFinger(),
 }
   // If the person moves the view, they are steering, and they stay so until the next tablet.
   claim every pub method except [reset, resize, drift] {
@@ -68,6 +70,8 @@ fn Controls.clay_under(self, event: PointerEvent) -> Vec2? {
 }
 
 pub fn Controls.press(edit self, event: PointerEvent) {
+  // The keyboard's fingertip gives way, and is never half of a pinch.
+  @lift_key_finger()
   @pointed_in = @seen
   @hand.press(event, @clay_under(event))
 }
@@ -94,3 +98,21 @@ pub fn Controls.press_key(edit self, event: KeyEvent) {
   for_view = KeyEvent { ..event, target_is_self: true }
   if gestures.key(for_view, @seen.window.x, @seen.window.y) is some(motion) { @steer(motion) }
 }
+
+// Space presses the keyboard's fingertip down. The arrows move it while it's down, or with Shift.
+// Returns whether the key was one of those.
+pub fn Controls.use_key_finger(edit self, event: KeyEvent) -> Bool {
+  if event.ctrl or event.alt or event.meta { return false }
+  if event.key == " " {
+    if not @hand.is_down() { @press(@keyed.event(@seen)) }
+    return true
+  }
+
+  way = key_finger.way_of(event.key) else return false
+  if not event.shift and not @hand.is_painting_with(key_finger.pointer_id) { return false }
+  @keyed.nudge(way, @seen)
+  @move(@keyed.event(@seen))
+  true
+}
+
+pub fn Controls.lift_key_finger(edit self) { @lift(@keyed.event(@seen)) }

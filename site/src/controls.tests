@@ -214,3 +214,47 @@ test "a pointer paints wherever the clay is in sight, and not behind the panel o
 
   expect controls.lines() == drawn and controls.shows(close_up)
 }
+
+fn Controls.key(edit self, key: Text, shift: Bool = false) -> Bool {
+  @use_key_finger(KeyEvent { key, shift })
+}
+
+test "Shift and the arrows aim without painting, and with Space held the arrows draw" {
+  var controls = opened()
+  expect not controls.key("ArrowLeft") and controls.key("ArrowLeft", shift: true)
+  expect controls.lines().is_empty()
+
+  // A key that's held repeats.
+  for key in [" ", " ", "ArrowUp", "ArrowRight"] { expect controls.key(key) }
+  controls.drift(elsewhere, 1)
+  controls.lift_key_finger()
+  expect not controls.key("ArrowDown")
+
+  path = [vec2(98, 60), vec2(98, 60), vec2(98, 58), vec2(100, 58)]
+  lines = controls.lines()
+  expect lines.size == 3 and controls.shows(close_up) and not controls.hand.is_down()
+  for k, line in lines {
+    expect is_near(line.from, path[k]) and is_near(line.to, path[k + 1])
+  }
+}
+
+test "the keyboard's fingertip stays in sight" {
+  var controls = opened()
+  key = each("ArrowLeft", "ArrowRight", "ArrowUp", "ArrowDown")
+  for _ in 0..50 { expect controls.key(key, shift: true) }
+  controls.resize(vec2(400, 300), 100)
+  expect controls.key(" ") and controls.painted().size == 1
+}
+
+test "a pointer takes over from the keyboard's fingertip, and the keys don't disturb its stroke" {
+  var controls = opened()
+  expect controls.key(" ")
+  controls.press(PointerEvent { x: 300, y: 200 })
+  expect controls.key(" ") and controls.key("ArrowUp", shift: true)
+  controls.lift_key_finger()
+  controls.move(PointerEvent { x: 400, y: 250 })
+
+  (from, to) = (controls.seen.under(vec2(300, 200)), controls.seen.under(vec2(400, 250)))
+  expect controls.lines()[1..] == [Stroke { from, to: from }, Stroke { from, to }]
+  expect controls.shows(close_up)
+}

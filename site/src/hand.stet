@@ -22,6 +22,8 @@ pub fn Hand.new() -> Hand { Hand { pointers: Pointers() } }
 // Whether any pointer is down, painting or not.
 pub fn Hand.is_down(self) -> Bool { @pointers.count() > 0 }
 
+pub fn Hand.is_painting_with(self, pointer_id: Int) -> Bool { @painter == pointer_id }
+
 // One finger or the main button paints. Two fingers or another button move the view. `place` is
 // the clay that's under the pointer, if any is in sight there.
 pub fn Hand.press(edit self, event: PointerEvent, place: Vec2?) {

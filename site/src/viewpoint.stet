@@ -11,7 +11,7 @@ const stage = slab.size + vec2(8, 6)
 // window. Both are measured in CSS pixels.
 pub data Viewpoint { window: Vec2, panel_height: F32, center: Vec2 = slab.size / 2, zoom: F32 = 1 }
 
-fn Viewpoint.room(self) -> Vec2 { (@window - vec2(0, @panel_height)).max(vec2(1, 1)) }
+pub fn Viewpoint.room(self) -> Vec2 { (@window - vec2(0, @panel_height)).max(vec2(1, 1)) }
 
 pub fn Viewpoint.pixels_per_cell(self) -> F32 {
   min(@room().x / stage.x, @room().y / stage.y) * @zoom

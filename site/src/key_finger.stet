@@ -1,0 +1,33 @@
+// A fingertip for someone who only has a keyboard. It acts as one more pointer.
+import shading { Vec2, saturate, vec2 }
+import ./viewpoint { Viewpoint }
+
+// A browser's own ids fit in 32 bits.
+pub const pointer_id = 1 << 32
+
+// In cells. It's more than the tremor that a lesson ignores.
+const step = 2.0
+
+// `share` is how far it is across and down the room above the panel, so it's always in sight.
+pub type KeyFinger { share: Vec2 = vec2(0.5, 0.5) }
+
+pub fn KeyFinger.new() -> KeyFinger { KeyFinger {} }
+
+pub fn KeyFinger.pixel(self, seen: Viewpoint) -> Vec2 { @share * seen.room() }
+
+pub fn KeyFinger.event(self, seen: Viewpoint) -> PointerEvent {
+  pixel = @pixel(seen)
+  PointerEvent { id: pointer_id, x: pixel.x, y: pixel.y }
+}
+
+pub fn KeyFinger.nudge(edit self, way: Vec2, seen: Viewpoint) {
+  @share = (@share + way * (step * seen.pixels_per_cell()) / seen.room()).map(saturate)
+}
+
+pub table way_of(key: Str) -> Vec2? {
+  "ArrowLeft"  => vec2(-1, 0)
+  "ArrowRight" => vec2(1, 0)
+  "ArrowUp"    => vec2(0, -1)
+  "ArrowDown"  => vec2(0, 1)
+  else         => none
+}
