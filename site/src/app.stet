@@ -18,7 +18,8 @@ import ./teacher { Teacher }
 claim never uses Tablet.new except [Lesson.new]
 claim never uses Tablet.tick except [Lesson.tick]
 
-// It only forgets that the view was moved when a new lesson begins.
+// It only makes a lesson, or forgets that the view was moved, when a new lesson begins.
+claim never uses Lesson.new except [begin_lesson]
 claim never uses Controls.reset except [begin_lesson]
 
 // A hidden tab gets no frames, so the lesson waits for it and doesn't rush to catch up.
