@@ -94,6 +94,25 @@ test "the right button drags the clay along" {
   expect is_near(controls.seen.under(vec2(400, 250)), held)
 }
 
+// A browser reports a mouse's later presses and releases as moves that name the button. Its other
+// moves name -1.
+test "the right button ends a stroke, and the rest of that drag moves the view" {
+  var controls = opened()
+  (a, b) = (controls.seen.under(vec2(300, 200)), controls.seen.under(vec2(400, 250)))
+  controls.press(PointerEvent { x: 300, y: 200 })
+  for button in [-1, 2, 0] { controls.move(PointerEvent { x: 400, y: 250, button }) }
+  controls.move(PointerEvent { x: 600, y: 300, button: -1 })
+  controls.lift(PointerEvent { x: 600, y: 300, button: 2 })
+  expect controls.lines() == [Stroke { from: a, to: a }, Stroke { from: a, to: b }]
+  expect is_near(controls.seen.under(vec2(600, 300)), b)
+
+  moved = copy controls.seen
+  controls.press(PointerEvent { x: 300, y: 200 })
+  controls.move(PointerEvent { x: 400, y: 250, button: -1 })
+  expect controls.painted() == [moved.under(vec2(300, 200)), moved.under(vec2(400, 250))]
+  expect controls.seen == moved
+}
+
 test "the director waits while a stroke is painted, and then goes on" {
   (touch, pen) = each((false, false), (true, false), (false, true))
   var controls = opened()
