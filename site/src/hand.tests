@@ -138,6 +138,52 @@ test "a second finger is in time at a quarter of a second, and late just after" 
   expect screen.strokes.size == strokes
 }
 
+// A pen's barrel and eraser are buttons too.
+table Button | number: Int {
+  main       | 0
+  middle     | 1
+  right      | 2
+  back       | 3
+  eraser     | 5
+}
+
+// Presses a button that's up, or lets go of one that's down. A browser only reports the first press
+// and the last release as such, and the others as moves that name the button.
+fn Screen.toggle(edit self, button: Button, edit down: Set<Button>) {
+  event = PointerEvent { ..@event(0, is_finger: false), button: button.number }
+  if down.has(button) { _ = down.swap_remove(button) } else { _ = down.add(button) }
+  if down.is_empty() {
+    @hand.lift(event)
+  } else if down.size == 1 and down.has(button) {
+    @hand.press(event, @place())
+  } else {
+    _ = @hand.move(event, @place())
+  }
+}
+
+// Each step is a button's press or release, or else a move.
+test "a drag paints while the main button has been the only one down, and otherwise only looks" (
+  steps: List<Button?>,
+) {
+  var screen = Screen {}, down = Set<Button>(), painted = List<List<Vec2>>(), is_painting = false
+  for step in steps {
+    if step is some(button) {
+      is_painting = button == :main and down.is_empty()
+      screen.toggle(button, edit down)
+      if is_painting { painted.push([screen.place()]) }
+    } else {
+      event = PointerEvent { ..screen.event(0, is_finger: false), button: -1 }
+      has_looked = screen.hand.move(event, screen.place()) is not none
+      expect has_looked == (not down.is_empty() and not is_painting)
+      if is_painting { painted[painted.size - 1].push(screen.place()) }
+    }
+
+    screen.frame()
+    expect screen.strokes == painted and screen.is_touched == is_painting
+    expect screen.hand.is_down() == not down.is_empty()
+  }
+}
+
 test "a fresh tablet gets none of what a finger drew on the last one" {
   var screen = Screen {}
   screen.press(0)
