@@ -47,7 +47,9 @@ pub fn Hand.move(edit self, event: PointerEvent, place: Vec2?) -> Motion? {
 
   motion = @pointers.move(event)
   if @painter != event.id { return motion }
-  @paint(place)
+
+  // While one button is down, a browser reports another's press as a move that names it.
+  if event.button > 0 { @end_stroke() } else { @paint(place) }
   none
 }
 
