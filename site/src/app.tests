@@ -81,6 +81,13 @@ fn slide(tab: BrowserTab, finger: Int, pixel: Vec2) {
   tab.finger_move(css("canvas"), pixel.x, pixel.y, finger: finger)
 }
 
+// Stops the boy before he has written anything. A zoom button keeps the blank tablet from being
+// replaced, even though the view is all the way out already.
+fn keep_blank(tab: BrowserTab) {
+  tab.click("Call the teacher")
+  tab.click("Zoom out")
+}
+
 // Expects that clay has come to cover the mat beside the tablet, and then zooms all the way out.
 fn undo_zoom(tab: BrowserTab) {
   skip(tab, 500ms)
@@ -180,7 +187,7 @@ test "the rim pales, its imprints keep still, and a wet finger wakes them" {
 test "a stroke darkens dry clay, and the water in the bowl goes down until there's none" {
   set_time_limit(160m)
   tab = open_lesson()
-  tab.click("Call the teacher")
+  keep_blank(tab)
   skip(tab, 115s)
   expect is_dry(color(tab, vec2(10, 72))) and is_blue(tab.color_at(css("canvas"), 56.0, 450.0))
   expect tab.texts(css(".water")) == ["100% water"]
@@ -266,7 +273,7 @@ test "a finished carving is left alone by a pinch, clear of the panel, and woken
 test "a late second finger ends the stroke, the mouse paints at once, and a dab is round" {
   set_time_limit(160m)
   tab = open_lesson()
-  tab.click("Call the teacher")
+  keep_blank(tab)
   skip(tab, 115s)
   (from, to, beyond) = (vec2(60, 6), vec2(100, 6), vec2(150, 6))
   expect is_dry(color(tab, from)) and is_dry(color(tab, to))
@@ -324,9 +331,12 @@ test "the teacher marks the tablet with a gold star, and once it's dry a fresh o
   set_time_limit(160m)
   tab = open_lesson()
   (from, to) = (vec2(224, 23), vec2(244, 23))
+  tab.set_gpu_drawing(false)
+  expect becomes_true(5s, () => counts(tab).2 > 0)
   tab.click("Call the teacher")
   skip(tab, 8s)
-  expect tab.is_visible("The teacher: “I asked for 36,000 head. You are 36,000 short.”")
+  short = (36_000 - counts(tab).2).with_commas()
+  expect tab.is_visible("The teacher: “I asked for 36,000 head. You are {short} short.”")
   expect colors(tab, from, to).all(is_damp)
 
   skip(tab, 28s)
@@ -335,6 +345,23 @@ test "the teacher marks the tablet with a gold star, and once it's dry a fresh o
   tab.set_gpu_drawing(false)
   wait(150s)
   expect becomes_true(70s, () => tab.has_text(css(".caption"), "Each number"))
+}
+
+fn is_new_lesson(tab: BrowserTab) -> Bool { tab.has_text(css(".caption"), "Each number") }
+
+test "the teacher sends a blank tablet back, and a fresh one follows" {
+  set_time_limit(160m)
+  tab = open_lesson()
+  tab.set_gpu_drawing(false)
+  tab.click("Call the teacher")
+  wait(8s)
+  expect tab.is_visible("The teacher: “I asked for 36,000 head. You are 36,000 short.”")
+  wait(7s)
+  expect tab.is_visible("The teacher: “There's not one number on it. Fetch fresh clay, and begin again.”")
+  wait(4s)
+  expect not is_new_lesson(tab)
+  wait(2s)
+  expect is_new_lesson(tab)
 }
 
 test "the view opens close to the clay, and the buttons and the wheel zoom it" {

@@ -37,6 +37,8 @@ pub type Lesson {
   claim every pub method { @tablet.marks.starts_with(old @tablet.marks) }
   // Only time and the finger change the tablet.
   claim every pub method except [tick, touch] { identical(@tablet, old @tablet) }
+  // The teacher is never wrong about whether the tablet is blank.
+  claim if @teacher.has_come() { @teacher.found_blank == (@tablet.written() == 0) }
 
 pub fn Lesson.new(seed: u16) -> Lesson {
   claim result.tablet.herd.is_accounted_for() and result.tablet.marks.is_empty()
@@ -101,7 +103,7 @@ pub fn Lesson.tick(edit self) {
 
   @ticks += 1
   if @fingertip is some(at) { Stroke { from: at, to: at }.wet(edit @tablet) }
-  @teacher.tick(@tablet.clay.is_all_dry())
+  @teacher.tick(@tablet.clay.is_all_dry(), @tablet.written())
   if not @teacher.has_come() and @boy.tick(edit @tablet) is some(mark) {
     @terrain.dig(Wedge.of(mark))
   }

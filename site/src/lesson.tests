@@ -200,6 +200,23 @@ test "a flock circles a finger that's held still, even with an empty bowl" {
   )
 }
 
+test "a tablet is blank until the first numeral, even if the reed was just about to press that" {
+  var lesson = Lesson(1), just_before = Lesson(1)
+  while lesson.tablet.written() == 0 {
+    if lesson.ticks > 0 { just_before.tick() }
+    lesson.tick()
+  }
+
+  just_before.hand_in()
+  just_before.run_for(12)
+  expect not just_before.tablet.marks.is_empty()
+  expect captions.caption(just_before).contains("not one number")
+
+  lesson.hand_in()
+  lesson.run_for(12)
+  expect captions.caption(lesson).contains("as if a goose wrote them")
+}
+
 test "a whole lesson leaves tens of thousands of imprints, spread over the tablet and none off it" {
   set_time_limit(20m)
   var lesson = Lesson(2), most_moving = 0

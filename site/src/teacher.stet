@@ -9,8 +9,15 @@ const whole_lesson = 300 * ticks_per_second
 // These are seconds into his review.
 pub const paints_star = 31
 const sends_for_fresh_clay = 70
+const dismisses_a_blank = 20
 
-pub type Teacher { waited: Size = 0, dry_for: Size = 0, reviewed_for: Size = 0 }
+// Once he has come, `found_blank` is whether the count was 0 then.
+pub type Teacher {
+  waited: Size = 0,
+  dry_for: Size = 0,
+  reviewed_for: Size = 0,
+  pub readonly found_blank: Bool = false,
+}
 
 pub fn Teacher.new() -> Teacher { Teacher {} }
 
@@ -19,14 +26,21 @@ pub fn Teacher.has_come(self) -> Bool { @reviewed_for > 0 }
 // How long he has been looking at the tablet.
 pub fn Teacher.seconds(self) -> F32 { F32(@reviewed_for) / ticks_per_second }
 
-// He doesn't take away a tablet that someone is still playing with.
+// How long ago he began to paint his star, if he has.
+pub fn Teacher.star_seconds(self) -> F32? {
+  if not @found_blank and @seconds() > paints_star { @seconds() - paints_star } else { none }
+}
+
+// He waits for a tablet to dry, unless there's nothing on it to see.
 pub fn Teacher.is_done(self) -> Bool {
+  if @found_blank { return @seconds() >= dismisses_a_blank }
   @seconds() >= sends_for_fresh_clay and @dry_for >= 20 * ticks_per_second
 }
 
 pub fn Teacher.call(edit self) { @waited = max(@waited, whole_lesson) }
 
-pub fn Teacher.tick(edit self, is_all_dry: Bool) {
+pub fn Teacher.tick(edit self, is_all_dry: Bool, written: Size) {
+  if not @has_come() { @found_blank = written == 0 }
   @waited += 1
   @dry_for = if is_all_dry { @dry_for + 1 } else { 0 }
   if @has_come() or @dry_for >= moment or @waited >= whole_lesson { @reviewed_for += 1 }
@@ -37,6 +51,10 @@ pub fn Teacher.remark(self, tablet: Tablet) -> Text {
   if seconds < 5 { return "Reed down. Hand it here." }
   if seconds < 12 {
     return "I asked for {assignment.with_commas()} head. You are {(assignment - tablet.written()).with_commas()} short."
+  }
+
+  if @found_blank {
+    return "There's not one number on it. Fetch fresh clay, and begin again."
   }
 
   if seconds < 18 { return on_water(tablet.clay.bowl) }

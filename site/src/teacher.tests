@@ -2,8 +2,8 @@ import ./rules/animal { Place }
 import ./rules/clay { Clay }
 import ./rules/tablet { Mark }
 
-fn Teacher.wait(edit self, seconds: u16, is_all_dry: Bool) {
-  for _ in 0..Int(seconds) * ticks_per_second { @tick(is_all_dry) }
+fn Teacher.wait(edit self, seconds: u16, is_all_dry: Bool, written: Size = 60) {
+  for _ in 0..Int(seconds) * ticks_per_second { @tick(is_all_dry, written) }
 }
 
 test "a last dab of water puts him off, but only until the lesson is over" {
@@ -54,4 +54,34 @@ test "he only says that the bowl is used up once its last drop has gone" {
 
   tablet.wet(999, 10_000)
   expect teacher.remark(tablet).contains("used up the whole bowl")
+}
+
+test "he sends a blank tablet back after 20 seconds, wet or dry, and never gives it a star" {
+  is_all_dry = each(false, true)
+  var teacher = Teacher(), tablet = Tablet(Clay.new(_ => 0))
+  if each(false, true) { tablet.wet(0, 2) }
+  teacher.call()
+  for ticks in 1..=100 * ticks_per_second {
+    teacher.tick(is_all_dry, 0)
+    seconds = ticks / ticks_per_second
+    expect teacher.remark(tablet) == match seconds {
+      0..=4 => "Reed down. Hand it here."
+      5..=11 => "I asked for 36,000 head. You are 36,000 short."
+      else => "There's not one number on it. Fetch fresh clay, and begin again."
+    }
+
+    expect teacher.is_done() == (seconds >= 20) and teacher.star_seconds() is none
+  }
+}
+
+test "one animal earns a star at 31 seconds, and he stays for 70, and until it's been dry for 20" {
+  (wet_for, done_at) = each((u8(1), 70), (u8(60), 80))
+  var teacher = Teacher()
+  teacher.wait(2, false, written: 0)
+  teacher.call()
+  for seconds in 1..=100 {
+    teacher.wait(1, seconds > wet_for, written: 1)
+    expect teacher.star_seconds() == if seconds > 31 { F32(seconds - 31) } else { none }
+    expect teacher.is_done() == (seconds >= done_at)
+  }
 }

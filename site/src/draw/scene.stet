@@ -6,7 +6,6 @@ import shading { Rgb, Vec2, black, rgb, rgba, smoothstep, transparent, vec2, vec
 import ../ground
 import ../lesson { Lesson }
 import ../rules/clay { full_bowl }
-import ../teacher
 import ../viewpoint { Viewpoint }
 import ./atlas { Atlas }
 import ./bowl { Bowl }
@@ -30,6 +29,9 @@ pub fn draw(
   ahead: F32,
 ) {
   proved require lesson.tablet.herd.is_accounted_for()
+
+  // A blank tablet never gets a star.
+  claim before star.draw(_, _, _, _) { lesson.tablet.written() > 0 }
 
   var frame = Frame.new(canvas)
   (width, height, camera) = (frame.width, frame.height, seen.camera())
@@ -112,8 +114,8 @@ fn draw_people(edit pass: RenderPass, lesson: Lesson, view: View) {
     })
   }
 
-  if reviewed > teacher.paints_star {
-    star.draw(edit pass, reviewed - teacher.paints_star, view.sun, view.pixel)
+  if lesson.teacher.star_seconds() is some(seconds) {
+    star.draw(edit pass, seconds, view.sun, view.pixel)
   }
 }
 
