@@ -18,7 +18,7 @@ import ./teacher { Teacher }
 claim never uses Tablet.new except [Lesson.new]
 claim never uses Tablet.tick except [Lesson.tick]
 
-// It only makes a lesson, or forgets that the view was moved, when a new lesson begins.
+// It only makes a lesson, or forgets a stroke or a moved view, when a new lesson begins.
 claim never uses Lesson.new except [begin_lesson]
 claim never uses Controls.reset except [begin_lesson]
 
@@ -69,10 +69,11 @@ task play {
       ticks_due -= 1
     }
 
+    @controls.note_bowl(current.tablet.clay.bowl)
     aim(canvas, current, F32(elapsed) * 0.03)
     scene.draw(canvas, current, @controls.seen, figures, F32(ticks_due))
     panel.show(current)
-    move_on_if_due(current.teacher, @controls)
+    if not panel.is_pressed() { move_on_if_due(current.teacher, @controls) }
   }
 }
 
@@ -83,11 +84,12 @@ fn begin_lesson() -> Lesson {
   Lesson(@seed)
 }
 
-// A fresh tablet comes once the teacher is done, but not to someone who has moved the view.
+// A fresh tablet comes once the teacher is done, but not to someone who has painted this one, has
+// moved the view or has a pointer down.
 fn move_on_if_due(master: Teacher, viewer: Controls) {
-  claim (take_fresh_tablet called) == (master.is_done() and not viewer.is_steering)
+  claim (take_fresh_tablet called) == (master.is_done() and not viewer.has_painted() and not viewer.is_steering and not viewer.is_down())
 
-  if master.is_done() and not viewer.is_steering { take_fresh_tablet() }
+  if master.is_done() and not viewer.keeps_tablet() and not viewer.is_down() { take_fresh_tablet() }
 }
 
 // Fits the view to the canvas, and moves it a `share` of the way to where the director wants it.

@@ -364,6 +364,23 @@ test "the teacher sends a blank tablet back, and a fresh one follows" {
   expect is_new_lesson(tab)
 }
 
+test "a fresh tablet waits for a pointer on the mat or on a button, but neither keeps the old one" {
+  set_time_limit(160m)
+  tab = open_lesson()
+  tab.set_gpu_drawing(false)
+  tab.click("Call the teacher")
+  is_on_mat = each(true, false)
+  if is_on_mat { point_at(tab, vec2(-3, -2)) } else { tab.hover("Call the teacher") }
+  tab.pointer_down()
+  if is_on_mat { point_at(tab, vec2(-3, 4)) }
+  wait(22s)
+  expect not is_new_lesson(tab)
+
+  tab.pointer_up()
+  wait(1s)
+  expect is_new_lesson(tab)
+}
+
 test "the view opens close to the clay, and the buttons and the wheel zoom it" {
   set_time_limit(160m)
   tab = open_lesson(is_view_still: false)

@@ -4,6 +4,7 @@ import extra/gestures { Motion }
 import ./director { Shot }
 import ./hand { Hand }
 import ./key_finger { KeyFinger }
+import ./rules/clay { full_bowl }
 import ./viewpoint { Viewpoint }
 
 const unmeasured = Viewpoint { window: vec2(1, 1), panel_height: 0 }
@@ -23,13 +24,30 @@ pub type Controls {
   claim every pub method except [reset] {
     if old @is_steering { @is_steering }
   }
+  // A tablet that's painted stays so.
+  claim every pub method except [reset] {
+    if old @has_painted() { @has_painted() }
+  }
 
 pub fn Controls.new() -> Controls { Controls {} }
+
+pub fn Controls.has_painted(self) -> Bool { @hand.has_painted }
+
+// A finger on the mat can be so near the rim that the clay takes its water.
+pub fn Controls.note_bowl(edit self, drops_left: Size) {
+  claim @has_painted() == (old @has_painted() or drops_left < full_bowl)
+
+  if drops_left < full_bowl { @hand.count_as_painted() }
+}
+
+pub fn Controls.keeps_tablet(self) -> Bool { @is_steering or @has_painted() }
+
+pub fn Controls.is_down(self) -> Bool { @hand.is_down() }
 
 fn pixel_at(x: F64, y: F64) -> Vec2 { vec2(F32(x), F32(y)) }
 
 pub fn Controls.reset(edit self) {
-  claim not @is_steering
+  claim not @is_steering and not @has_painted()
 
   @seen = Viewpoint { window: @seen.window, panel_height: @seen.panel_height }
   @is_steering = false

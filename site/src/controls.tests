@@ -1,4 +1,6 @@
 import ./finger { Stroke }
+import ./rules/clay { Clay }
+import ./rules/tablet { Tablet }
 import ./slab
 
 const close_up = Shot { center: vec2(100, 60), zoom: 4 }
@@ -60,7 +62,7 @@ test "each way of looking paints nothing, and takes the view over until the next
 
   controls.look(each(Look.all))
   expect not controls.shows(close_up) and controls.is_steering
-  expect controls.painted().is_empty()
+  expect controls.painted().is_empty() and not controls.has_painted()
 
   chosen = copy controls.seen
   controls.drift(elsewhere, 1)
@@ -211,7 +213,7 @@ test "a click on the bowl doesn't wet the clay that's hidden behind it" {
   var controls = opened()
   controls.press(PointerEvent { x: 56, y: 650 })
   controls.lift(PointerEvent { x: 56, y: 650 })
-  expect controls.painted().is_empty()
+  expect controls.painted().is_empty() and not controls.has_painted()
 }
 
 test "a pointer paints wherever the clay is in sight, and not behind the panel or out of the window" (
@@ -276,4 +278,60 @@ test "a pointer takes over from the keyboard's fingertip, and the keys don't dis
   (from, to) = (controls.seen.under(vec2(300, 200)), controls.seen.under(vec2(400, 250)))
   expect controls.lines()[1..] == [Stroke { from, to: from }, Stroke { from, to }]
   expect controls.shows(close_up)
+}
+
+test "a dab paints the tablet before any frame, by any pointer or the keyboard, until the next one" {
+  var controls = opened()
+  if each((false, false), (true, false), (false, true), none) is some((touch, pen)) {
+    controls.press(PointerEvent { touch, pen, x: 300, y: 200 })
+    controls.lift(PointerEvent { touch, pen, x: 300, y: 200 })
+  } else {
+    expect controls.key("ArrowUp", shift: true) and not controls.has_painted()
+    expect controls.key(" ")
+  }
+
+  expect controls.has_painted()
+  controls.reset()
+  expect not controls.has_painted() and controls.painted().is_empty()
+}
+
+// The whole tablet is in view, at 4 pixels to a cell, with 100 pixels of mat on each side of it.
+fn all_out() -> Controls {
+  var controls = Controls()
+  controls.resize(vec2(1224, 700), 100)
+  controls
+}
+
+fn Controls.drag(edit self, path: [(Int, Int)]) {
+  for k, (x, y) in path {
+    event = PointerEvent { x: F64(x), y: F64(y) }
+    if k == 0 { @press(event) } else { @move(event) }
+    _ = @take_touches(0)
+  }
+
+  @lift(PointerEvent {})
+}
+
+test "the mat doesn't count as painted, but a stroke from mat to mat across the tablet does" {
+  var controls = all_out()
+  controls.drag([(20, 20), (95, 300), (20, 580)])
+  controls.drag([(1200, 300)])
+
+  // This one goes round behind the panel.
+  controls.drag([(20, 300), (600, 650), (1200, 300)])
+  controls.note_bowl(full_bowl)
+  expect not controls.has_painted()
+
+  controls.drag([(20, 300), (1200, 300)])
+  expect controls.has_painted()
+}
+
+test "a dab on the mat that wets the rim has painted the tablet" {
+  var controls = all_out(), tablet = Tablet(Clay.new(_ => 0))
+  controls.press(PointerEvent { x: 98, y: 300 })
+  expect not controls.has_painted()
+
+  for at in controls.painted() { Stroke { from: at, to: at }.wet(edit tablet) }
+  controls.note_bowl(tablet.clay.bowl)
+  expect controls.has_painted()
 }

@@ -25,6 +25,16 @@ pub fn Stroke.nearest(self, at: Vec2) -> Vec2 {
   @from + span * saturate((at - @from).dot(span) / max(span.length_squared(), 0.001))
 }
 
+// Whether the middle of the finger passes over the tablet, even if both ends are on the mat.
+pub fn Stroke.is_on_tablet(self) -> Bool {
+  count = max((@to - @from).length().ceil().to_int_clamped(), 1)
+  for k in 0..=count {
+    if slab.inset(@from.mix(@to, F32(k) / F32(count))) >= 0 { return true }
+  }
+
+  false
+}
+
 // It goes a little at a time, so that if the bowl runs out, the water is where the stroke began.
 pub fn Stroke.wet(self, edit tablet: Tablet) {
   claim is_only_wetted(old tablet, tablet)

@@ -82,3 +82,20 @@ test "a stroke that empties the bowl is whole as far as it gets, whichever way i
   // Its end may be ragged, by up to the length of a fingertip.
   expect last_damp - first_dry < 8
 }
+
+test "a stroke is on the tablet if it passes over a cell of it, and not if it stays clear of them" (
+  start: (u8, u8),
+  end: (u8, u8),
+) {
+  stroke = Stroke { from: somewhere(start), to: somewhere(end) }
+  is_on = stroke.is_on_tablet()
+  var is_near = false
+  for cell in 0..clay.cell_count {
+    at = slab.middle_of(cell)
+    distance = (stroke.nearest(at) - at).length()
+    if distance < 0.75 and slab.inset(at) > 1.5 { expect is_on }
+    if distance < 2 and slab.inset(at) > 0 { is_near = true }
+  }
+
+  expect is_near or not is_on
+}

@@ -1,6 +1,7 @@
 // Tells the pointer that paints from those that move the view.
 import shading { Vec2 }
 import extra/gestures { Motion, Pointers }
+import ./finger { Stroke }
 
 // A second finger that lands within this long of the first makes the whole touch a pinch.
 const pinch_ms = 250.0
@@ -9,12 +10,16 @@ const pinch_ms = 250.0
 type Held { landed_at: F64, places: List<Vec2?> = [] }
 
 // `painter` is the id of the pointer that's painting. `touches` has every place that has been
-// painted since the last frame, with none for each time that the finger was lifted.
+// painted since the last frame, with none for each time that the finger was lifted. `latest`
+// is the last that was added to it. `has_painted` doesn't wait for the frame, so that a button
+// that's pressed straight after a dab knows of it.
 pub type Hand {
   pointers: Pointers,
   painter: Int? = none,
   held: Held? = none,
   touches: List<Vec2?> = [],
+  latest: Vec2? = none,
+  pub readonly has_painted: Bool = false,
 }
 
 pub fn Hand.new() -> Hand { Hand { pointers: Pointers() } }
@@ -76,20 +81,32 @@ pub fn Hand.take_touches(edit self, now: F64) -> List<Vec2?> {
   replace(edit @touches, [])
 }
 
+pub fn Hand.count_as_painted(edit self) { @has_painted = true }
+
 // What was meant for one tablet mustn't land on the next.
 pub fn Hand.forget_touches(edit self) {
   @touches.clear()
+  (@latest, @has_painted) = (none, false)
   if edit @held is some(held) { held.places.clear() }
 }
 
 fn Hand.paint(edit self, place: Vec2?) {
-  if edit @held is some(held) { held.places.push(place) } else { @touches.push(place) }
+  if edit @held is some(held) { held.places.push(place) } else { @land(place) }
+}
+
+fn Hand.land(edit self, place: Vec2?) {
+  if not @has_painted and place is some(to) {
+    @has_painted = Stroke { from: @latest else to, to }.is_on_tablet()
+  }
+
+  @latest = place
+  @touches.push(place)
 }
 
 fn Hand.end_stroke(edit self) {
   @release()
   @painter = none
-  @touches.push(none)
+  @land(none)
 }
 
 fn Hand.release_if_due(edit self, now: F64) {
@@ -98,5 +115,5 @@ fn Hand.release_if_due(edit self, now: F64) {
 
 fn Hand.release(edit self) {
   held = @held.take() else return
-  for place in held.places { @touches.push(place) }
+  for place in held.places { @land(place) }
 }

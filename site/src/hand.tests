@@ -29,12 +29,12 @@ type Screen {
   is_touched: Bool = false,
 }
 
-// No two events are at the same place.
-fn Screen.place(self) -> Vec2 { vec2(F32(@events) * 20, 0) }
+// No two events are at the same place, and all are on the tablet.
+fn Screen.place(self) -> Vec2 { vec2(20 + F32(@events) / 256, 72) }
 
 fn Screen.event(edit self, id: Int, is_finger: Bool = true) -> PointerEvent {
   @events += 1
-  PointerEvent { id, touch: is_finger, x: @place().x, time_stamp: @now }
+  PointerEvent { id, touch: is_finger, x: F64(@events) * 20, time_stamp: @now }
 }
 
 fn Screen.press(edit self, id: Int, is_finger: Bool = true) {
@@ -125,6 +125,7 @@ test "a first pointer paints its whole stroke, unless it began a pinch or was ca
 
   screen.frame()
   expect screen.strokes == painted and not screen.is_touched
+  expect screen.hand.has_painted == not painted.is_empty()
 }
 
 test "a second finger is in time at a quarter of a second, and late just after" {

@@ -29,6 +29,9 @@ pub fn show(lesson: Lesson) {
 // It depends on how the text wraps, so it's measured. A panel that isn't drawn yet takes no room.
 pub fn height() -> F32 { F32(page.rect(".panel")?.height else 0) }
 
+// The controls only hear of pointers on the canvas.
+pub fn is_pressed() -> Bool { page.rect(".tools :active") is not none }
+
 // Frames go on while the GPU answers, and the pause keeps the digits readable.
 action take_census(request: census.Request) {
   skip if running
