@@ -37,6 +37,10 @@ canvas:focus-visible ~ .for-keys { display: block; }
 .tools { grid-area: tools; display: flex; justify-content: end; }
 .tools button { color: #fbe9c8; pointer-events: auto; }
 
+/* This goes in room that's spare, so that the panel doesn't grow when it appears. */
+.another { position: absolute; right: 16px; bottom: 4px; color: #fbe9c8; font-size: 13px; line-height: 1.2; }
+.another svg { margin-right: 0.25em; }
+
 @media (max-width: 860px) {
   .panel {
     padding: 10px 8px 4px 112px;
@@ -46,6 +50,7 @@ canvas:focus-visible ~ .for-keys { display: block; }
   }
 
   .water { padding: 0; }
+  .another { position: static; grid-area: water; justify-self: end; max-width: calc(100% - 84px); font-size: 12px; text-align: right; }
 }
 
 /* Text that may wrap has its room kept, so that the tablet doesn't jump when the words change. */
@@ -56,4 +61,5 @@ canvas:focus-visible ~ .for-keys { display: block; }
 @media (max-width: 500px) {
   .caption { min-height: 3lh; }
   .count { min-height: 2lh; }
+  .another { position: absolute; inset: 8px auto auto 8px; grid-area: auto; width: 96px; text-align: center; }
 }

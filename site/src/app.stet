@@ -87,7 +87,11 @@ fn begin_lesson() -> Lesson {
 // A fresh tablet comes once the teacher is done, but not to someone who has painted this one, has
 // moved the view or has a pointer down.
 fn move_on_if_due(master: Teacher, viewer: Controls) {
-  claim (take_fresh_tablet called) == (master.is_done() and not viewer.has_painted() and not viewer.is_steering and not viewer.is_down())
+  claim (take_fresh_tablet called)
+    == (master.is_done()
+      and not viewer.has_painted()
+      and not viewer.is_steering
+      and not viewer.is_down())
 
   if master.is_done() and not viewer.keeps_tablet() and not viewer.is_down() { take_fresh_tablet() }
 }
@@ -128,6 +132,7 @@ view Page() {
         radius={finger.radius * @controls.seen.pixels_per_cell()}
       />
       <Panel
+        is_kept={@controls.keeps_tablet()}
         on.zoom={@controls.zoom_by(value)}
         on.hand_in={@is_handed_in = true}
         on.restart={take_fresh_tablet()}

@@ -357,7 +357,9 @@ test "the teacher sends a blank tablet back, and a fresh one follows" {
   wait(8s)
   expect tab.is_visible("The teacher: “I asked for 36,000 head. You are 36,000 short.”")
   wait(7s)
-  expect tab.is_visible("The teacher: “There's not one number on it. Fetch fresh clay, and begin again.”")
+  expect tab.is_visible(
+    "The teacher: “There's not one number on it. Fetch fresh clay, and begin again.”"
+  )
   wait(4s)
   expect not is_new_lesson(tab)
   wait(2s)
@@ -379,6 +381,42 @@ test "a fresh tablet waits for a pointer on the mat or on a button, but neither 
   tab.pointer_up()
   wait(1s)
   expect is_new_lesson(tab)
+}
+
+const another = "“Fresh tablet” begins another."
+
+test "a tablet whose view was moved stays, and the panel says how to get another" {
+  set_time_limit(160m)
+  tab = open_lesson()
+  tab.set_gpu_drawing(false)
+  tab.click("Call the teacher")
+  tab.click("Zoom in")
+  wait(18s)
+  expect not tab.is_visible(another)
+
+  wait(22s)
+  expect tab.has_text(css(".caption"), "not one number") and tab.is_visible(another)
+  expect counts(tab) == (0, 0, 0)
+
+  // There's only clay where a star would be.
+  tab.click("Zoom out")
+  skip(tab, 0s)
+  expect colors(tab, vec2(224, 23), vec2(244, 23)).all(is_damp)
+
+  // The words are inside the panel, which the tablet is clear of, and over nothing else in it.
+  tab.set_gpu_drawing(false)
+  for width in [280, 390, 500, 501, 741, 860, 861, 2400] {
+    tab.resize(width, 500)
+    (words, whole_panel) = (tab.bounding_box(css(".another")), tab.bounding_box(css(".panel")))
+    expect words.y >= whole_panel.y and words.y + words.height <= 500
+    expect words.x >= 0 and words.x + words.width <= whole_panel.width
+    others = tab.bounding_boxes(css(".caption, .water b, .count span, .tools button"))
+    expect not others.any(box => box.overlaps(words))
+  }
+
+  tab.click("Fresh tablet")
+  wait(250ms)
+  expect is_new_lesson(tab) and not tab.is_visible(another)
 }
 
 test "the view opens close to the clay, and the buttons and the wheel zoom it" {

@@ -11,6 +11,7 @@ import ./rules/tablet { assignment }
 var counted = Census {}
 var water_percent = 100
 var caption = ""
+var is_teacher_done = false
 
 // A census of the last tablet may still be under way, and mustn't be shown for this one.
 pub fn reset() {
@@ -23,6 +24,7 @@ pub fn show(lesson: Lesson) {
 
   @water_percent = (lesson.tablet.clay.bowl * 100).ceil_div(full_bowl)
   @caption = captions.caption(lesson)
+  @is_teacher_done = lesson.teacher.is_done()
   if not take_census.running { take_census(census.Request(lesson.tablet)) }
 }
 
@@ -40,7 +42,7 @@ action take_census(request: census.Request) {
   await sleep(200ms)
 }
 
-pub view Panel(on.zoom: F32, on.hand_in, on.restart) {
+pub view Panel(is_kept: Bool, on.zoom: F32, on.hand_in, on.restart) {
   <footer class="panel">
     <p class="water"><b>"{@water_percent}%"</b>" water"</p>
     <p class="caption" role="status">{@caption}</p>
@@ -57,6 +59,11 @@ pub view Panel(on.zoom: F32, on.hand_in, on.restart) {
       <Tool label="Call the teacher" icon={icons.hand} on.use={on.hand_in()}/>
       <Tool label="Fresh tablet" icon={icons.rotate_ccw} on.use={on.restart()}/>
     </div>
+    <p class="another" aria-live="polite">
+      if @is_teacher_done and is_kept {
+        "“Fresh tablet” " <Icon name={icons.rotate_ccw}/> "begins another."
+      }
+    </p>
     <Tooltips/>
   </footer>
 }
