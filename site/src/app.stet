@@ -3,6 +3,7 @@ import browser
 import gpu
 import graphics
 import shading { Vec2, vec2 }
+import widgets/dialog
 import ./controls { Controls }
 import ./director
 import ./draw/atlas { Atlas }
@@ -33,6 +34,23 @@ var seed = u16.wrap(Random.below(65_536))
 
 fn take_fresh_tablet() { @seed = @seed +% 1 }
 
+action ask_for_fresh_tablet() {
+  skip if running
+
+  if @controls.has_painted() {
+    is_sure = await dialog.confirm(
+      "Give up this tablet?",
+      detail: "What you've painted on it will be lost.",
+      accept: "Start afresh",
+      decline: "Keep it",
+      is_destructive: true,
+    )
+    if not is_sure { return }
+  }
+
+  take_fresh_tablet()
+}
+
 // A browser may take its GPU away, as after a long sleep, and then have none for a while.
 task find_gpu {
   loop {
@@ -40,6 +58,7 @@ task find_gpu {
     if @has_gpu == true {
       await gpu.lost()
       @has_gpu = none
+      ask_for_fresh_tablet.stop()
     }
 
     await sleep(2s)
@@ -135,10 +154,11 @@ view Page() {
         is_kept={@controls.keeps_tablet()}
         on.zoom={@controls.zoom_by(value)}
         on.hand_in={@is_handed_in = true}
-        on.restart={take_fresh_tablet()}
+        on.restart={ask_for_fresh_tablet()}
       />
     }
     if @has_gpu == false { <p class="notice">"This page needs WebGPU."</p> }
+    <dialog.ConfirmDialog/>
   </main>
 }
 

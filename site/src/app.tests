@@ -1,7 +1,7 @@
 import math { tau }
 import shading { Vec2, direction }
 import test_tabs {
-  BoundingBox, BrowserTab, TestColor, becomes_true, css, open_blank_tab, open_tab, wait,
+  BoundingBox, BrowserTab, TestColor, becomes_true, css, open_blank_tab, open_tab, role, wait,
 }
 import ./viewpoint { Viewpoint }
 
@@ -417,6 +417,72 @@ test "a tablet whose view was moved stays, and the panel says how to get another
   tab.click("Fresh tablet")
   wait(250ms)
   expect is_new_lesson(tab) and not tab.is_visible(another)
+}
+
+// Its tooltip has the same words.
+fn fresh_button() -> Text { role(:button, "Fresh tablet") }
+
+fn dab(tab: BrowserTab) { swipe(tab, vec2(128, 72), vec2(128, 72)) }
+
+fn is_asking(tab: BrowserTab) -> Bool { tab.is_visible("Keep it") }
+
+test "a painted tablet stays, even if it took no water, until I choose to start afresh" {
+  set_time_limit(160m)
+  tab = open_lesson()
+  tab.set_gpu_drawing(false)
+  tab.click("Call the teacher")
+  dab(tab)
+  wait(40s)
+  expect tab.has_text(css(".caption"), "not one number") and tab.is_visible(another)
+
+  for is_by_escape in [false, true] {
+    tab.click(fresh_button())
+    expect tab.is_focused("Keep it")
+    if is_by_escape { tab.press("escape") } else { tab.click("Keep it") }
+    wait(500ms)
+    expect not is_asking(tab) and tab.has_text(css(".caption"), "not one number")
+    expect tab.texts(css(".water")) == ["100% water"]
+  }
+
+  tab.click(fresh_button())
+  tab.click("Start afresh")
+  wait(250ms)
+  expect is_new_lesson(tab) and not tab.is_visible(another)
+  expect_one_click_is_enough(tab)
+}
+
+fn expect_one_click_is_enough(tab: BrowserTab) {
+  tab.click("Call the teacher")
+  wait(500ms)
+  expect not is_new_lesson(tab)
+  tab.click(fresh_button())
+  wait(250ms)
+  expect is_new_lesson(tab) and not is_asking(tab)
+}
+
+test "two presses of Enter or a double click lose nothing, and the lesson goes on while it asks" {
+  set_time_limit(160m)
+  tab = open_lesson()
+  tab.set_gpu_drawing(false)
+  wait(10s)
+  written = counts(tab).2
+  tab.press("tab")
+  tab.press("space")
+  for _ in 0..4 { tab.press("tab") }
+  tab.press("enter")
+  expect is_asking(tab)
+  tab.press("enter")
+  wait(500ms)
+  expect not is_asking(tab) and counts(tab).2 >= written > 0
+
+  later = counts(tab).2
+  tab.double_click(fresh_button())
+  expect becomes_true(5s, () => counts(tab).2 > later) and is_asking(tab)
+
+  // The question is about this tablet, so it goes if that does.
+  tab.lose_gpu()
+  wait(250ms)
+  expect not is_asking(tab)
 }
 
 test "the view opens close to the clay, and the buttons and the wheel zoom it" {
