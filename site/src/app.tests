@@ -460,6 +460,26 @@ fn expect_one_click_is_enough(tab: BrowserTab) {
   expect is_new_lesson(tab) and not is_asking(tab)
 }
 
+test "the second half of a double click or tap on an answer doesn't paint the clay behind it" {
+  set_time_limit(160m)
+  tab = open_lesson()
+  tab.set_gpu_drawing(false)
+  dab(tab)
+  tab.click(fresh_button())
+  if each(true, false) {
+    tab.double_click("Start afresh")
+  } else {
+    box = tab.bounding_box("Start afresh")
+    tab.tap("Start afresh")
+    wait(125ms)
+    land(tab, 1, vec2(F32(box.x + box.width / 2), F32(box.y + box.height / 2)) + 8)
+    tab.finger_up()
+  }
+
+  wait(250ms)
+  expect_one_click_is_enough(tab)
+}
+
 test "two presses of Enter or a double click lose nothing, and the lesson goes on while it asks" {
   set_time_limit(160m)
   tab = open_lesson()
