@@ -158,7 +158,7 @@ view Page() {
       />
     }
     if @has_gpu == false { <p class="notice">"This page needs WebGPU."</p> }
-    <dialog.ConfirmDialog/>
+    <div on.pointerup={@controls.note_answer(event)}><dialog.ConfirmDialog/></div>
   </main>
 }
 

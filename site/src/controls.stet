@@ -9,13 +9,21 @@ import ./viewpoint { Viewpoint }
 
 const unmeasured = Viewpoint { window: vec2(1, 1), panel_height: 0 }
 
-// `pointed_in` is the view as it was when a pointer last landed or moved.
+// A press that comes this soon after a click, and this near it, is the rest of a double click.
+const double_click_ms = 500.0
+const double_click_pixels = 32.0
+
+data Click { pixel: Vec2, time: F64 }
+
+// `pointed_in` is the view as it was when a pointer last landed or moved. `answer` is the
+// latest click on a question.
 pub type Controls {
   pub readonly seen: Viewpoint = unmeasured,
   pointed_in: Viewpoint = unmeasured,
   pub readonly is_steering: Bool = false,
   hand: Hand = Hand(),
   pub readonly keyed: KeyFinger = KeyFinger(),
+  answer: Click? = none,
 }
   // If the person moves the view, they are steering, and they stay so until the next tablet.
   claim every pub method except [reset, resize, drift] {
@@ -87,7 +95,19 @@ fn Controls.clay_under(self, event: PointerEvent) -> Vec2? {
   if @seen.is_in_sight(pixel) { @seen.under(pixel) } else { none }
 }
 
+// A question goes at the first click on an answer, so a second would fall on the clay behind it.
+pub fn Controls.note_answer(edit self, event: PointerEvent) {
+  @answer = Click { pixel: pixel_at(event.client_x, event.client_y), time: event.time_stamp }
+}
+
+fn Click.is_repeated_by(self, event: PointerEvent) -> Bool {
+  0 <= event.time_stamp - @time <= double_click_ms
+    and (pixel_at(event.client_x, event.client_y) - @pixel).length() <= double_click_pixels
+}
+
 pub fn Controls.press(edit self, event: PointerEvent) {
+  if @answer is some(click) and click.is_repeated_by(event) { return }
+
   // The keyboard's fingertip gives way, and is never half of a pinch.
   @lift_key_finger()
   @pointed_in = @seen

@@ -335,3 +335,19 @@ test "a dab on the mat that wets the rim has painted the tablet" {
   controls.note_bowl(tablet.clay.bowl)
   expect controls.has_painted()
 }
+
+test "a press just after an answer paints unless it's both within half a second and close by" {
+  (ms, aside, touch) = (each(0.0, 500.0, 501.0), each(0.0, 32.0, 33.0), each(false, true))
+  var controls = opened()
+  controls.note_answer(PointerEvent { client_x: 300, client_y: 200, time_stamp: 100 })
+
+  // The answer may have begun a fresh tablet.
+  if each(false, true) { controls.reset() }
+  x = 300 + aside
+  event = PointerEvent { touch, x, y: 200, client_x: x, client_y: 200, time_stamp: 100 + ms }
+  controls.press(event)
+  controls.move(PointerEvent { ..event, x: x + 20 })
+  controls.lift(event)
+  expect controls.painted().size == if ms > 500 or aside > 32 { 2 } else { 0 }
+  expect not controls.is_steering and not controls.is_down()
+}
