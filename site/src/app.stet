@@ -23,6 +23,11 @@ claim never uses Tablet.tick except [Lesson.tick]
 claim never uses Lesson.new except [begin_lesson]
 claim never uses Controls.reset except [begin_lesson]
 
+// A tablet is only given up if it has been found unpainted, or on "Start afresh".
+claim before take_fresh_tablet() {
+  Controls.has_painted returned false or dialog.confirm returned true
+}
+
 // A hidden tab gets no frames, so the lesson waits for it and doesn't rush to catch up.
 const most_ticks_per_frame = 4.0
 
