@@ -657,6 +657,8 @@ test "in a window of any shape, the view leaves room for all of the panel, whate
         size = pixel_of(tab, vec2(256, 144)) - corner
         tablet = BoundingBox { x: corner.x, y: corner.y, width: size.x, height: size.y }
         expect not is_covered(tab, tablet)
+        parts = tab.bounding_boxes(css(".panel p, .panel button"))
+        expect parts.all(box => box.x >= 0 and box.x + box.width <= F64(width))
       }
     }
   }
