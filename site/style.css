@@ -49,7 +49,7 @@ canvas:focus-visible ~ .for-keys { display: block; }
     text-align: left;
   }
 
-  .water { padding: 0; }
+  .water { padding: 0; white-space: normal; }
   .another { position: static; grid-area: water; justify-self: end; max-width: calc(100% - 84px); font-size: 12px; text-align: right; }
 }
 
