@@ -2,6 +2,8 @@
 import ./lesson { Lesson }
 
 pub fn caption(lesson: Lesson) -> Text {
+  if lesson.is_fired() { return "The teacher: “Now no wet finger can spoil it.”" }
+  if lesson.kiln.is_lit { return "The tablet is in the kiln." }
   if lesson.teacher.has_come() {
     return "The teacher: “{lesson.teacher.remark(lesson.tablet)}”"
   }

@@ -6,8 +6,9 @@ import ./density { Density }
 import ./finger { Stroke }
 import ./ground
 import ./instincts { Senses }
+import ./kiln { Kiln }
 import ./rules/animal { Urge }
-import ./rules/clay { ticks_per_second }
+import ./rules/clay { Heat, ticks_per_second }
 import ./rules/herd
 import ./rules/tablet { Tablet }
 import ./scribe { Scribe }
@@ -22,6 +23,7 @@ pub type Lesson {
   pub readonly tablet: Tablet,
   pub readonly boy: Scribe,
   pub readonly teacher: Teacher,
+  pub readonly kiln: Kiln,
   ticks: Size = 0,
   pub readonly terrain: Terrain,
   pub readonly fingertip: Vec2? = none,
@@ -39,10 +41,26 @@ pub type Lesson {
   claim every pub method except [tick, touch] { identical(@tablet, old @tablet) }
   // The teacher is never wrong about whether the tablet is blank.
   claim if @teacher.has_come() { @teacher.found_blank == (@tablet.written() == 0) }
+  // Only a tablet that has its star goes in the kiln, and only `fire` puts it there.
+  claim if @kiln.is_lit { @teacher.has_given_star() and @fingertip is none }
+  claim every pub method except [fire] { @kiln.is_lit == old @kiln.is_lit }
+  // From then on, no water is spent and no wedge or furrow is made.
+  claim every pub method {
+    if old @kiln.is_lit {
+      @tablet.clay.bowl == old @tablet.clay.bowl
+        and @tablet.marks == old @tablet.marks
+        and identical(@terrain, old @terrain)
+    }
+  }
+  claim if @kiln.ticks >= kiln.drying_ticks { @tablet.clay.is_all_dry() }
+  // A fired tablet never changes.
+  claim every pub method {
+    if old @is_fired() { identical(self, old self) }
+  }
 
 pub fn Lesson.new(seed: u16) -> Lesson {
   claim result.tablet.herd.is_accounted_for() and result.tablet.marks.is_empty()
-  claim result.tablet.clay.bowl == clay.full_bowl
+  claim result.tablet.clay.bowl == clay.full_bowl and not result.kiln.is_lit
 
   shaped = Slab(seed)
   Lesson {
@@ -50,6 +68,7 @@ pub fn Lesson.new(seed: u16) -> Lesson {
     tablet: Tablet(shaped.fresh_clay()),
     boy: Scribe(seed, shaped),
     teacher: Teacher(),
+    kiln: Kiln(),
     terrain: Terrain(),
     crowd: Crowd(),
     density: Density(),
@@ -64,6 +83,7 @@ pub fn Lesson.touch(edit self, place: Vec2?) {
   claim tablet.is_only_wetted(old @tablet, @tablet)
   claim if place is none { @fingertip is none and @tablet.clay == old @tablet.clay }
 
+  if @kiln.is_lit { return }
   to = place else {
     @fingertip = none
     return
@@ -79,28 +99,53 @@ pub fn Lesson.touch(edit self, place: Vec2?) {
   @fingertip = to
 }
 
-pub fn Lesson.hand_in(edit self) { @teacher.call() }
+pub fn Lesson.hand_in(edit self) {
+  if not @kiln.is_lit { @teacher.call() }
+}
 
+pub fn Lesson.can_be_fired(self) -> Bool { @teacher.has_given_star() and not @kiln.is_lit }
+
+pub fn Lesson.is_fired(self) -> Bool { @kiln.is_done() }
+
+pub fn Lesson.fire(edit self) {
+  claim @kiln.is_lit == old @teacher.has_given_star() and @kiln.ticks == old @kiln.ticks
+
+  if not @can_be_fired() { return }
+  @fingertip = none
+  @kiln.light()
+}
+
+// Time stops for a tablet once it's fired.
 pub fn Lesson.tick(edit self) {
   spec count = old @tablet.herd.count
 
   // Each animal takes one step or sets, by the clay that the picture will show.
-  claim @ticks == old @ticks + 1 and Tablet.tick.calls.size == 1
-  claim herd.all_follow(
-    (old @tablet).herd.animals.items()[..count],
-    @tablet.herd.animals.items()[..count],
-    @tablet.clay.moisture,
-  )
+  claim old @is_fired() or (@ticks == old @ticks + 1 and Tablet.tick.calls.size == 1)
+  claim old @is_fired()
+    or herd.all_follow(
+      (old @tablet).herd.animals.items()[..count],
+      @tablet.herd.animals.items()[..count],
+      @tablet.clay.moisture,
+    )
 
-  claim @tablet.ground.items() == @tablet.clay.moisture
+  claim old @is_fired() or @tablet.ground.items() == @tablet.clay.moisture
 
   // A finger that rests on the clay may pour more water as the sun takes it.
-  claim clay.loses_only_to_the_sun(old @tablet.clay, @tablet.clay)
-  claim if old @fingertip is none { clay.is_baked_once(old @tablet.clay, @tablet.clay) }
+  claim @kiln.is_lit or clay.loses_only_to_the_sun(old @tablet.clay, @tablet.clay)
+  claim if old @fingertip is none and not @kiln.is_lit {
+    clay.is_baked_once(old @tablet.clay, @tablet.clay)
+  }
+
+  // The kiln is the one exception to the sun's pace.
+  claim if @kiln.is_lit and not old @is_fired() {
+    @kiln.ticks == old @kiln.ticks + 1
+      and any heat: Heat { clay.is_baked(old @tablet.clay, @tablet.clay, heat) }
+  }
 
   // He writes no more once the teacher has the tablet.
   claim if old @teacher.has_come() { @tablet.marks == old @tablet.marks }
 
+  if @is_fired() { return }
   @ticks += 1
   if @fingertip is some(at) { Stroke { from: at, to: at }.wet(edit @tablet) }
   @teacher.tick(@tablet.clay.is_all_dry(), @tablet.written())
@@ -111,7 +156,8 @@ pub fn Lesson.tick(edit self) {
   @crowd.survey(@tablet.herd, u32.wrap(@ticks))
   @density.survey(@tablet.herd)
   @choose_urges()
-  @tablet.tick(@urges)
+  heat = @kiln.tick(@tablet.clay)
+  @tablet.tick(@urges, heat: heat)
 }
 
 fn Lesson.choose_urges(edit self) {

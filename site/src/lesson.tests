@@ -236,3 +236,62 @@ test "a whole lesson leaves tens of thousands of imprints, spread over the table
   lesson.run_for(5)
   expect lesson.animals().size == imprints.size and lesson.animals() != imprints
 }
+
+// The teacher is called after three seconds, and has just begun his star.
+fn starred() -> Lesson {
+  var lesson = Lesson(1)
+  lesson.run_for(3)
+  lesson.hand_in()
+  lesson.run_for(31)
+  lesson.tick()
+  lesson
+}
+
+test "a tablet can't be fired before its star, and a blank one never can" {
+  set_time_limit(10m)
+  var lesson = Lesson(1)
+  is_blank = each(false, true)
+  if not is_blank { lesson.run_for(3) }
+  lesson.hand_in()
+  for _ in 0..(if is_blank { 40 } else { 31 }) {
+    lesson.run_for(1)
+    lesson.fire()
+    expect not lesson.can_be_fired() and not lesson.kiln.is_lit
+  }
+
+  lesson.tick()
+  expect lesson.can_be_fired() == not is_blank
+}
+
+test "in the kiln each animal runs until its clay dries, whatever the finger does" {
+  set_time_limit(10m)
+  var lesson = starred()
+  lesson.touch(vec2(6, 72))
+  lesson.fire()
+  (bowl, furrowed) = (lesson.tablet.clay.bowl, relief.furrow(lesson.terrain, vec2(128, 72)))
+  expect bowl < clay.full_bowl and lesson.animals().any(creature => creature.state == :moving)
+  expect captions.caption(lesson) == "The tablet is in the kiln."
+
+  for ticks in 1..=8 * ticks_per_second {
+    before: List<Animal> = lesson.animals()
+    lesson.touch(vec2(F32(ticks), 72))
+    lesson.fire()
+    lesson.tick()
+    for index, creature in lesson.animals() {
+      is_damp = lesson.tablet.clay.is_damp(before[index].pose.place.cell())
+      expect (creature.pose != before[index].pose) == is_damp
+      expect creature.state == if is_damp { :moving } else { :set }
+      expect not is_damp or ticks < 5 * ticks_per_second
+    }
+  }
+
+  expect lesson.is_fired() and not lesson.can_be_fired()
+  expect lesson.tablet.clay.bowl == bowl
+  expect relief.furrow(lesson.terrain, vec2(128, 72)) == furrowed == 0
+  expect captions.caption(lesson) == "The teacher: “Now no wet finger can spoil it.”"
+
+  // Not even its cracks go on opening.
+  cooled = lesson.tablet.clay
+  lesson.run_for(120)
+  expect lesson.tablet.clay == cooled
+}

@@ -26,9 +26,13 @@ pub fn Teacher.has_come(self) -> Bool { @reviewed_for > 0 }
 // How long he has been looking at the tablet.
 pub fn Teacher.seconds(self) -> F32 { F32(@reviewed_for) / ticks_per_second }
 
+pub fn Teacher.has_given_star(self) -> Bool {
+  not @found_blank and @reviewed_for > paints_star * ticks_per_second
+}
+
 // How long ago he began to paint his star, if he has.
 pub fn Teacher.star_seconds(self) -> F32? {
-  if not @found_blank and @seconds() > paints_star { @seconds() - paints_star } else { none }
+  if @has_given_star() { @seconds() - paints_star } else { none }
 }
 
 // He waits for a tablet to dry, unless there's nothing on it to see.

@@ -18,6 +18,9 @@ pub type Cell = Int where 0 <= it < cell_count
 // cell has baked, which is what opens the cracks.
 pub type Moisture = i32 where driest <= it <= wettest
 
+// How many ticks of sun one tick is worth. It's 1 everywhere but in the kiln.
+pub type Heat = i32 where 1 <= it <= wettest
+
 pub type Clay { pub readonly moisture: List<Moisture>, pub readonly bowl: Size }
   where moisture.size == cell_count
   claim @bowl <= full_bowl
@@ -50,10 +53,18 @@ pub fn Clay.is_all_dry(self) -> Bool {
   @moisture.all(moisture => moisture <= 0)
 }
 
-pub fn Clay.bake(edit self) {
-  claim is_baked_once(old self, self)
+pub fn Clay.bake(edit self, heat: Heat = 1) {
+  claim is_baked(old self, self, heat)
+  claim if heat == 1 { is_baked_once(old self, self) }
 
-  for edit moisture in @moisture { moisture = max(moisture - 1, driest) }
+  for edit moisture in @moisture { moisture = max(moisture - heat, driest) }
+}
+
+// Every cell loses the same, so none dries before a drier one.
+pub spec fn is_baked(before: Clay, after: Clay, heat: Heat) -> Bool {
+  after.bowl == before.bowl and every cell in 0..cell_count {
+    after.moisture[cell] == max(before.moisture[cell] - heat, driest)
+  }
 }
 
 // One tick of sun takes a drop from every cell that has one, and bakes the others a little more.

@@ -3,7 +3,7 @@
 // boy, the finger and the animals' instincts do.
 import gpu
 import ./animal { Place, Species, Urge }
-import ./clay { Cell, Clay, Moisture, cell_count }
+import ./clay { Cell, Clay, Heat, Moisture, cell_count }
 import ./herd { Herd }
 
 // The boy has been told to copy a count of ten times sixty times sixty head.
@@ -101,16 +101,17 @@ pub spec fn is_only_wetted(before: Tablet, after: Tablet) -> Bool {
     and after.herd.animals.items() == before.herd.animals.items()
 }
 
-// The sun dries the clay a little, and then each animal follows its urge, if its clay lets it.
-pub fn Tablet.tick(edit self, urges: gpu.Buffer<Urge>) {
+// The sun or the kiln dries the clay, and then each animal follows its urge, if its clay lets it.
+pub fn Tablet.tick(edit self, urges: gpu.Buffer<Urge>, heat: Heat = 1) {
   require urges.size == herd.capacity
   claim herd.all_follow((old @herd).animals.items(), @herd.animals.items(), @clay.moisture)
-  claim clay.is_baked_once(old @clay, @clay) and @marks == old @marks
+  claim clay.is_baked(old @clay, @clay, heat) and @marks == old @marks
+  claim if heat == 1 { clay.is_baked_once(old @clay, @clay) }
 
   // The picture and the instincts read the same clay as the rule did.
   claim @ground.items() == @clay.moisture
 
-  @clay.bake()
+  @clay.bake(heat: heat)
   @ground = gpu.Buffer.of(@clay.moisture)
   @herd.tick(@ground, urges)
 }
