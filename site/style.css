@@ -3,6 +3,7 @@
 html, body { margin: 0; height: 100%; overflow: hidden; background: #140d06; }
 main { color: #d9c3a0; font: 16px/1.35 "Iowan Old Style", "Palatino Linotype", Palatino, Georgia, serif; }
 canvas { position: fixed; inset: 0; width: 100%; height: 100%; touch-action: none; cursor: pointer; }
+canvas.for-looking:focus-visible { outline: 2px solid #fff1d6; outline-offset: -4px; }
 .notice { position: fixed; inset: 45% 1rem auto; text-align: center; }
 
 /* The keyboard's fingertip is also the sign that the canvas has the focus. */
@@ -30,36 +31,48 @@ canvas:focus-visible ~ .for-keys { display: block; }
 
 .panel p { margin: 0; }
 .panel b { color: #fff1d6; font-weight: 600; font-variant-numeric: lining-nums tabular-nums; }
-.water { grid-area: water; padding-left: 96px; text-align: left; white-space: nowrap; }
+.water { grid-area: water; padding: 0 0 8px 96px; text-align: left; white-space: nowrap; }
 .caption { grid-area: caption; color: #fbe9c8; font-size: clamp(15px, 1.4vw, 20px); font-style: italic; }
 .count { grid-area: count; }
 .count span { white-space: nowrap; }
-.tools { grid-area: tools; display: flex; justify-content: end; }
-.tools button { color: #fbe9c8; pointer-events: auto; }
+.tools { grid-area: tools; align-self: start; display: flex; justify-content: end; }
+.panel button { color: #fbe9c8; pointer-events: auto; }
+
+/* The buttons with words on them come and go, so their row is always kept. */
+.offers { grid-area: tools; margin-top: 36px; min-height: 28px; display: flex; justify-content: end; gap: 4px; }
+.offers button { min-height: 28px; padding: 0 8px; border: 1px solid #7b5a38; background: #2a1b0e; font-size: 14px; white-space: nowrap; }
+.offers button:hover { background: #45301a; }
+.offers .fire { border-color: #f0a060; background: #a8420f; color: #fff; }
+.offers .fire:hover { background: #c04e14; }
 
 /* This goes in room that's spare, so that the panel doesn't grow when it appears. */
-.another { position: absolute; right: 16px; bottom: 4px; color: #fbe9c8; font-size: 13px; line-height: 1.2; }
+.another { position: absolute; left: 112px; bottom: 2px; width: 96px; color: #fbe9c8; font-size: 12px; line-height: 1.2; text-align: left; }
 .another svg { margin-right: 0.25em; }
 
 @media (max-width: 860px) {
   .panel {
     padding: 10px 8px 4px 112px;
-    grid-template: "caption caption" auto "water tools" auto "count count" auto / 1fr auto;
+    grid-template: "caption caption caption" auto "water offers tools" auto "count count count" auto / 1fr auto auto;
     font-size: 14px;
     text-align: left;
   }
 
   .water { padding: 0; white-space: normal; }
-  .another { position: static; grid-area: water; justify-self: end; max-width: calc(100% - 84px); font-size: 12px; text-align: right; }
+  .offers { grid-area: offers; margin: 0 4px; }
+  .another { position: static; grid-area: count; justify-self: end; width: auto; }
 }
 
 /* Text that may wrap has its room kept, so that the tablet doesn't jump when the words change. */
 @media (max-width: 740px) {
+  .panel { grid-template: "caption caption" auto "water tools" auto "count count" auto "offers offers" auto / 1fr auto; }
+  .offers { margin: 2px 0; }
+  .another { grid-area: water; max-width: calc(100% - 84px); text-align: right; }
   .caption { min-height: 2lh; align-content: end; }
 }
 
 @media (max-width: 500px) {
   .caption { min-height: 3lh; }
   .count { min-height: 2lh; }
-  .another { position: absolute; inset: 8px auto auto 8px; grid-area: auto; width: 96px; text-align: center; }
+  .another { position: absolute; inset: 8px auto auto 8px; grid-area: auto; width: 96px; max-width: none; text-align: center; }
+  .offers button { padding: 0 4px; font-size: 13px; }
 }

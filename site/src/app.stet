@@ -9,6 +9,7 @@ import ./director
 import ./draw/atlas { Atlas }
 import ./draw/scene
 import ./finger
+import ./firing
 import ./lesson { Lesson }
 import ./panel { Panel }
 import ./rules/clay { ticks_per_second }
@@ -42,6 +43,7 @@ fn take_fresh_tablet() { @seed = @seed +% 1 }
 action ask_for_fresh_tablet() {
   skip if running
 
+  if firing.stage == :in_kiln { return }
   if @controls.has_painted() {
     is_sure = await dialog.confirm(
       "Give up this tablet?",
@@ -84,6 +86,11 @@ task play {
     now = await Window.next_frame()
     elapsed = min((now - last_frame) / 1000 * ticks_per_second, most_ticks_per_frame)
     last_frame = now
+    if firing.stage == :in_kiln {
+      @controls.only_look()
+      current.fire()
+    }
+
     for place in @controls.take_touches(now) { current.touch(place) }
     if @is_handed_in { current.hand_in() }
 
@@ -97,7 +104,10 @@ task play {
     aim(canvas, current, F32(elapsed) * 0.03)
     scene.draw(canvas, current, @controls.seen, figures, F32(ticks_due))
     panel.show(current)
-    if not panel.is_pressed() { move_on_if_due(current.teacher, @controls) }
+    firing.watch(current)
+    if firing.stage == :unfired and not panel.is_pressed() {
+      move_on_if_due(current.teacher, @controls)
+    }
   }
 }
 
@@ -105,6 +115,7 @@ fn begin_lesson() -> Lesson {
   @is_handed_in = false
   @controls.reset()
   panel.reset()
+  firing.reset()
   Lesson(@seed)
 }
 
@@ -135,6 +146,7 @@ view Page() {
       role="img"
       aria-label="A clay tablet drying in the sun, with herds of tiny wedge animals running over it."
       tabindex="0"
+      class.for-looking={not @controls.can_paint()}
       on.mount={@screen = element}
       on.pointerdown={@controls.press(event)}
       on.pointermove={@controls.move(event)}
@@ -151,10 +163,12 @@ view Page() {
       on.contextmenu={event.prevent_default()}
     ></canvas>
     if @has_gpu == true {
-      <Fingertip
-        at={@controls.keyed.pixel(@controls.seen)}
-        radius={finger.radius * @controls.seen.pixels_per_cell()}
-      />
+      if @controls.can_paint() {
+        <Fingertip
+          at={@controls.keyed.pixel(@controls.seen)}
+          radius={finger.radius * @controls.seen.pixels_per_cell()}
+        />
+      }
       <Panel
         is_kept={@controls.keeps_tablet()}
         on.zoom={@controls.zoom_by(value)}

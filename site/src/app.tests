@@ -3,57 +3,13 @@ import shading { Vec2, direction }
 import test_tabs {
   BoundingBox, BrowserTab, TestColor, becomes_true, css, open_blank_tab, open_tab, role, wait,
 }
-import ./viewpoint { Viewpoint }
+import ./helpers {
+  color, colors, counts, fresh_button, is_asking, is_blue, is_covered, is_damp, is_dry, is_feather,
+  is_new_lesson, is_red, is_shadow, is_wool, is_yellow, land, open_lesson, pixel_of, point_at,
+  quiet_from, quiet_to, skip, slide, smeared_places, swipe, whole,
+}
 
 with test_tabs
-
-// With reduced motion the view stays on the whole tablet, so a test knows where to look.
-fn open_lesson(is_view_still: Bool = true) -> BrowserTab {
-  tab = open_blank_tab()
-  tab.add_gpu()
-  tab.set_reduced_motion(is_view_still)
-  tab.resize(792, 534)
-  tab.set_frame_rate(8)
-  tab.visit("/")
-  wait(300ms)
-  tab
-}
-
-// Lets time pass without drawing, which is slow in a test, and then draws a frame.
-fn skip(tab: BrowserTab, time: Duration) {
-  tab.set_gpu_drawing(false)
-  wait(time)
-  tab.set_gpu_drawing(true)
-  wait(125ms)
-}
-
-// The view when it's all the way out.
-fn whole(tab: BrowserTab) -> Viewpoint {
-  box = tab.bounding_box(css(".panel"))
-  Viewpoint { window: vec2(F32(box.width), F32(box.y + box.height)), panel_height: F32(box.height) }
-}
-
-fn pixel_of(tab: BrowserTab, place: Vec2) -> Vec2 {
-  seen = whole(tab)
-  (place - seen.camera().top_left) * seen.pixels_per_cell()
-}
-
-fn point_at(tab: BrowserTab, place: Vec2) {
-  pixel = pixel_of(tab, place)
-  tab.point_at(css("canvas"), pixel.x, pixel.y)
-}
-
-fn color(tab: BrowserTab, place: Vec2) -> TestColor {
-  pixel = pixel_of(tab, place)
-  tab.color_at(css("canvas"), pixel.x, pixel.y)
-}
-
-// The colors at 40 places along a line on the tablet.
-fn colors(tab: BrowserTab, from: Vec2, to: Vec2) -> List<TestColor> {
-  var found = List<TestColor>()
-  for k in 0..40 { found.push(color(tab, from.mix(to, F32(k) / 40))) }
-  found
-}
 
 // The colors at 60 pixels around a circle.
 fn ring(tab: BrowserTab, center: Vec2, radius: F32) -> List<TestColor> {
@@ -64,21 +20,6 @@ fn ring(tab: BrowserTab, center: Vec2, radius: F32) -> List<TestColor> {
   }
 
   found
-}
-
-fn swipe(tab: BrowserTab, from: Vec2, to: Vec2) {
-  point_at(tab, from)
-  tab.pointer_down()
-  point_at(tab, to)
-  tab.pointer_up()
-}
-
-fn land(tab: BrowserTab, finger: Int, pixel: Vec2) {
-  tab.finger_down(css("canvas"), pixel.x, pixel.y, finger: finger)
-}
-
-fn slide(tab: BrowserTab, finger: Int, pixel: Vec2) {
-  tab.finger_move(css("canvas"), pixel.x, pixel.y, finger: finger)
 }
 
 // Stops the boy before he has written anything. A zoom button keeps the blank tablet from being
@@ -97,10 +38,6 @@ fn undo_zoom(tab: BrowserTab) {
   expect is_shadow(color(tab, vec2(258, 20)))
 }
 
-fn is_covered(tab: BrowserTab, tablet: BoundingBox) -> Bool {
-  tab.bounding_boxes(css(".panel p, .panel button")).any(box => box.overlaps(tablet))
-}
-
 // Finds a dry tablet in the picture, by its sunlit top and left rims.
 fn tablet_in_picture(tab: BrowserTab) -> BoundingBox {
   middle = tab.bounding_box(css("canvas")).width / 2
@@ -110,21 +47,6 @@ fn tablet_in_picture(tab: BrowserTab) -> BoundingBox {
   width = (middle - x) * 2
   BoundingBox { x, y, width, height: width * 144 / 253 }
 }
-
-// The animals moving, the animals set and the count written, as the panel shows them.
-fn counts(tab: BrowserTab) -> (Int, Int, Int) {
-  numbers = tab.texts(css(".count b")).filter_map(text => text.replace(",", "").to_int())
-  (numbers[0], numbers[1], numbers[2])
-}
-
-fn is_damp(c: TestColor) -> Bool { 70 < c.r < 150 and c.g < 95 and c.b < 65 }
-fn is_dry(c: TestColor) -> Bool { c.r > 190 and c.g > 150 and 100 < c.b < 180 }
-fn is_shadow(c: TestColor) -> Bool { c.r < 60 }
-fn is_wool(c: TestColor) -> Bool { c.r > 200 and c.g > 185 and 140 < c.b < 200 }
-fn is_feather(c: TestColor) -> Bool { c.r > 215 and c.b > 205 }
-fn is_blue(c: TestColor) -> Bool { Int(c.b) > Int(c.r) + 20 }
-fn is_yellow(c: TestColor) -> Bool { c.r > 150 and c.g > 130 and c.b < 100 }
-fn is_red(c: TestColor) -> Bool { c.r > 175 and c.g < 110 }
 
 test "a browser without WebGPU is told so" {
   expect open_tab("/").is_visible("This page needs WebGPU.")
@@ -347,8 +269,6 @@ test "the teacher marks the tablet with a gold star, and once it's dry a fresh o
   expect becomes_true(70s, () => tab.has_text(css(".caption"), "Each number"))
 }
 
-fn is_new_lesson(tab: BrowserTab) -> Bool { tab.has_text(css(".caption"), "Each number") }
-
 test "the teacher sends a blank tablet back, and a fresh one follows" {
   set_time_limit(160m)
   tab = open_lesson()
@@ -396,7 +316,7 @@ test "a tablet whose view was moved stays, and the panel says how to get another
 
   wait(22s)
   expect tab.has_text(css(".caption"), "not one number") and tab.is_visible(another)
-  expect counts(tab) == (0, 0, 0)
+  expect counts(tab) == (0, 0, 0) and not tab.is_visible("Fire it")
 
   // There's only clay where a star would be.
   tab.click("Zoom out")
@@ -410,7 +330,7 @@ test "a tablet whose view was moved stays, and the panel says how to get another
     (words, whole_panel) = (tab.bounding_box(css(".another")), tab.bounding_box(css(".panel")))
     expect words.y >= whole_panel.y and words.y + words.height <= 500
     expect words.x >= 0 and words.x + words.width <= whole_panel.width
-    others = tab.bounding_boxes(css(".caption, .water b, .count span, .tools button"))
+    others = tab.bounding_boxes(css(".caption, .water b, .count span, .panel button"))
     expect not others.any(box => box.overlaps(words))
   }
 
@@ -419,12 +339,7 @@ test "a tablet whose view was moved stays, and the panel says how to get another
   expect is_new_lesson(tab) and not tab.is_visible(another)
 }
 
-// Its tooltip has the same words.
-fn fresh_button() -> Text { role(:button, "Fresh tablet") }
-
 fn dab(tab: BrowserTab) { swipe(tab, vec2(128, 72), vec2(128, 72)) }
-
-fn is_asking(tab: BrowserTab) -> Bool { tab.is_visible("Keep it") }
 
 test "a painted tablet stays, even if it took no water, until I choose to start afresh" {
   set_time_limit(160m)
@@ -570,21 +485,6 @@ test "the view stays close under a held finger, and draws back once that's lifte
   tab.finger_up()
   skip(tab, 5500ms)
   expect colors(tab, vec2(259, 10), vec2(259, 130)).all(is_shadow)
-}
-
-// A stroke along the bottom of a fresh tablet is far from the first animals and the reed's shadow.
-const quiet_from = vec2(40, 125)
-const quiet_to = vec2(90, 125)
-
-// A finger leaves a darker smear, even on clay that's too wet to take water.
-fn smeared_places(tab: BrowserTab, before: [TestColor]) -> Int {
-  later = colors(tab, quiet_from, quiet_to)
-  var count = 0
-  for k, earlier in before {
-    if later[k].g < earlier.g - 5 { count += 1 }
-  }
-
-  count
 }
 
 test "a touch that the browser takes for itself leaves no mark" {

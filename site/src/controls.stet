@@ -52,6 +52,13 @@ pub fn Controls.keeps_tablet(self) -> Bool { @is_steering or @has_painted() }
 
 pub fn Controls.is_down(self) -> Bool { @hand.is_down() }
 
+pub fn Controls.can_paint(self) -> Bool { @hand.can_paint }
+
+pub fn Controls.only_look(edit self) {
+  @lift_key_finger()
+  @hand.only_look()
+}
+
 fn pixel_at(x: F64, y: F64) -> Vec2 { vec2(F32(x), F32(y)) }
 
 pub fn Controls.reset(edit self) {
@@ -140,7 +147,7 @@ pub fn Controls.press_key(edit self, event: KeyEvent) {
 // Space presses the keyboard's fingertip down. The arrows move it while it's down, or with Shift.
 // Returns whether the key was one of those.
 pub fn Controls.use_key_finger(edit self, event: KeyEvent) -> Bool {
-  if event.ctrl or event.alt or event.meta { return false }
+  if not @can_paint() or event.ctrl or event.alt or event.meta { return false }
   if event.key == " " {
     if not @hand.is_down() { @press(@keyed.event(@seen)) }
     return true

@@ -351,3 +351,24 @@ test "a press just after an answer paints unless it's both within half a second 
   expect controls.painted().size == if ms > 500 or aside > 32 { 2 } else { 0 }
   expect not controls.is_steering and not controls.is_down()
 }
+
+test "once a tablet is in the kiln, a finger that was painting and any new one only move the view" {
+  var controls = opened()
+  is_touch = each(false, true)
+  controls.press(PointerEvent { touch: is_touch, x: 300, y: 200 })
+  controls.only_look()
+  for _ in 0..2 {
+    before = controls.seen.center
+    controls.move(PointerEvent { touch: is_touch, x: 400, y: 200 })
+    controls.lift(PointerEvent { touch: is_touch, x: 400, y: 200 })
+    expect controls.seen.center.x < before.x
+    expect not controls.use_key_finger(KeyEvent { key: " " })
+    controls.press(PointerEvent { touch: is_touch, x: 300, y: 200 })
+  }
+
+  expect controls.painted().is_empty()
+  controls.lift(PointerEvent { touch: is_touch, x: 300, y: 200 })
+  controls.reset()
+  controls.press(PointerEvent { touch: is_touch, x: 300, y: 200 })
+  expect controls.painted().size == 1
+}

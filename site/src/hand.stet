@@ -20,6 +20,7 @@ pub type Hand {
   touches: List<Vec2?> = [],
   latest: Vec2? = none,
   pub readonly has_painted: Bool = false,
+  pub readonly can_paint: Bool = true,
 }
 
 pub fn Hand.new() -> Hand { Hand { pointers: Pointers() } }
@@ -37,7 +38,7 @@ pub fn Hand.press(edit self, event: PointerEvent, place: Vec2?) {
   @end_stroke()
 
   @pointers.press(event)
-  if @pointers.count() > 1 or event.button != 0 { return }
+  if not @can_paint or @pointers.count() > 1 or event.button != 0 { return }
   @painter = event.id
   if event.touch { @held = Held { landed_at: event.time_stamp } }
   @paint(place)
@@ -83,10 +84,16 @@ pub fn Hand.take_touches(edit self, now: F64) -> List<Vec2?> {
 
 pub fn Hand.count_as_painted(edit self) { @has_painted = true }
 
+// Until the next tablet, every pointer moves the view, even one that's down already.
+pub fn Hand.only_look(edit self) {
+  (@can_paint, @painter, @held) = (false, none, none)
+  @touches.clear()
+}
+
 // What was meant for one tablet mustn't land on the next.
 pub fn Hand.forget_touches(edit self) {
   @touches.clear()
-  (@latest, @has_painted) = (none, false)
+  (@latest, @has_painted, @can_paint) = (none, false, true)
   if edit @held is some(held) { held.places.clear() }
 }
 

@@ -4,6 +4,7 @@ import page
 import widgets/tooltips { Tooltips }
 import ./captions
 import ./census { Census }
+import ./firing
 import ./lesson { Lesson }
 import ./rules/clay { full_bowl }
 import ./rules/tablet { assignment }
@@ -12,11 +13,13 @@ var counted = Census {}
 var water_percent = 100
 var caption = ""
 var is_teacher_done = false
+var can_be_fired = false
 
 // A census of the last tablet may still be under way, and mustn't be shown for this one.
 pub fn reset() {
   take_census.stop()
   @counted = Census {}
+  @can_be_fired = false
 }
 
 pub fn show(lesson: Lesson) {
@@ -25,6 +28,7 @@ pub fn show(lesson: Lesson) {
   @water_percent = (lesson.tablet.clay.bowl * 100).ceil_div(full_bowl)
   @caption = captions.caption(lesson)
   @is_teacher_done = lesson.teacher.is_done()
+  @can_be_fired = lesson.can_be_fired()
   if not take_census.running { take_census(census.Request(lesson.tablet)) }
 }
 
@@ -32,7 +36,7 @@ pub fn show(lesson: Lesson) {
 pub fn height() -> F32 { F32(page.rect(".panel")?.height else 0) }
 
 // The controls only hear of pointers on the canvas.
-pub fn is_pressed() -> Bool { page.rect(".tools :active") is not none }
+pub fn is_pressed() -> Bool { page.rect(".panel :active") is not none }
 
 // Frames go on while the GPU answers, and the pause keeps the digits readable.
 action take_census(request: census.Request) {
@@ -43,6 +47,8 @@ action take_census(request: census.Request) {
 }
 
 pub view Panel(is_kept: Bool, on.zoom: F32, on.hand_in, on.restart) {
+  live is_firing = firing.stage == :in_kiln
+
   <footer class="panel">
     <p class="water"><b>"{@water_percent}%"</b>" water"</p>
     <p class="caption" role="status">{@caption}</p>
@@ -57,10 +63,20 @@ pub view Panel(is_kept: Bool, on.zoom: F32, on.hand_in, on.restart) {
       <Tool label="Zoom out" icon={icons.zoom_out} on.use={on.zoom(0.5)}/>
       <Tool label="Zoom in" icon={icons.zoom_in} on.use={on.zoom(2)}/>
       <Tool label="Call the teacher" icon={icons.hand} on.use={on.hand_in()}/>
-      <Tool label="Fresh tablet" icon={icons.rotate_ccw} on.use={on.restart()}/>
+      <Tool
+        label="Fresh tablet"
+        icon={icons.rotate_ccw}
+        is_idle={@is_firing}
+        on.use={on.restart()}
+      />
+    </div>
+    <div class="offers">
+      if @can_be_fired {
+        <button class="fire" on.click={firing.begin()}>"Fire it"</button>
+      }
     </div>
     <p class="another" aria-live="polite">
-      if @is_teacher_done and is_kept {
+      if firing.stage == :fired or (@is_teacher_done and is_kept and not @is_firing) {
         "“Fresh tablet” " <Icon name={icons.rotate_ccw}/> "begins another."
       }
     </p>
@@ -68,8 +84,15 @@ pub view Panel(is_kept: Bool, on.zoom: F32, on.hand_in, on.restart) {
   </footer>
 }
 
-view Tool(label: Str, icon: icons.Drawing, on.use) {
-  <button class="ghost icon" aria-label={label} data-tip={label} on.click={on.use()}>
+// One that's idle keeps the focus, which a disabled one would lose.
+view Tool(label: Str, icon: icons.Drawing, is_idle: Bool = false, on.use) {
+  <button
+    class="ghost icon"
+    aria-label={label}
+    aria-disabled={is_idle}
+    data-tip={label}
+    on.click={on.use()}
+  >
     <Icon name={icon}/>
   </button>
 }

@@ -11,6 +11,7 @@ import ./atlas { Atlas }
 import ./bowl { Bowl }
 import ./creatures { View }
 import ./dampness { Dampness }
+import ./fire { Fire }
 import ./light { Sun }
 import ./reed
 import ./relief
@@ -51,7 +52,7 @@ pub fn draw(
 
   lit = frame.render_to_texture(width, height, transparent, (edit pass) => {
     pass.camera = camera
-    draw_clay(edit pass, damp, carved, imprints, view)
+    draw_clay(edit pass, damp, carved, imprints, view, Fire.after(lesson.kiln.ticks))
     creatures.draw(edit pass, lesson.tablet.herd, :moving, view)
     draw_people(edit pass, lesson, view)
     shade_panel(edit pass, seen)
@@ -90,12 +91,13 @@ fn draw_clay(
   carved: Texture,
   imprints: Texture,
   view: View,
+  fire: Fire,
 ) {
   face = Surface { picture: carved, camera: pass.camera, pixel: view.pixel }
   pass.fill(pixel => {
     at = pixel.position_2d()
-    bare = face.color(at, damp.in_pixel(at, view.pixel), view.sun)
-    bare * imprints.load(pixel.column(), pixel.row()).rgb()
+    bare = face.color(at, damp.in_pixel(at, view.pixel), view.sun, fire)
+    bare * fire.deepen(imprints.load(pixel.column(), pixel.row()).rgb())
   })
 }
 

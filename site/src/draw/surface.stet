@@ -5,6 +5,7 @@ import shading {
 }
 import ../slab
 import ./dampness { Wetness }
+import ./fire { Fire }
 import ./light { Sun }
 import ./relief
 
@@ -53,7 +54,7 @@ fn Surface.exposure(self, at: Vec2, sun: Sun) -> F32 {
   smoothstep(sun.rise * 1.25, sun.rise * 0.75, blocked)
 }
 
-pub fn Surface.color(self, at: Vec2, wetness: Wetness, sun: Sun) -> Rgb {
+pub fn Surface.color(self, at: Vec2, wetness: Wetness, sun: Sun, fire: Fire) -> Rgb {
   coverage = smoothstep(-@pixel, @pixel, slab.inset(at))
   if coverage == 0 { return mat(at, sun) }
 
@@ -61,9 +62,10 @@ pub fn Surface.color(self, at: Vec2, wetness: Wetness, sun: Sun) -> Rgb {
   (slope, exposure) = (@slope(at), @exposure(at, sun))
   mottle = rgb(0.9, 0.9, 0.92).mix(rgb(1.08, 1.02, 0.96), noise(at * vec2(0.035, 0.07)))
   hollow = white.mix(smear, texel.a) * (1 - saturate(texel.g * 0.3)) * (1 - texel.b * 0.8)
-  lit = clay_color(wetness) * mottle * sun.light(slope, exposure) * hollow
+  lit = fire.color(clay_color(wetness)) * mottle * sun.light(slope, exposure) * hollow
     + sun.glint(slope) * (exposure * smoothstep(0, 20, wetness.seconds_left))
-  (straw * 0.05).mix(lit, coverage)
+  heated = fire.shine(lit, at, 1 - wetness.damp_share, texel.g * 0.5 + texel.b)
+  (straw * 0.05).mix(heated, coverage)
 }
 
 // Strips of reed in a twill, each passing over two and under two.

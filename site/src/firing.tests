@@ -1,0 +1,71 @@
+import shading { vec2 }
+import test_tabs { css, wait }
+import ./helpers {
+  colors, counts, fresh_button, is_asking, is_blue, is_glowing, is_new_lesson, is_terracotta,
+  is_yellow, land, open_lesson, pixel_of, quiet_from, quiet_to, scan, skip, slide, smeared_places,
+  swipe,
+}
+
+with test_tabs
+
+// Each firing takes a minute or two on a test's GPU, so these tests have several cases each.
+test "a wet tablet is fired under a held finger, and from that click nothing spoils it" {
+  set_time_limit(160m)
+  tab = open_lesson()
+  tab.set_gpu_drawing(false)
+  wait(20s)
+  tab.click("Call the teacher")
+  wait(25s)
+  written = counts(tab).2
+  expect not tab.is_visible("Fire it")
+  wait(10s)
+  expect counts(tab).0 > 0
+
+  // The finger is on the dry rim, where it takes water all the time.
+  land(tab, 1, pixel_of(tab, vec2(30, 5)))
+  slide(tab, 1, pixel_of(tab, vec2(220, 5)))
+  wait(500ms)
+  water = tab.texts(css(".water"))
+  expect water != ["100% water"]
+  tab.double_click("Fire it")
+  expect not tab.is_visible("Fire it")
+  slide(tab, 1, pixel_of(tab, vec2(220, 139)))
+  slide(tab, 1, pixel_of(tab, vec2(30, 139)))
+  tab.finger_up()
+  tab.press_in(fresh_button(), "enter")
+  for _ in 0..20 {
+    swipe(tab, vec2(10, 72), vec2(246, 72))
+    wait(250ms)
+    (moving, set, count) = counts(tab)
+    expect moving + set == count == written and not is_asking(tab)
+  }
+
+  expect counts(tab) == (0, written, written)
+
+  // This rim faces away from the sun, so it's only bright while it glows.
+  (top, bottom) = (vec2(253, 50), vec2(253, 90))
+  skip(tab, 0s)
+  expect colors(tab, top, bottom).all(is_glowing)
+
+  skip(tab, 2750ms)
+  expect tab.is_visible("The teacher: “Now no wet finger can spoil it.”")
+  expect not colors(tab, top, bottom).any(is_glowing)
+  expect colors(tab, vec2(80, 72), vec2(180, 72)).count(is_terracotta) > 20
+  star = colors(tab, vec2(224, 23), vec2(244, 23))
+  expect star.any(is_blue) and star.any(is_yellow)
+
+  fired = scan(tab)
+  swipe(tab, vec2(10, 72), vec2(246, 72))
+  skip(tab, 2m)
+  expect scan(tab) == fired and tab.texts(css(".water")) == water
+
+  tab.set_gpu_drawing(false)
+  tab.click(fresh_button())
+  tab.click("Start afresh")
+  skip(tab, 750ms)
+  expect is_new_lesson(tab) and tab.texts(css(".water")) == ["100% water"]
+  before = colors(tab, quiet_from, quiet_to)
+  swipe(tab, quiet_from, quiet_to)
+  wait(125ms)
+  expect smeared_places(tab, before) > 30
+}

@@ -1,0 +1,121 @@
+// What the page's tests share.
+import shading { Vec2, vec2 }
+import test_tabs { BoundingBox, BrowserTab, TestColor, css, open_blank_tab, role, wait }
+import ./viewpoint { Viewpoint }
+
+// With reduced motion the view stays on the whole tablet, so a test knows where to look.
+pub fn open_lesson(is_view_still: Bool = true) -> BrowserTab {
+  tab = open_blank_tab()
+  tab.add_gpu()
+  tab.set_reduced_motion(is_view_still)
+  tab.resize(792, 534)
+  tab.set_frame_rate(8)
+  tab.visit("/")
+  wait(300ms)
+  tab
+}
+
+// Lets time pass without drawing, which is slow in a test, and then draws a frame.
+pub fn skip(tab: BrowserTab, time: Duration) {
+  tab.set_gpu_drawing(false)
+  wait(time)
+  tab.set_gpu_drawing(true)
+  wait(125ms)
+}
+
+// The view when it's all the way out.
+pub fn whole(tab: BrowserTab) -> Viewpoint {
+  box = tab.bounding_box(css(".panel"))
+  Viewpoint { window: vec2(F32(box.width), F32(box.y + box.height)), panel_height: F32(box.height) }
+}
+
+pub fn pixel_of(tab: BrowserTab, place: Vec2) -> Vec2 {
+  seen = whole(tab)
+  (place - seen.camera().top_left) * seen.pixels_per_cell()
+}
+
+pub fn point_at(tab: BrowserTab, place: Vec2) {
+  pixel = pixel_of(tab, place)
+  tab.point_at(css("canvas"), pixel.x, pixel.y)
+}
+
+pub fn color(tab: BrowserTab, place: Vec2) -> TestColor {
+  pixel = pixel_of(tab, place)
+  tab.color_at(css("canvas"), pixel.x, pixel.y)
+}
+
+// The colors at 40 places along a line on the tablet.
+pub fn colors(tab: BrowserTab, from: Vec2, to: Vec2) -> List<TestColor> {
+  var found = List<TestColor>()
+  for k in 0..40 { found.push(color(tab, from.mix(to, F32(k) / 40))) }
+  found
+}
+
+// The colors along three lines, which cross the rim, the writing, the star and the middle.
+pub fn scan(tab: BrowserTab) -> List<TestColor> {
+  var found = List<TestColor>()
+  for y in [5, 21, 72] {
+    found.append(colors(tab, vec2(16, F32(y)), vec2(246, F32(y))))
+  }
+
+  found
+}
+
+pub fn swipe(tab: BrowserTab, from: Vec2, to: Vec2) {
+  point_at(tab, from)
+  tab.pointer_down()
+  point_at(tab, to)
+  tab.pointer_up()
+}
+
+pub fn land(tab: BrowserTab, finger: Int, pixel: Vec2) {
+  tab.finger_down(css("canvas"), pixel.x, pixel.y, finger: finger)
+}
+
+pub fn slide(tab: BrowserTab, finger: Int, pixel: Vec2) {
+  tab.finger_move(css("canvas"), pixel.x, pixel.y, finger: finger)
+}
+
+pub fn is_covered(tab: BrowserTab, tablet: BoundingBox) -> Bool {
+  tab.bounding_boxes(css(".panel p, .panel button")).any(box => box.overlaps(tablet))
+}
+
+// The animals moving, the animals set and the count written, as the panel shows them.
+pub fn counts(tab: BrowserTab) -> (Int, Int, Int) {
+  numbers = tab.texts(css(".count b")).filter_map(text => text.replace(",", "").to_int())
+  (numbers[0], numbers[1], numbers[2])
+}
+
+pub fn is_damp(c: TestColor) -> Bool { 70 < c.r < 150 and c.g < 95 and c.b < 65 }
+pub fn is_dry(c: TestColor) -> Bool { c.r > 190 and c.g > 150 and 100 < c.b < 180 }
+pub fn is_glowing(c: TestColor) -> Bool { c.r > 200 and c.b < 60 }
+
+pub fn is_terracotta(c: TestColor) -> Bool { 170 < c.r < 235 and 95 < c.g < 150 and c.b < 100 }
+pub fn is_shadow(c: TestColor) -> Bool { c.r < 60 }
+pub fn is_wool(c: TestColor) -> Bool { c.r > 200 and c.g > 185 and 140 < c.b < 200 }
+pub fn is_feather(c: TestColor) -> Bool { c.r > 215 and c.b > 205 }
+pub fn is_blue(c: TestColor) -> Bool { Int(c.b) > Int(c.r) + 20 }
+pub fn is_yellow(c: TestColor) -> Bool { c.r > 150 and c.g > 130 and c.b < 100 }
+pub fn is_red(c: TestColor) -> Bool { c.r > 175 and c.g < 110 }
+
+pub fn is_new_lesson(tab: BrowserTab) -> Bool { tab.has_text(css(".caption"), "Each number") }
+
+// Its tooltip has the same words.
+pub fn fresh_button() -> Text { role(:button, "Fresh tablet") }
+
+pub fn is_asking(tab: BrowserTab) -> Bool { tab.is_visible("Keep it") }
+
+// A stroke along the bottom of a fresh tablet is far from the first animals and the reed's shadow.
+pub const quiet_from = vec2(40, 125)
+pub const quiet_to = vec2(90, 125)
+
+// A finger leaves a darker smear, even on clay that's too wet to take water.
+pub fn smeared_places(tab: BrowserTab, before: [TestColor]) -> Int {
+  later = colors(tab, quiet_from, quiet_to)
+  var count = 0
+  for k, earlier in before {
+    if later[k].g < earlier.g - 5 { count += 1 }
+  }
+
+  count
+}
