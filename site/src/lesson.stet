@@ -9,6 +9,7 @@ import ./instincts { Senses }
 import ./kiln { Kiln }
 import ./rules/animal { Urge }
 import ./rules/clay { Heat, ticks_per_second }
+import ./rules/fired { Fired }
 import ./rules/herd
 import ./rules/tablet { Tablet }
 import ./scribe { Scribe }
@@ -19,6 +20,7 @@ import ./terrain { Terrain }
 import ./wedge { Wedge }
 
 pub type Lesson {
+  seed: u16,
   pub readonly slab: Slab,
   pub readonly tablet: Tablet,
   pub readonly boy: Scribe,
@@ -64,6 +66,7 @@ pub fn Lesson.new(seed: u16) -> Lesson {
 
   shaped = Slab(seed)
   Lesson {
+    seed,
     slab: shaped,
     tablet: Tablet(shaped.fresh_clay()),
     boy: Scribe(seed, shaped),
@@ -113,6 +116,15 @@ pub fn Lesson.fire(edit self) {
   if not @can_be_fired() { return }
   @fingertip = none
   @kiln.light()
+}
+
+// Waits for the GPU to give back the imprints and the furrows.
+pub fn Lesson.take_from_kiln(self, now: Moment) -> Fired {
+  require @is_fired()
+
+  animals = await @tablet.herd.animals.read()
+  furrows = await @terrain.read_furrows()
+  Fired(@seed, now, @tablet.marks, animals[..@tablet.herd.count], @tablet.clay, furrows)
 }
 
 // Time stops for a tablet once it's fired.

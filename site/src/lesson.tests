@@ -295,3 +295,20 @@ test "in the kiln each animal runs until its clay dries, whatever the finger doe
   lesson.run_for(120)
   expect lesson.tablet.clay == cooled
 }
+
+test "a fired tablet is stored with its wedges, imprints, furrows and cracks" {
+  set_time_limit(10m)
+  var lesson = starred()
+  lesson.touch(vec2(6, 72))
+  lesson.touch(vec2(128, 72))
+  lesson.fire()
+  lesson.run_for(8)
+
+  fired = await lesson.take_from_kiln(Clock.now())
+  kept = Fired.from_bytes(fired.to_bytes()) else panic("it should be read")
+  expect kept == fired and Slab(kept.seed) == lesson.slab and kept.marks == lesson.tablet.marks
+  expect kept.imprints.map(imprint => imprint.pose) == lesson.animals().map(animal => animal.pose)
+  expect kept.moisture == lesson.tablet.clay.moisture and kept.bowl == lesson.tablet.clay.bowl
+  expect kept.furrows[slab.cell_at(vec2(100, 72))] < 1
+  for cell, furrow in kept.furrows { expect furrow == lesson.terrain.at(cell).from_furrow }
+}

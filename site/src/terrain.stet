@@ -28,6 +28,12 @@ pub fn Terrain.new() -> Terrain { Terrain { patches: gpu.Buffer.filled(cell_coun
 
 pub fn Terrain.at(self, cell: Cell) -> Patch { @patches.items()[cell] }
 
+// Waits for the GPU, and returns each cell's `from_furrow`.
+pub fn Terrain.read_furrows(self) -> List<F32> {
+  patches = await @patches.read()
+  patches.map(patch => patch.from_furrow)
+}
+
 // How strongly the trail draws an animal here, from 0 to 1.
 pub fn Patch.lure(self, time: F32) -> F32 {
   smoothstep(trail_reach, finger.radius, @aside)
