@@ -20,7 +20,7 @@ canvas:focus-visible ~ .for-keys { display: block; }
   min-height: 84px;
   padding: 10px 16px;
   display: grid;
-  grid-template: "water caption tools" auto "water count tools" auto / 190px 1fr 190px;
+  grid-template: "water trouble tools" auto "water caption tools" auto "water count tools" auto / 190px 1fr 190px;
   align-content: center;
   align-items: center;
   text-align: center;
@@ -33,6 +33,8 @@ canvas:focus-visible ~ .for-keys { display: block; }
 .panel b { color: #fff1d6; font-weight: 600; font-variant-numeric: lining-nums tabular-nums; }
 .water { grid-area: water; padding: 0 0 8px 96px; text-align: left; white-space: nowrap; }
 .caption { grid-area: caption; color: #fbe9c8; font-size: clamp(15px, 1.4vw, 20px); font-style: italic; }
+.trouble { grid-area: trouble; color: #ffb088; }
+.trouble span { margin-right: 8px; }
 .count { grid-area: count; }
 .count span { white-space: nowrap; }
 .tools { grid-area: tools; align-self: start; display: flex; justify-content: end; }
@@ -40,10 +42,10 @@ canvas:focus-visible ~ .for-keys { display: block; }
 
 /* The buttons with words on them come and go, so their row is always kept. */
 .offers { grid-area: tools; margin-top: 36px; min-height: 28px; display: flex; justify-content: end; gap: 4px; }
-.offers button { min-height: 28px; padding: 0 8px; border: 1px solid #7b5a38; background: #2a1b0e; font-size: 14px; white-space: nowrap; }
-.offers button:hover { background: #45301a; }
-.offers .fire { border-color: #f0a060; background: #a8420f; color: #fff; }
-.offers .fire:hover { background: #c04e14; }
+.panel .worded { min-height: 28px; padding: 0 8px; border: 1px solid #7b5a38; background: #2a1b0e; font-size: 14px; white-space: nowrap; }
+.panel .worded:hover { background: #45301a; }
+.panel .fire { border-color: #f0a060; background: #a8420f; color: #fff; }
+.panel .fire:hover { background: #c04e14; }
 
 /* This goes in room that's spare, so that the panel doesn't grow when it appears. */
 .another { position: absolute; left: 112px; bottom: 2px; width: 96px; color: #fbe9c8; font-size: 12px; line-height: 1.2; text-align: left; }
@@ -52,7 +54,7 @@ canvas:focus-visible ~ .for-keys { display: block; }
 @media (max-width: 860px) {
   .panel {
     padding: 10px 8px 4px 112px;
-    grid-template: "caption caption caption" auto "water offers tools" auto "count count count" auto / 1fr auto auto;
+    grid-template: "trouble trouble trouble" auto "caption caption caption" auto "water offers tools" auto "count count count" auto / 1fr auto auto;
     font-size: 14px;
     text-align: left;
   }
@@ -64,7 +66,7 @@ canvas:focus-visible ~ .for-keys { display: block; }
 
 /* Text that may wrap has its room kept, so that the tablet doesn't jump when the words change. */
 @media (max-width: 740px) {
-  .panel { grid-template: "caption caption" auto "water tools" auto "count count" auto "offers offers" auto / 1fr auto; }
+  .panel { grid-template: "trouble trouble" auto "caption caption" auto "water tools" auto "count count" auto "offers offers" auto / 1fr auto; }
   .offers { margin: 2px 0; }
   .another { grid-area: water; max-width: calc(100% - 84px); text-align: right; }
   .caption { min-height: 2lh; align-content: end; }
@@ -74,5 +76,5 @@ canvas:focus-visible ~ .for-keys { display: block; }
   .caption { min-height: 3lh; }
   .count { min-height: 2lh; }
   .another { position: absolute; inset: 8px auto auto 8px; grid-area: auto; width: 96px; max-width: none; text-align: center; }
-  .offers button { padding: 0 4px; font-size: 13px; }
+  .panel .worded { padding: 0 4px; font-size: 13px; }
 }

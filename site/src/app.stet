@@ -9,12 +9,13 @@ import ./director
 import ./draw/atlas { Atlas }
 import ./draw/scene
 import ./finger
-import ./firing
+import ./firing { Stage }
 import ./lesson { Lesson }
 import ./panel { Panel }
 import ./rules/clay { ticks_per_second }
 import ./rules/tablet { Tablet }
 import ./teacher { Teacher }
+import ./wall
 
 // The page only makes or changes a tablet by way of its lesson.
 claim never uses Tablet.new except [Lesson.new]
@@ -24,9 +25,12 @@ claim never uses Tablet.tick except [Lesson.tick]
 claim never uses Lesson.new except [begin_lesson]
 claim never uses Controls.reset except [begin_lesson]
 
-// A tablet is only given up if it has been found unpainted, or on "Start afresh".
+// A tablet is only given up if it has been found unfired and unpainted, or on the wall, or on
+// "Start afresh".
 claim before take_fresh_tablet() {
-  Controls.has_painted returned false or dialog.confirm returned true
+  (Stage.is_unfired returned true and Controls.has_painted returned false)
+    or wall.holds returned true
+    or dialog.confirm returned true
 }
 
 // A hidden tab gets no frames, so the lesson waits for it and doesn't rush to catch up.
@@ -43,19 +47,25 @@ fn take_fresh_tablet() { @seed = @seed +% 1 }
 action ask_for_fresh_tablet() {
   skip if running
 
-  if firing.stage == :in_kiln { return }
-  if @controls.has_painted() {
-    is_sure = await dialog.confirm(
-      "Give up this tablet?",
-      detail: "What you've painted on it will be lost.",
-      accept: "Start afresh",
-      decline: "Keep it",
-      is_destructive: true,
-    )
-    if not is_sure { return }
+  if firing.is_under_way { return }
+  can_go = if firing.stage.is_unfired() {
+    not @controls.has_painted() or await gives_up("What you've painted on it will be lost.")
+  } else {
+    :fired(key, _) = firing.stage else return
+    await wall.holds(key) or await gives_up("It isn't on the wall, so it will be lost.")
   }
 
-  take_fresh_tablet()
+  if can_go { take_fresh_tablet() }
+}
+
+fn gives_up(warning: Str) -> Bool {
+  await dialog.confirm(
+    "Give up this tablet?",
+    detail: warning,
+    accept: "Start afresh",
+    decline: "Keep it",
+    is_destructive: true,
+  )
 }
 
 // A browser may take its GPU away, as after a long sleep, and then have none for a while.
@@ -86,7 +96,8 @@ task play {
     now = await Window.next_frame()
     elapsed = min((now - last_frame) / 1000 * ticks_per_second, most_ticks_per_frame)
     last_frame = now
-    if firing.stage == :in_kiln {
+    if firing.is_starting { continue }
+    if firing.stage is :in_kiln(_) {
       @controls.only_look()
       current.fire()
     }
@@ -104,9 +115,12 @@ task play {
     aim(canvas, current, F32(elapsed) * 0.03)
     scene.draw(canvas, current, @controls.seen, figures, F32(ticks_due))
     panel.show(current)
-    firing.watch(current)
-    if firing.stage == :unfired and not panel.is_pressed() {
-      move_on_if_due(current.teacher, @controls)
+    if current.is_fired() and firing.stage is :in_kiln(_) {
+      firing.finish(await current.take_from_kiln(Clock.now()))
+    }
+
+    if not panel.is_pressed() and not firing.was_asked_for {
+      move_on_if_due(current.teacher, @controls, firing.stage)
     }
   }
 }
@@ -120,14 +134,16 @@ fn begin_lesson() -> Lesson {
 }
 
 // A fresh tablet comes once the teacher is done, but not to someone who has painted this one, has
-// moved the view or has a pointer down.
-fn move_on_if_due(master: Teacher, viewer: Controls) {
+// fired it, has moved the view or has a pointer down.
+fn move_on_if_due(master: Teacher, viewer: Controls, stage: Stage) {
   claim (take_fresh_tablet called)
     == (master.is_done()
+      and stage is :unfired
       and not viewer.has_painted()
       and not viewer.is_steering
       and not viewer.is_down())
 
+  if not stage.is_unfired() { return }
   if master.is_done() and not viewer.keeps_tablet() and not viewer.is_down() { take_fresh_tablet() }
 }
 
@@ -170,7 +186,7 @@ view Page() {
         />
       }
       <Panel
-        is_kept={@controls.keeps_tablet()}
+        is_kept={@controls.keeps_tablet() or firing.was_asked_for}
         on.zoom={@controls.zoom_by(value)}
         on.hand_in={@is_handed_in = true}
         on.restart={ask_for_fresh_tablet()}

@@ -1,16 +1,63 @@
 // What becomes of the tablet on the mat once "Fire it" has been clicked.
-import ./lesson { Lesson }
+import ./rules/fired { Fired }
+import ./wall
 
-pub type Stage = unfired | in_kiln | fired
+// In the kiln, `hanging` has the keys that were on the wall when it went in.
+pub type Stage = unfired | in_kiln(hanging: List<Text>) | fired(key: Text, tablet: Frozen<Fired>)
+
+pub fn Stage.is_unfired(self) -> Bool { self is :unfired }
 
 pub var stage = Stage.unfired
 
-pub fn reset() { @stage = :unfired }
+// This is true even if the wall was full, so that the tablet stays while room is made.
+pub var was_asked_for = false
+pub var found_wall_full = false
+pub var has_hanging_failed = false
 
-pub fn begin() {
-  if @stage == :unfired { @stage = :in_kiln }
+// The lesson waits while the wall is counted, so that the kiln gets the moment of the click.
+pub live is_starting = begin.running
+pub live is_under_way = begin.running or @stage is :in_kiln(_)
+
+pub fn reset() {
+  begin.stop()
+  hang.stop()
+  try_again.stop()
+  @stage = :unfired
+  (@was_asked_for, @found_wall_full, @has_hanging_failed) = (false, false, false)
 }
 
-pub fn watch(lesson: Lesson) {
-  if lesson.is_fired() { @stage = :fired }
+pub action begin() {
+  skip if running
+
+  if not @stage.is_unfired() { return }
+  @was_asked_for = true
+
+  // If the browser has no storage, the tablet can still be fired, and its picture saved.
+  hanging = await wall.keys() else []
+  @found_wall_full = hanging.size >= wall.capacity
+  if not @found_wall_full { @stage = :in_kiln(hanging) }
+}
+
+pub fn finish(take tablet: Fired) {
+  :in_kiln(hanging) = @stage else return
+  @stage = :fired(wall.new_key(hanging), Frozen.of(tablet))
+  hang()
+}
+
+// Every try has the same key, so the tablet can't be there twice.
+action hang() {
+  skip if running
+
+  :fired(key, tablet) = @stage else return
+  @has_hanging_failed = not await wall.hang(key, tablet.value)
+}
+
+// Another tab may have filled the wall since the firing.
+pub action try_again() {
+  skip if running
+
+  :fired(key, _) = @stage else return
+  hanging = await wall.keys() else []
+  @found_wall_full = hanging.count(other => other != key) >= wall.capacity
+  if not @found_wall_full { hang() }
 }

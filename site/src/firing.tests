@@ -1,10 +1,11 @@
 import shading { vec2 }
 import test_tabs { css, wait }
 import ./helpers {
-  colors, counts, fresh_button, is_asking, is_blue, is_glowing, is_new_lesson, is_terracotta,
-  is_yellow, land, open_lesson, pixel_of, quiet_from, quiet_to, scan, skip, slide, smeared_places,
-  swipe,
+  colors, counts, earn_star, fresh_button, is_asking, is_blue, is_glowing, is_new_lesson,
+  is_terracotta, is_yellow, key_of, land, open_lesson, pixel_of, quiet_from, quiet_to, scan, skip,
+  slide, smeared_places, swipe, wall_is_full,
 }
+import ./samples { Sample }
 
 with test_tabs
 
@@ -59,13 +60,47 @@ test "a wet tablet is fired under a held finger, and from that click nothing spo
   skip(tab, 2m)
   expect scan(tab) == fired and tab.texts(css(".water")) == water
 
+  // It's on the wall, so one click is enough.
   tab.set_gpu_drawing(false)
   tab.click(fresh_button())
-  tab.click("Start afresh")
   skip(tab, 750ms)
   expect is_new_lesson(tab) and tab.texts(css(".water")) == ["100% water"]
   before = colors(tab, quiet_from, quiet_to)
   swipe(tab, quiet_from, quiet_to)
   wait(125ms)
   expect smeared_places(tab, before) > 30
+}
+
+const not_hung = "It couldn't be hung on the wall."
+
+test "a tablet that the browser won't store stays on the mat, until it's hung on another try" {
+  set_time_limit(160m)
+  tab = open_lesson()
+  older = Sample(1, [5]).to_bytes()
+  for day in 1..=11 { tab.store_file(key_of(day), older) }
+  earn_star(tab)
+  tab.set_storage_full(true)
+  tab.click("Fire it")
+  wait(8s)
+  expect tab.is_visible(not_hung) and tab.has_text(css(".caption"), "no wet finger")
+
+  tab.click(fresh_button())
+  tab.click("Keep it")
+  tab.click("Try again")
+  expect tab.is_visible(not_hung)
+
+  // Another tab has taken the last place meanwhile.
+  tab.set_storage_full(false)
+  tab.store_file(key_of(12), older)
+  tab.click("Try again")
+  expect tab.is_visible(wall_is_full) and tab.is_visible(not_hung)
+
+  tab.store_file(key_of(12), none)
+  tab.double_click("Try again")
+  expect not tab.is_visible(wall_is_full) and not tab.is_visible(not_hung)
+  for day in 1..=11 { expect tab.stored_file(key_of(day))?.body == older }
+
+  tab.click(fresh_button())
+  wait(250ms)
+  expect is_new_lesson(tab)
 }

@@ -1,6 +1,6 @@
 // What the page's tests share.
 import shading { Vec2, vec2 }
-import test_tabs { BoundingBox, BrowserTab, TestColor, css, open_blank_tab, role, wait }
+import test_tabs { BoundingBox, BrowserTab, TestColor, becomes_true, css, open_blank_tab, role, wait }
 import ./viewpoint { Viewpoint }
 
 // With reduced motion the view stays on the whole tablet, so a test knows where to look.
@@ -119,3 +119,16 @@ pub fn smeared_places(tab: BrowserTab, before: [TestColor]) -> Int {
 
   count
 }
+
+// Calls the teacher at the first numeral, since few animals are quicker, and waits for his star.
+pub fn earn_star(tab: BrowserTab) {
+  tab.set_gpu_drawing(false)
+  expect becomes_true(5s, () => counts(tab).2 > 0)
+  tab.click("Call the teacher")
+  wait(31500ms)
+}
+
+// The key of a tablet that was hung on a day of January, long before the tests' clock begins.
+pub fn key_of(day: Int) -> Text { "wall/00000000-00{day.zero_pad(2)}-7000-8000-000000000000" }
+
+pub const wall_is_full = "The wall is full. Take one down first."

@@ -47,11 +47,17 @@ action take_census(request: census.Request) {
 }
 
 pub view Panel(is_kept: Bool, on.zoom: F32, on.hand_in, on.restart) {
-  live is_firing = firing.stage == :in_kiln
-
   <footer class="panel">
     <p class="water"><b>"{@water_percent}%"</b>" water"</p>
-    <p class="caption" role="status">{@caption}</p>
+    if firing.has_hanging_failed {
+      <p class="trouble" role="alert">
+        <span>"It couldn't be hung on the wall."</span>
+        <button class="worded" on.click={firing.try_again()}>"Try again"</button>
+      </p>
+    }
+    <p class="caption" role="status">
+      if firing.found_wall_full { "The wall is full. Take one down first." } else { {@caption} }
+    </p>
     <p class="count">
       <span><b>{@counted.moving.with_commas()}</b>" moving"</span>
       " + "
@@ -66,17 +72,18 @@ pub view Panel(is_kept: Bool, on.zoom: F32, on.hand_in, on.restart) {
       <Tool
         label="Fresh tablet"
         icon={icons.rotate_ccw}
-        is_idle={@is_firing}
+        is_idle={firing.is_under_way}
         on.use={on.restart()}
       />
     </div>
     <div class="offers">
       if @can_be_fired {
-        <button class="fire" on.click={firing.begin()}>"Fire it"</button>
+        <button class="worded fire" on.click={firing.begin()}>"Fire it"</button>
       }
     </div>
     <p class="another" aria-live="polite">
-      if firing.stage == :fired or (@is_teacher_done and is_kept and not @is_firing) {
+      if firing.stage is :fired(_, _)
+          or (@is_teacher_done and is_kept and not firing.is_under_way) {
         "“Fresh tablet” " <Icon name={icons.rotate_ccw}/> "begins another."
       }
     </p>

@@ -26,7 +26,8 @@ Sample is Bytes
 pub fn Sample.new(day: Int, numbers: [Int]) -> Sample {
   var sample = Sample {
     seed: u16(day),
-    fired_at: Moment.checked_from_ms(1_798_718_400_000 + day * 86_400_000) else panic("no such day"),
+    fired_at: Moment.checked_from_ms(1_798_718_400_000 + day * 86_400_000)
+      else panic("no such day"),
     moisture: List.filled(cell_count, -1200),
     furrows: List.filled(cell_count, 9),
   }
