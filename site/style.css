@@ -2,7 +2,7 @@
 
 html, body { margin: 0; height: 100%; overflow: hidden; background: #140d06; }
 main { color: #d9c3a0; font: 16px/1.35 "Iowan Old Style", "Palatino Linotype", Palatino, Georgia, serif; }
-canvas { position: fixed; inset: 0; width: 100%; height: 100%; touch-action: none; cursor: pointer; }
+main > canvas { position: fixed; inset: 0; width: 100%; height: 100%; touch-action: none; cursor: pointer; }
 canvas.for-looking:focus-visible { outline: 2px solid #fff1d6; outline-offset: -4px; }
 .notice { position: fixed; inset: 45% 1rem auto; text-align: center; }
 
@@ -42,10 +42,10 @@ canvas:focus-visible ~ .for-keys { display: block; }
 
 /* The buttons with words on them come and go, so their row is always kept. */
 .offers { grid-area: tools; margin-top: 36px; min-height: 28px; display: flex; justify-content: end; gap: 4px; }
-.panel .worded { min-height: 28px; padding: 0 8px; border: 1px solid #7b5a38; background: #2a1b0e; font-size: 14px; white-space: nowrap; }
-.panel .worded:hover { background: #45301a; }
-.panel .fire { border-color: #f0a060; background: #a8420f; color: #fff; }
-.panel .fire:hover { background: #c04e14; }
+.worded { min-height: 28px; padding: 0 8px; border: 1px solid #7b5a38; background: #2a1b0e; color: #fbe9c8; font-size: 14px; white-space: nowrap; }
+.worded:hover { background: #45301a; }
+.worded.fire { border-color: #f0a060; background: #a8420f; }
+.worded.fire:hover { background: #c04e14; }
 
 /* This goes in room that's spare, so that the panel doesn't grow when it appears. */
 .another { position: absolute; left: 112px; bottom: 2px; width: 96px; color: #fbe9c8; font-size: 12px; line-height: 1.2; text-align: left; }
@@ -76,5 +76,63 @@ canvas:focus-visible ~ .for-keys { display: block; }
   .caption { min-height: 3lh; }
   .count { min-height: 2lh; }
   .another { position: absolute; inset: 8px auto auto 8px; grid-area: auto; width: 96px; max-width: none; text-align: center; }
-  .panel .worded { padding: 0 4px; font-size: 13px; }
+  .offers .worded { padding: 0 4px; font-size: 13px; }
 }
+
+/* The schoolroom's wall is mud brick, under a roof of reeds, with the tablets along its shelves. */
+dialog.wall {
+  inset: 0;
+  box-sizing: border-box;
+  width: 100%;
+  max-width: none;
+  height: 100%;
+  max-height: none;
+  margin: 0;
+  padding: 0;
+  display: block;
+  border: 0;
+  border-radius: 0;
+  background: linear-gradient(110deg, #ffd9902e, #2a140600 40%, #2a140670), url("/mud-brick.svg") local, #c4a677;
+  color: #2e1c0c;
+}
+
+.wall > header {
+  position: sticky;
+  top: 0;
+  z-index: 1;
+  margin: 0;
+  padding: 10px 12px;
+  display: flex;
+  justify-content: space-between;
+  align-items: center;
+  gap: 8px;
+  border-bottom: 8px solid #3a2410;
+  background: repeating-linear-gradient(90deg, #24170a 0 2px, #4c3719 2px 7px, #3b2a12 7px 11px);
+  box-shadow: 0 8px 14px #2a140680;
+}
+
+.wall h2 { margin: 0; color: #fbe9c8; font: inherit; font-size: clamp(18px, 3vw, 26px); text-shadow: 0 1px 3px #000; }
+.wall .worded { min-height: 36px; }
+.wall ol { margin: 0; padding: 0 0 32px; display: grid; grid-template-columns: repeat(auto-fill, minmax(min(300px, 100%), 1fr)); list-style: none; outline: 0; }
+.wall ol:empty { margin-top: 96px; padding: 0; height: 14px; background: linear-gradient(#96693a, #4a2e14); box-shadow: 0 8px 10px #2a140699; }
+.wall li { margin: 0; min-height: 250px; display: grid; grid-template: auto 1fr / 1fr auto; align-items: start; }
+.wall li > .worded { margin: 12px 24px 0 0; }
+
+.niche {
+  grid-column: 1 / -1;
+  box-sizing: content-box;
+  padding: 32px 24px 0;
+  aspect-ratio: 16 / 9;
+  display: grid;
+  place-items: center;
+  border-bottom: 14px solid;
+  border-image: linear-gradient(#5a3a1c calc(100% - 14px), #96693a calc(100% - 13px), #4a2e14) 14;
+  box-shadow: 0 12px 10px -6px #2a140699;
+}
+
+.niche canvas { display: block; width: 100%; border-radius: 8% / 14%; box-shadow: 10px 2px 10px #2a1406b0; }
+.niche svg { width: 56px; height: 56px; opacity: 0.6; }
+.slip { padding: 4px 10px; border-radius: 4px; background: #f1e2c2; box-shadow: 3px 3px 5px #2a140660; font-variant-numeric: lining-nums; }
+.wall > .slip { max-width: min(26em, 100% - 32px); margin: 48px auto 0; padding: 16px 20px; font-size: 18px; text-align: center; }
+.wall li .slip { width: fit-content; margin: 12px 8px 0 24px; }
+.slip time { display: block; font-size: 13px; }

@@ -10,6 +10,7 @@ import ./draw/atlas { Atlas }
 import ./draw/scene
 import ./finger
 import ./firing { Stage }
+import ./gallery { Wall }
 import ./lesson { Lesson }
 import ./panel { Panel }
 import ./rules/clay { ticks_per_second }
@@ -33,11 +34,17 @@ claim before take_fresh_tablet() {
     or dialog.confirm returned true
 }
 
+// A tablet only leaves the wall on a yes. Nothing else writes to it but a firing, which stores one.
+claim before wall.take_down(_) { dialog.confirm returned true }
+claim never uses Storage.set except [wall.hang, wall.take_down]
+
 // A hidden tab gets no frames, so the lesson waits for it and doesn't rush to catch up.
 const most_ticks_per_frame = 4.0
 
 var screen: HTMLCanvasElement? = none
 var has_gpu: Bool? = none
+var figures: Atlas? = none
+var is_wall_open = false
 var controls = Controls()
 var is_handed_in = false
 var seed = u16.wrap(Random.below(65_536))
@@ -68,13 +75,20 @@ fn gives_up(warning: Str) -> Bool {
   )
 }
 
+fn open_wall() {
+  if firing.is_under_way { return }
+  @controls.let_go()
+  firing.note_visit_to_wall()
+  @is_wall_open = true
+}
+
 // A browser may take its GPU away, as after a long sleep, and then have none for a while.
 task find_gpu {
   loop {
     @has_gpu = await gpu.start()
     if @has_gpu == true {
       await gpu.lost()
-      @has_gpu = none
+      (@has_gpu, @figures) = (none, none)
       ask_for_fresh_tablet.stop()
     }
 
@@ -88,7 +102,8 @@ task play {
 
   claim never uses take_fresh_tablet except [move_on_if_due]
 
-  figures = Atlas()
+  pressed = Atlas()
+  @figures = pressed
   var current = begin_lesson()
   aim(canvas, current, 1)
   var last_frame = await Window.next_frame(), ticks_due = 0.0
@@ -96,7 +111,7 @@ task play {
     now = await Window.next_frame()
     elapsed = min((now - last_frame) / 1000 * ticks_per_second, most_ticks_per_frame)
     last_frame = now
-    if firing.is_starting { continue }
+    if @is_wall_open or firing.is_starting { continue }
     if firing.stage is :in_kiln(_) {
       @controls.only_look()
       current.fire()
@@ -113,7 +128,7 @@ task play {
 
     @controls.note_bowl(current.tablet.clay.bowl)
     aim(canvas, current, F32(elapsed) * 0.03)
-    scene.draw(canvas, current, @controls.seen, figures, F32(ticks_due))
+    scene.draw(canvas, current, @controls.seen, pressed, F32(ticks_due))
     panel.show(current)
     if current.is_fired() and firing.stage is :in_kiln(_) {
       firing.finish(await current.take_from_kiln(Clock.now()))
@@ -189,11 +204,17 @@ view Page() {
         is_kept={@controls.keeps_tablet() or firing.was_asked_for}
         on.zoom={@controls.zoom_by(value)}
         on.hand_in={@is_handed_in = true}
+        on.open_wall={open_wall()}
         on.restart={ask_for_fresh_tablet()}
       />
     }
     if @has_gpu == false { <p class="notice">"This page needs WebGPU."</p> }
-    <div on.pointerup={@controls.note_answer(event)}><dialog.ConfirmDialog/></div>
+    <div on.pointerup={@controls.note_answer(event)}>
+      if @is_wall_open and @figures is some(figures) {
+        <Wall figures={figures} on.close={@is_wall_open = false}/>
+      }
+      <dialog.ConfirmDialog/>
+    </div>
   </main>
 }
 

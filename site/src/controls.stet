@@ -16,7 +16,7 @@ const double_click_pixels = 32.0
 data Click { pixel: Vec2, time: F64 }
 
 // `pointed_in` is the view as it was when a pointer last landed or moved. `answer` is the
-// latest click on a question.
+// latest click on a question or the wall.
 pub type Controls {
   pub readonly seen: Viewpoint = unmeasured,
   pointed_in: Viewpoint = unmeasured,
@@ -58,6 +58,8 @@ pub fn Controls.only_look(edit self) {
   @lift_key_finger()
   @hand.only_look()
 }
+
+pub fn Controls.let_go(edit self) { @hand.let_go() }
 
 fn pixel_at(x: F64, y: F64) -> Vec2 { vec2(F32(x), F32(y)) }
 
@@ -102,7 +104,7 @@ fn Controls.clay_under(self, event: PointerEvent) -> Vec2? {
   if @seen.is_in_sight(pixel) { @seen.under(pixel) } else { none }
 }
 
-// A question goes at the first click on an answer, so a second would fall on the clay behind it.
+// A question or the wall goes at the first click, so a second would fall on the clay behind it.
 pub fn Controls.note_answer(edit self, event: PointerEvent) {
   @answer = Click { pixel: pixel_at(event.client_x, event.client_y), time: event.time_stamp }
 }

@@ -372,3 +372,13 @@ test "once a tablet is in the kiln, a finger that was painting and any new one o
   controls.press(PointerEvent { touch: is_touch, x: 300, y: 200 })
   expect controls.painted().size == 1
 }
+
+test "a stroke that's under way when the wall opens ends there, and its pointer does no more" {
+  var controls = opened()
+  is_touch = each(false, true)
+  controls.press(PointerEvent { touch: is_touch, x: 300, y: 200 })
+  controls.let_go()
+  controls.move(PointerEvent { touch: is_touch, x: 400, y: 200 })
+  expect controls.painted() == [controls.seen.under(vec2(300, 200))]
+  expect controls.shows(close_up) and not controls.is_down()
+}

@@ -26,6 +26,9 @@ pub fn reset() {
   (@was_asked_for, @found_wall_full, @has_hanging_failed) = (false, false, false)
 }
 
+// Room may have been made there.
+pub fn note_visit_to_wall() { @found_wall_full = false }
+
 pub action begin() {
   skip if running
 

@@ -1,10 +1,6 @@
 import shading { vec2 }
 import test_tabs { css, wait }
-import ./helpers {
-  colors, counts, earn_star, fresh_button, is_asking, is_blue, is_glowing, is_new_lesson,
-  is_terracotta, is_yellow, key_of, land, open_lesson, pixel_of, quiet_from, quiet_to, scan, skip,
-  slide, smeared_places, swipe, wall_is_full,
-}
+import ./helpers { colors, counts, earn_star, fresh_button, is_asking, is_blue, is_glowing, is_new_lesson, is_terracotta, is_yellow, key_of, land, open_lesson, open_wall, pixel_of, quiet_from, quiet_to, scan, skip, slide, smeared_places, swipe, wall_is_full }
 import ./samples { Sample }
 
 with test_tabs
@@ -60,8 +56,12 @@ test "a wet tablet is fired under a held finger, and from that click nothing spo
   skip(tab, 2m)
   expect scan(tab) == fired and tab.texts(css(".water")) == water
 
-  // It's on the wall, so one click is enough.
   tab.set_gpu_drawing(false)
+  listed = open_wall(tab)
+  expect listed.size == 1 and listed[0].starts_with("{written.with_commas()} head")
+  tab.press("escape")
+
+  // It's on the wall, so one click is enough.
   tab.click(fresh_button())
   skip(tab, 750ms)
   expect is_new_lesson(tab) and tab.texts(css(".water")) == ["100% water"]
@@ -99,6 +99,8 @@ test "a tablet that the browser won't store stays on the mat, until it's hung on
   tab.double_click("Try again")
   expect not tab.is_visible(wall_is_full) and not tab.is_visible(not_hung)
   for day in 1..=11 { expect tab.stored_file(key_of(day))?.body == older }
+  expect open_wall(tab).size == 12
+  tab.press("escape")
 
   tab.click(fresh_button())
   wait(250ms)

@@ -84,6 +84,12 @@ pub fn Hand.take_touches(edit self, now: F64) -> List<Vec2?> {
 
 pub fn Hand.count_as_painted(edit self) { @has_painted = true }
 
+// Acts as if every pointer had been lifted.
+pub fn Hand.let_go(edit self) {
+  @end_stroke()
+  @pointers = Pointers()
+}
+
 // Until the next tablet, every pointer moves the view, even one that's down already.
 pub fn Hand.only_look(edit self) {
   (@can_paint, @painter, @held) = (false, none, none)

@@ -1,6 +1,8 @@
 // What the page's tests share.
 import shading { Vec2, vec2 }
-import test_tabs { BoundingBox, BrowserTab, TestColor, becomes_true, css, open_blank_tab, role, wait }
+import test_tabs {
+  BoundingBox, BrowserTab, TestColor, becomes_true, css, open_blank_tab, role, wait,
+}
 import ./viewpoint { Viewpoint }
 
 // With reduced motion the view stays on the whole tablet, so a test knows where to look.
@@ -41,7 +43,7 @@ pub fn point_at(tab: BrowserTab, place: Vec2) {
 
 pub fn color(tab: BrowserTab, place: Vec2) -> TestColor {
   pixel = pixel_of(tab, place)
-  tab.color_at(css("canvas"), pixel.x, pixel.y)
+  tab.color_at(css("main > canvas"), pixel.x, pixel.y)
 }
 
 // The colors at 40 places along a line on the tablet.
@@ -132,3 +134,30 @@ pub fn earn_star(tab: BrowserTab) {
 pub fn key_of(day: Int) -> Text { "wall/00000000-00{day.zero_pad(2)}-7000-8000-000000000000" }
 
 pub const wall_is_full = "The wall is full. Take one down first."
+
+// What it says under each tablet on the wall, once they have all been read.
+pub fn labels(tab: BrowserTab) -> List<Text> {
+  expect becomes_true(5s, () => tab.count(css(".wall [aria-busy=true]")) == 0)
+  tab.texts(css(".wall li .slip"))
+}
+
+pub fn open_wall(tab: BrowserTab) -> List<Text> {
+  tab.click("The wall")
+  labels(tab)
+}
+
+pub fn label(count: Int, day: Int) -> Text {
+  "{count.with_commas()} head Jan {day}, 2027, 12:00 PM"
+}
+
+// The colors along a line of one tablet on the wall, which crosses its writing and its star.
+pub fn small_picture(tab: BrowserTab, place: Int) -> List<TestColor> {
+  canvas = css(".wall li:nth-child({place}) canvas")
+  box = tab.bounding_box(canvas)
+  var found = List<TestColor>()
+  for k in 0..40 {
+    found.push(tab.color_at(canvas, box.width * F64(k) / 40, box.height * 0.11))
+  }
+
+  found
+}

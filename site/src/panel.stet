@@ -46,7 +46,7 @@ action take_census(request: census.Request) {
   await sleep(200ms)
 }
 
-pub view Panel(is_kept: Bool, on.zoom: F32, on.hand_in, on.restart) {
+pub view Panel(is_kept: Bool, on.zoom: F32, on.hand_in, on.restart, on.open_wall) {
   <footer class="panel">
     <p class="water"><b>"{@water_percent}%"</b>" water"</p>
     if firing.has_hanging_failed {
@@ -80,6 +80,9 @@ pub view Panel(is_kept: Bool, on.zoom: F32, on.hand_in, on.restart) {
       if @can_be_fired {
         <button class="worded fire" on.click={firing.begin()}>"Fire it"</button>
       }
+      <button class="worded" aria-disabled={firing.is_under_way} on.click={on.open_wall()}>
+        "The wall"
+      </button>
     </div>
     <p class="another" aria-live="polite">
       if firing.stage is :fired(_, _)

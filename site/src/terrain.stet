@@ -26,6 +26,16 @@ pub type Terrain { patches: gpu.Buffer<Patch> } where patches.size == cell_count
 
 pub fn Terrain.new() -> Terrain { Terrain { patches: gpu.Buffer.filled(cell_count, Patch {}) } }
 
+// Only the furrows outlast a firing.
+pub fn Terrain.of(furrows: [F32]) -> Terrain {
+  require furrows.size == cell_count
+
+  stored = gpu.Buffer.of(furrows)
+  var furrowed = Terrain()
+  furrowed.patches.each((cell, edit patch) => { patch.from_furrow = stored.items()[cell] })
+  furrowed
+}
+
 pub fn Terrain.at(self, cell: Cell) -> Patch { @patches.items()[cell] }
 
 // Waits for the GPU, and returns each cell's `from_furrow`.

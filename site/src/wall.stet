@@ -32,3 +32,6 @@ pub fn load(key: Str) -> Fired? {
 }
 
 pub fn holds(key: Str) -> Bool { await load(key) is not none }
+
+// Returns whether it has gone.
+pub fn take_down(key: Str) -> Bool { await Storage.set_file(key, none) }

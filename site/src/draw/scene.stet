@@ -1,16 +1,23 @@
 // Draws a frame: the clay's relief and the imprints in it, then everything in the sun's light, and
 // last the exposure.
 import browser
+import gpu
 import graphics { Frame, RenderPass, Texture }
-import shading { Rgb, Vec2, black, rgb, rgba, smoothstep, transparent, vec2, vec3, white }
+import shading { Camera2d, Rgb, Vec2, black, rgb, rgba, smoothstep, transparent, vec2, vec3, white }
 import ../ground
+import ../kiln { firing_ticks }
 import ../lesson { Lesson }
-import ../rules/clay { full_bowl }
+import ../rules/clay { Moisture, full_bowl }
+import ../rules/herd { Herd }
+import ../rules/tablet { Mark }
+import ../slab { Slab }
+import ../terrain { Terrain }
 import ../viewpoint { Viewpoint }
 import ./atlas { Atlas }
 import ./bowl { Bowl }
 import ./creatures { View }
 import ./dampness { Dampness }
+import ./exhibit { Exhibit }
 import ./fire { Fire }
 import ./light { Sun }
 import ./reed
@@ -34,29 +41,76 @@ pub fn draw(
   // A blank tablet never gets a star.
   claim before star.draw(_, _, _, _) { lesson.tablet.written() > 0 }
 
+  camera = seen.camera()
+  draw_tablet(
+    canvas,
+    camera,
+    View { figures, sun: sun_on(lesson), pixel: camera.size.y / F32(canvas.height), ahead },
+    lesson.slab,
+    lesson.tablet.ground,
+    lesson.terrain,
+    lesson.tablet.marks,
+    lesson.tablet.herd,
+    Fire.after(lesson.kiln.ticks),
+    (edit pass, view) => {
+      creatures.draw(edit pass, lesson.tablet.herd, :moving, view)
+      draw_people(edit pass, lesson, view)
+      shade_panel(edit pass, seen)
+      draw_water(edit pass, lesson, seen.window, view.sun)
+    },
+  )
+}
+
+// A fired tablet by itself, with no panel or bowl.
+pub fn draw_fired(canvas: HTMLCanvasElement, shown: Exhibit, camera: Camera2d, figures: Atlas) {
+  draw_tablet(
+    canvas,
+    camera,
+    View { figures, sun: Sun.at(sun_bearing), pixel: camera.size.y / F32(canvas.height), ahead: 0 },
+    shown.slab,
+    shown.ground,
+    shown.terrain,
+    shown.marks,
+    shown.herd,
+    Fire.after(firing_ticks),
+    (edit pass, view) => star.draw(edit pass, star.whole, view.sun, view.pixel),
+  )
+}
+
+// Draws the clay and its imprints, under whatever `draw_rest` adds. The tablet comes in parts,
+// because Stet 56 can't build shaders that read them from a record of borrows.
+fn draw_tablet(
+  canvas: HTMLCanvasElement,
+  camera: Camera2d,
+  view: View,
+  shape: Slab,
+  moisture: gpu.Buffer<Moisture>,
+  underfoot: Terrain,
+  marks: [Mark],
+  animals: Herd,
+  fire: Fire,
+  draw_rest: fn(edit RenderPass, View),
+) {
   var frame = Frame.new(canvas)
-  (width, height, camera) = (frame.width, frame.height, seen.camera())
-  view = View { figures, sun: sun_on(lesson), pixel: camera.size.y / F32(height), ahead }
-  damp = Dampness(lesson.tablet.ground)
+  (width, height) = (frame.width, frame.height)
+  damp = Dampness(moisture)
 
   carved = frame.render_to_texture(width, height, transparent, (edit pass) => {
     pass.camera = camera
-    carve(edit pass, lesson, damp, view.pixel)
+    carve(edit pass, shape, moisture, underfoot, damp, view.pixel)
+    writing.carve(edit pass, marks)
   })
 
   // Imprints get a layer of their own, so that a heap of them is no darker than one.
   imprints = frame.render_to_texture(width, height, white.opaque(), (edit pass) => {
     pass.camera = camera
-    creatures.draw(edit pass, lesson.tablet.herd, :set, view)
+    creatures.draw(edit pass, animals, :set, view)
   })
 
   lit = frame.render_to_texture(width, height, transparent, (edit pass) => {
     pass.camera = camera
-    draw_clay(edit pass, damp, carved, imprints, view, Fire.after(lesson.kiln.ticks))
-    creatures.draw(edit pass, lesson.tablet.herd, :moving, view)
-    draw_people(edit pass, lesson, view)
-    shade_panel(edit pass, seen)
-    draw_water(edit pass, lesson, seen.window, view.sun)
+    draw_clay(edit pass, damp, carved, imprints, view, fire)
+    draw_rest(edit pass, view)
   })
 
   frame.render_to_screen(black, (edit pass) => {
@@ -73,16 +127,21 @@ fn sun_on(lesson: Lesson) -> Sun {
   )
 }
 
-fn carve(edit pass: RenderPass, lesson: Lesson, damp: Dampness, pixel_size: F32) {
+fn carve(
+  edit pass: RenderPass,
+  shape: Slab,
+  moisture: gpu.Buffer<Moisture>,
+  underfoot: Terrain,
+  damp: Dampness,
+  pixel_size: F32,
+) {
   pass.fill_with_alpha(:replace, pixel => {
     at = pixel.position_2d()
-    seconds_dry = -ground.seconds_left(lesson.tablet.ground, at) * (1 - damp.share(at))
-    crack = relief.crack(lesson.slab, at, seconds_dry, pixel_size)
-    furrow = relief.furrow(lesson.terrain, at)
-    rgba(relief.height(lesson.slab, at, pixel_size) - furrow * 0.4 - crack * 0.15, 0, crack, furrow)
+    seconds_dry = -ground.seconds_left(moisture, at) * (1 - damp.share(at))
+    crack = relief.crack(shape, at, seconds_dry, pixel_size)
+    furrow = relief.furrow(underfoot, at)
+    rgba(relief.height(shape, at, pixel_size) - furrow * 0.4 - crack * 0.15, 0, crack, furrow)
   })
-
-  writing.carve(edit pass, lesson.tablet.marks)
 }
 
 fn draw_clay(

@@ -12,6 +12,9 @@ pub const center = vec2(234, 21)
 const radius = 14.0
 const scale = 0.75
 
+// Its last ray is finished by this many seconds.
+pub const whole = 2.5
+
 const lapis = srgb(0x2c4272)
 const gold = srgb(0xffc63a)
 

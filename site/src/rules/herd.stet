@@ -2,6 +2,7 @@
 import gpu
 import ./animal { Animal, Place, Pose, Species, Urge, follows_the_clay }
 import ./clay { Moisture }
+import ./fired { Imprint }
 
 pub const capacity = 36_000
 
@@ -27,6 +28,32 @@ pub fn Herd.new() -> Herd {
 
   blank = Animal { state: :unwritten, species: :sheep, pose: Pose { place: Place { x: 0, y: 0 } } }
   Herd { animals: gpu.Buffer.filled(capacity, blank), count: 0 }
+}
+
+pub fn Herd.of(imprints: [Imprint]) -> Herd {
+  proved require 0 < imprints.size <= capacity
+  claim result.count == imprints.size and result.is_accounted_for()
+  claim are_set_as(result.animals.items(), imprints)
+
+  (stored, count) = (gpu.Buffer.of(imprints), imprints.size)
+  var all = Herd()
+  all.animals.each((k, edit slot) => {
+    if k < count {
+      imprint = stored.items()[k]
+      slot = Animal { state: :set, species: imprint.species, pose: imprint.pose }
+    }
+  })
+
+  all.count = count
+  all
+}
+
+pub spec fn are_set_as(animals: [Animal], imprints: [Imprint]) -> Bool {
+  imprints.size <= animals.size and every k in 0..imprints.size {
+    animals[k].state == :set
+      and animals[k].species == imprints[k].species
+      and animals[k].pose == imprints[k].pose
+  }
 }
 
 pub fn Herd.release(edit self, number: Size, species: Species, place: Place) {

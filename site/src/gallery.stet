@@ -1,0 +1,114 @@
+// The teacher's wall, as it's seen.
+import browser
+import icons { Icon }
+import locale
+import shading { Camera2d, Vec2 }
+import storage
+import widgets/dialog
+import ./draw/atlas { Atlas }
+import ./draw/exhibit { Exhibit }
+import ./draw/scene
+import ./rules/fired { Fired }
+import ./slab
+import ./wall
+
+type Hanging = unread | broken | whole(Frozen<Fired>)
+
+pub view Wall(figures: Atlas, on.close) {
+  var keys: List<Text>? = none
+  var found = Map<Text, Hanging>()
+  var trouble = ""
+  live other_tabs = storage.watch(wall.prefix, on.outside_change: look())
+
+  // It reads one tablet on each frame, so that a full wall doesn't freeze the page.
+  action look() {
+    restart if running
+
+    hanging = await wall.keys() else {
+      @trouble = "This browser won't let the page see the wall."
+      return
+    }
+
+    @keys = copy hanging
+    @found.retain((key, _) => hanging.has(key))
+    for key in hanging {
+      if @found.has(key) { continue }
+      _ = await Window.next_frame()
+      loaded = await wall.load(key)
+      @found[key] = if take loaded is some(tablet) { :whole(Frozen.of(tablet)) } else { :broken }
+    }
+  }
+
+  action ask_to_take_down(key: Text) {
+    skip if running
+
+    is_sure = await dialog.confirm(
+      "Take this tablet down?",
+      detail: "It will be gone for good.",
+      accept: "Take it down",
+      decline: "Leave it",
+      is_destructive: true,
+    )
+    if not is_sure { return }
+    @trouble = if await wall.take_down(key) { "" } else { "It couldn't be taken down." }
+    look()
+  }
+
+  <dialog.Dialog class="wall" aria-label="The wall" on.mount={look()} on.close={on.close()}>
+    <header>
+      <h2>"The teacher's wall"</h2>
+      <button class="worded" on.click={on.close()}><Icon name={icons.x}/>"Close"</button>
+    </header>
+    if not @trouble.is_empty() { <p class="slip" role="alert">{@trouble}</p> }
+    if @keys is some(keys) {
+      if keys.is_empty() {
+        <p class="slip">
+          "Nothing hangs here yet. Let the boy write, and once the teacher has painted his star, "
+          "choose “Fire it”."
+        </p>
+      }
+      <ol tabindex="-1">
+        for key in keys {
+          <Place
+            hanging={@found.get(key) else :unread}
+            figures={figures}
+            on.take_down={ask_to_take_down(key)}
+          />
+        }
+      </ol>
+    }
+  </dialog.Dialog>
+}
+
+view Place(hanging: Hanging, figures: Atlas, on.take_down) {
+  <li aria-busy={hanging is :unread}>
+    match hanging {
+      :unread => <div class="niche"></div>
+      :broken => {
+        <div class="niche"><Icon name={icons.image_off}/></div>
+        <p class="slip"><b>"Broken"</b></p>
+      }
+      :whole(tablet) => {
+        <div class="niche">
+          <canvas
+            width="512"
+            height="288"
+            on.mount={draw_small(element, tablet.value, figures)}
+          ></canvas>
+        </div>
+        <p class="slip">
+          <b>"{tablet.value.count().with_commas()} head"</b> " "
+          <time>{locale.date_time(tablet.fired_at)}</time>
+        </p>
+      }
+    }
+    if hanging is not :unread {
+      <button class="worded" on.click={on.take_down()}>"Take down"</button>
+    }
+  </li>
+}
+
+fn draw_small(canvas: HTMLCanvasElement, tablet: Fired, figures: Atlas) {
+  camera = Camera2d { top_left: Vec2.zero(), size: slab.size }
+  scene.draw_fired(canvas, Exhibit(tablet), camera, figures)
+}
