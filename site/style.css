@@ -2,7 +2,7 @@
 
 html, body { margin: 0; height: 100%; overflow: hidden; background: #140d06; }
 main { color: #d9c3a0; font: 16px/1.35 "Iowan Old Style", "Palatino Linotype", Palatino, Georgia, serif; }
-main > canvas { position: fixed; inset: 0; width: 100%; height: 100%; touch-action: none; cursor: pointer; }
+main > canvas, .close-up > canvas { position: fixed; inset: 0; width: 100%; height: 100%; touch-action: none; cursor: pointer; }
 canvas.for-looking:focus-visible { outline: 2px solid #fff1d6; outline-offset: -4px; }
 .notice { position: fixed; inset: 45% 1rem auto; text-align: center; }
 
@@ -30,7 +30,7 @@ canvas:focus-visible ~ .for-keys { display: block; }
 }
 
 .panel p { margin: 0; }
-.panel b { color: #fff1d6; font-weight: 600; font-variant-numeric: lining-nums tabular-nums; }
+.panel b, .label b { color: #fff1d6; font-weight: 600; font-variant-numeric: lining-nums tabular-nums; }
 .water { grid-area: water; padding: 0 0 8px 96px; text-align: left; white-space: nowrap; }
 .caption { grid-area: caption; color: #fbe9c8; font-size: clamp(15px, 1.4vw, 20px); font-style: italic; }
 .trouble { grid-area: trouble; color: #ffb088; }
@@ -79,8 +79,7 @@ canvas:focus-visible ~ .for-keys { display: block; }
   .offers .worded { padding: 0 4px; font-size: 13px; }
 }
 
-/* The schoolroom's wall is mud brick, under a roof of reeds, with the tablets along its shelves. */
-dialog.wall {
+dialog.wall, dialog.close-up {
   inset: 0;
   box-sizing: border-box;
   width: 100%;
@@ -92,6 +91,10 @@ dialog.wall {
   display: block;
   border: 0;
   border-radius: 0;
+}
+
+/* The schoolroom's wall is mud brick, under a roof of reeds, with the tablets along its shelves. */
+dialog.wall {
   background: linear-gradient(110deg, #ffd9902e, #2a140600 40%, #2a140670), url("/mud-brick.svg") local, #c4a677;
   color: #2e1c0c;
 }
@@ -130,9 +133,35 @@ dialog.wall {
   box-shadow: 0 12px 10px -6px #2a140699;
 }
 
+.niche button { width: 100%; border-radius: 8% / 14%; }
+.niche button:hover { filter: brightness(1.08); }
 .niche canvas { display: block; width: 100%; border-radius: 8% / 14%; box-shadow: 10px 2px 10px #2a1406b0; }
 .niche svg { width: 56px; height: 56px; opacity: 0.6; }
 .slip { padding: 4px 10px; border-radius: 4px; background: #f1e2c2; box-shadow: 3px 3px 5px #2a140660; font-variant-numeric: lining-nums; }
 .wall > .slip { max-width: min(26em, 100% - 32px); margin: 48px auto 0; padding: 16px 20px; font-size: 18px; text-align: center; }
 .wall li .slip { width: fit-content; margin: 12px 8px 0 24px; }
 .slip time { display: block; font-size: 13px; }
+
+dialog.close-up { background: #140d06; color: inherit; }
+
+/* The view fits the tablet above this box, as it does above the panel. */
+.label {
+  position: fixed;
+  inset: auto 0 0;
+  margin: 0;
+  padding: 8px 12px;
+  display: flex;
+  flex-wrap: wrap;
+  justify-content: space-between;
+  align-items: center;
+  gap: 4px 16px;
+  border-top: 1px solid #7b5a38;
+  background: #140d06;
+  font-size: clamp(14px, 1.4vw, 16px);
+}
+
+.label p { margin: 0; }
+.label ul { margin: 0; padding: 0; display: flex; flex-wrap: wrap; gap: 0 1em; list-style: none; }
+.label li { margin: 0; }
+.label .buttons { display: flex; flex-wrap: wrap; align-items: center; gap: 4px; }
+.label button { color: #fbe9c8; }

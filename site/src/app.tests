@@ -3,7 +3,11 @@ import shading { Vec2, direction }
 import test_tabs {
   BoundingBox, BrowserTab, TestColor, becomes_true, css, open_blank_tab, open_tab, role, wait,
 }
-import ./helpers { color, colors, counts, fresh_button, is_asking, is_blue, is_covered, is_damp, is_dry, is_feather, is_new_lesson, is_red, is_shadow, is_wool, is_yellow, land, open_lesson, pixel_of, point_at, quiet_from, quiet_to, skip, slide, smeared_places, swipe, whole }
+import ./helpers {
+  color, colors, counts, fresh_button, is_asking, is_blue, is_covered, is_damp, is_dry, is_feather,
+  is_new_lesson, is_red, is_shadow, is_wool, is_yellow, land, open_lesson, pixel_of, point_at,
+  quiet_from, quiet_to, skip, slide, smeared_places, swipe, whole,
+}
 
 with test_tabs
 

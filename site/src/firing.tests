@@ -1,6 +1,10 @@
 import shading { vec2 }
 import test_tabs { css, wait }
-import ./helpers { colors, counts, earn_star, fresh_button, is_asking, is_blue, is_glowing, is_new_lesson, is_terracotta, is_yellow, key_of, land, open_lesson, open_wall, pixel_of, quiet_from, quiet_to, scan, skip, slide, smeared_places, swipe, wall_is_full }
+import ./helpers {
+  colors, counts, earn_star, facts, fresh_button, is_asking, is_blue, is_glowing, is_new_lesson,
+  is_terracotta, is_yellow, key_of, land, open_lesson, open_tablet, open_wall, pixel_of, quiet_from,
+  quiet_to, scan, skip, slide, smeared_places, swipe, wall_is_full,
+}
 import ./samples { Sample }
 
 with test_tabs
@@ -59,7 +63,10 @@ test "a wet tablet is fired under a held finger, and from that click nothing spo
   tab.set_gpu_drawing(false)
   listed = open_wall(tab)
   expect listed.size == 1 and listed[0].starts_with("{written.with_commas()} head")
-  tab.press("escape")
+  open_tablet(tab, 1)
+  expect facts(tab)[..2] == [written, 36_000 - written] and facts(tab)[2..7].sum() == written
+  expect water == ["{facts(tab)[7]}% water"]
+  for _ in 0..2 { tab.press("escape") }
 
   // It's on the wall, so one click is enough.
   tab.click(fresh_button())

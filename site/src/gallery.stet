@@ -5,6 +5,7 @@ import locale
 import shading { Camera2d, Vec2 }
 import storage
 import widgets/dialog
+import ./close_up { CloseUp }
 import ./draw/atlas { Atlas }
 import ./draw/exhibit { Exhibit }
 import ./draw/scene
@@ -13,6 +14,9 @@ import ./slab
 import ./wall
 
 type Hanging = unread | broken | whole(Frozen<Fired>)
+
+// The key of the tablet that's open. It's kept while the wall is away for a lost GPU.
+var opened: Text? = none
 
 pub view Wall(figures: Atlas, on.close) {
   var keys: List<Text>? = none
@@ -39,6 +43,11 @@ pub view Wall(figures: Atlas, on.close) {
     }
   }
 
+  fn close() {
+    @opened = none
+    on.close()
+  }
+
   action ask_to_take_down(key: Text) {
     skip if running
 
@@ -50,14 +59,15 @@ pub view Wall(figures: Atlas, on.close) {
       is_destructive: true,
     )
     if not is_sure { return }
+    @opened = none
     @trouble = if await wall.take_down(key) { "" } else { "It couldn't be taken down." }
     look()
   }
 
-  <dialog.Dialog class="wall" aria-label="The wall" on.mount={look()} on.close={on.close()}>
+  <dialog.Dialog class="wall" aria-label="The wall" on.mount={look()} on.close={close()}>
     <header>
       <h2>"The teacher's wall"</h2>
-      <button class="worded" on.click={on.close()}><Icon name={icons.x}/>"Close"</button>
+      <button class="worded" on.click={close()}><Icon name={icons.x}/>"Close"</button>
     </header>
     if not @trouble.is_empty() { <p class="slip" role="alert">{@trouble}</p> }
     if @keys is some(keys) {
@@ -72,15 +82,25 @@ pub view Wall(figures: Atlas, on.close) {
           <Place
             hanging={@found.get(key) else :unread}
             figures={figures}
+            on.open={@opened = key}
             on.take_down={ask_to_take_down(key)}
           />
         }
       </ol>
     }
   </dialog.Dialog>
+  if @opened is some(key) and @found.get(key) is some(:whole(tablet)) {
+    <CloseUp
+      key={key}
+      tablet={tablet}
+      figures={figures}
+      on.take_down={ask_to_take_down(key)}
+      on.close={@opened = none}
+    />
+  }
 }
 
-view Place(hanging: Hanging, figures: Atlas, on.take_down) {
+view Place(hanging: Hanging, figures: Atlas, on.open, on.take_down) {
   <li aria-busy={hanging is :unread}>
     match hanging {
       :unread => <div class="niche"></div>
@@ -89,16 +109,20 @@ view Place(hanging: Hanging, figures: Atlas, on.take_down) {
         <p class="slip"><b>"Broken"</b></p>
       }
       :whole(tablet) => {
+        head = "{tablet.value.count().with_commas()} head"
+        date = locale.date_time(tablet.fired_at)
         <div class="niche">
-          <canvas
-            width="512"
-            height="288"
-            on.mount={draw_small(element, tablet.value, figures)}
-          ></canvas>
+          <button class="plain" aria-label="Open the tablet of {date}, {head}" on.click={on.open()}>
+            <canvas
+              width="512"
+              height="288"
+              on.mount={draw_small(element, tablet.value, figures)}
+            ></canvas>
+          </button>
         </div>
         <p class="slip">
-          <b>"{tablet.value.count().with_commas()} head"</b> " "
-          <time>{locale.date_time(tablet.fired_at)}</time>
+          <b>{head}</b> " "
+          <time>{date}</time>
         </p>
       }
     }

@@ -1,8 +1,9 @@
 import shading { vec2 }
-import test_tabs { BrowserTab, css, wait }
+import test_tabs { BrowserTab, TestColor, becomes_true, css, wait }
 import ./helpers {
-  color, counts, earn_star, fresh_button, is_asking, is_damp, is_new_lesson, is_terracotta,
-  is_yellow, key_of, label, labels, open_lesson, open_wall, skip, small_picture, wall_is_full,
+  color, counts, earn_star, facts, fresh_button, is_asking, is_damp, is_new_lesson, is_terracotta,
+  is_yellow, key_of, label, labels, open_lesson, open_tablet, open_wall, skip, small_picture,
+  wall_is_full,
 }
 import ./samples { Sample }
 
@@ -115,4 +116,112 @@ test "a full wall fires nothing until I take a tablet down, which takes that one
   expect not tab.is_visible("Fire it")
   tab.click(fresh_button())
   expect is_asking(tab)
+}
+
+fn close_up_color(tab: BrowserTab, x: F64, y: F64) -> TestColor {
+  tab.color_at(css(".close-up canvas"), x, y)
+}
+
+fn is_mat(c: TestColor) -> Bool { c.r < 90 }
+
+// Whether the mat shows at the window's left edge, as it does when the view is all the way out.
+fn shows_mat(tab: BrowserTab) -> Bool {
+  wait(125ms)
+  is_mat(close_up_color(tab, 2, 200)) and is_mat(close_up_color(tab, 2, 210))
+}
+
+test "an open tablet has its label, and is zoomed and moved by any pointer or the keys" {
+  set_time_limit(160m)
+  tab = open_lesson()
+  stored = Sample(2, [671, 2, 30, 64, 5]).to_bytes()
+  tab.store_file(key_of(2), stored)
+  _ = open_wall(tab)
+  for key in ["tab", "enter"] { tab.press(key) }
+  expect shows_mat(tab)
+  expect tab.texts(css(".label p, .label li")) == [
+    "772 head, 35,228 short of 36,000",
+    "671 sheep",
+    "64 goats",
+    "5 oxen",
+    "2 geese",
+    "30 fish",
+    "25% water left. Fired Jan 2, 2027, 12:00 PM.",
+  ]
+
+  canvas = css(".close-up canvas")
+  tab.press("+")
+  expect not shows_mat(tab)
+  tab.press("0")
+  expect shows_mat(tab)
+  tab.scroll_by(canvas, 0.0, -300.0)
+  expect not shows_mat(tab)
+
+  // One finger drags the left rim back into sight.
+  tab.finger_down(canvas, 20.0, 200.0)
+  tab.finger_move(canvas, 780.0, 200.0)
+  tab.finger_up()
+  expect shows_mat(tab)
+
+  tab.press("escape")
+  expect tab.is_focused(css(".niche button"))
+  tab.press("enter")
+
+  // It's still open once a lost GPU has been found.
+  tab.lose_gpu(missing_for: 1s)
+  wait(3s)
+  expect shows_mat(tab) and is_terracotta(close_up_color(tab, 200, 250))
+
+  for width in [280, 390, 700] {
+    tab.resize(width, 500)
+    wait(125ms)
+    top = tab.bounding_box(css(".label")).y
+    expect is_mat(close_up_color(tab, F64(width / 2), top - 2))
+    expect close_up_color(tab, F64(width / 2), top / 2).r > 100
+    parts = tab.bounding_boxes(css(".label p, .label li, .label button, .wall .slip, .wall button"))
+    expect parts.all(box => box.x >= 0 and box.x + box.width <= F64(width))
+  }
+
+  tab.press("escape")
+  expect tab.stored_file(key_of(2))?.body == stored
+  open_tablet(tab, 1)
+  tab.tap(css(".label button", text: "Take down"))
+  tab.tap("Take it down")
+  expect labels(tab).is_empty() and tab.count(css(".close-up")) == 0
+}
+
+test "two tabs that fire at once both hang their tablets, even beyond twelve of the largest" {
+  set_time_limit(160m)
+  tabs = [open_lesson(), open_lesson()]
+  for tab in tabs { tab.set_gpu_drawing(false) }
+  for day in 1..=11 {
+    tabs[0].store_file(key_of(day), samples.largest(day).to_bytes())
+  }
+
+  expect becomes_true(5s, () => counts(tabs[1]).2 > 0)
+  for tab in tabs { tab.click("Call the teacher") }
+  wait(31500ms)
+  for tab in tabs { tab.click("Fire it") }
+  wait(8s)
+
+  listed = open_wall(tabs[0])
+  expect open_wall(tabs[1]) == listed
+    and listed[2..] == List.filled_by(11, k => label(35_999, 11 - k))
+  expect listed[..2].map(text => text.cut(' ').0.to_int() else 0).sorted()
+    == [counts(tabs[0]).2, counts(tabs[1]).2].sorted()
+
+  open_tablet(tabs[1], 3)
+  expect facts(tabs[1]) == [35_999, 1, 20_000, 7000, 1000, 1999, 6000, 25]
+  tabs[1].press("escape")
+
+  // Each hears of what the other takes down, and knows that its own tablet has gone.
+  for _ in 0..2 {
+    tabs[1].click(take_down_button(1))
+    tabs[1].click("Take it down")
+    wait(1s)
+  }
+
+  expect labels(tabs[0]) == listed[2..]
+  tabs[0].press("escape")
+  tabs[0].click(fresh_button())
+  expect is_asking(tabs[0])
 }

@@ -161,3 +161,13 @@ pub fn small_picture(tab: BrowserTab, place: Int) -> List<TestColor> {
 
   found
 }
+
+pub fn open_tablet(tab: BrowserTab, place: Int) {
+  tab.click(css(".wall li:nth-child({place}) .niche button"))
+  wait(125ms)
+}
+
+// The open tablet's count, how far short that is, its five species and the water left.
+pub fn facts(tab: BrowserTab) -> List<Int> {
+  tab.texts(css(".label b")).filter_map(text => text.replace(",", "").replace("%", "").to_int())
+}

@@ -6,7 +6,7 @@ import ./captions
 import ./census { Census }
 import ./firing
 import ./lesson { Lesson }
-import ./rules/clay { full_bowl }
+import ./rules/clay
 import ./rules/tablet { assignment }
 
 var counted = Census {}
@@ -25,7 +25,7 @@ pub fn reset() {
 pub fn show(lesson: Lesson) {
   proved require lesson.tablet.herd.is_accounted_for()
 
-  @water_percent = (lesson.tablet.clay.bowl * 100).ceil_div(full_bowl)
+  @water_percent = clay.percent_left(lesson.tablet.clay.bowl)
   @caption = captions.caption(lesson)
   @is_teacher_done = lesson.teacher.is_done()
   @can_be_fired = lesson.can_be_fired()
@@ -95,7 +95,7 @@ pub view Panel(is_kept: Bool, on.zoom: F32, on.hand_in, on.restart, on.open_wall
 }
 
 // One that's idle keeps the focus, which a disabled one would lose.
-view Tool(label: Str, icon: icons.Drawing, is_idle: Bool = false, on.use) {
+pub view Tool(label: Str, icon: icons.Drawing, is_idle: Bool = false, on.use) {
   <button
     class="ghost icon"
     aria-label={label}

@@ -41,6 +41,9 @@ pub fn drops(moisture: Moisture) -> Int {
   max(Int(moisture), 0)
 }
 
+// It rounds up, so that only an empty bowl shows as 0.
+pub fn percent_left(bowl: Size) -> Int { (bowl * 100).ceil_div(full_bowl) }
+
 pub fn Clay.is_damp(self, cell: Cell) -> Bool {
   claim result == (drops(@moisture[cell]) > 0)
 
