@@ -34,7 +34,7 @@ canvas:focus-visible ~ .for-keys { display: block; }
 .water { grid-area: water; padding: 0 0 8px 96px; text-align: left; white-space: nowrap; }
 .caption { grid-area: caption; color: #fbe9c8; font-size: clamp(15px, 1.4vw, 20px); font-style: italic; }
 .trouble { grid-area: trouble; color: #ffb088; }
-.trouble span { margin-right: 8px; }
+.trouble span { display: inline-block; margin-right: 8px; }
 .count { grid-area: count; }
 .count span { white-space: nowrap; }
 .tools { grid-area: tools; align-self: start; display: flex; justify-content: end; }
@@ -158,6 +158,7 @@ dialog.close-up { background: #140d06; color: inherit; }
   border-top: 1px solid #7b5a38;
   background: #140d06;
   font-size: clamp(14px, 1.4vw, 16px);
+  line-height: 20px;
 }
 
 .label p { margin: 0; }

@@ -13,6 +13,7 @@ import ./firing { Stage }
 import ./gallery { Wall }
 import ./lesson { Lesson }
 import ./panel { Panel }
+import ./picture
 import ./rules/clay { ticks_per_second }
 import ./rules/tablet { Tablet }
 import ./teacher { Teacher }
@@ -90,6 +91,7 @@ task find_gpu {
       await gpu.lost()
       (@has_gpu, @figures) = (none, none)
       ask_for_fresh_tablet.stop()
+      picture.save.stop()
     }
 
     await sleep(2s)
@@ -202,6 +204,7 @@ view Page() {
       }
       <Panel
         is_kept={@controls.keeps_tablet() or firing.was_asked_for}
+        figures={@figures}
         on.zoom={@controls.zoom_by(value)}
         on.hand_in={@is_handed_in = true}
         on.open_wall={open_wall()}

@@ -11,6 +11,7 @@ import ./draw/atlas { Atlas }
 import ./draw/exhibit { Exhibit }
 import ./draw/scene
 import ./panel { Tool }
+import ./picture { SaveButton }
 import ./rules/animal { Species }
 import ./rules/clay
 import ./rules/fired { Fired }
@@ -68,6 +69,7 @@ pub view CloseUp(tablet: Frozen<Fired>, figures: Atlas, on.take_down, on.close) 
       <div class="buttons">
         <Tool label="Zoom out" icon={icons.zoom_out} on.use={@controls.zoom_by(0.5)}/>
         <Tool label="Zoom in" icon={icons.zoom_in} on.use={@controls.zoom_by(2)}/>
+        <SaveButton tablet={tablet} figures={figures}/>
         <button class="worded" on.click={on.take_down()}>"Take down"</button>
         <button class="worded" on.click={on.close()}><Icon name={icons.arrow_left}/>"Back"</button>
       </div>

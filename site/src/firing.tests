@@ -1,5 +1,5 @@
 import shading { vec2 }
-import test_tabs { css, wait }
+import test_tabs { becomes_true, css, wait }
 import ./helpers {
   colors, counts, earn_star, facts, fresh_button, is_asking, is_blue, is_glowing, is_new_lesson,
   is_terracotta, is_yellow, key_of, land, open_lesson, open_tablet, open_wall, pixel_of, quiet_from,
@@ -90,6 +90,22 @@ test "a tablet that the browser won't store stays on the mat, until it's hung on
   tab.click("Fire it")
   wait(8s)
   expect tab.is_visible(not_hung) and tab.has_text(css(".caption"), "no wet finger")
+
+  tab.click("Save picture")
+  expect becomes_true(5s, () => tab.downloads().size == 1)
+
+  // All that the panel now has fits in it, and nothing is over anything else.
+  for width in [280, 390, 501, 741, 861, 2400, 792] {
+    tab.resize(width, 534)
+    parts = tab.bounding_boxes(
+      css(".trouble span, .caption, .water b, .count span, .another, .panel button")
+    )
+    top = tab.bounding_box(css(".panel")).y
+    for part in parts {
+      expect part.x >= 0 and part.x + part.width <= F64(width) and part.y >= top
+      expect parts.count(other => other.overlaps(part)) == 1
+    }
+  }
 
   tab.click(fresh_button())
   tab.click("Keep it")

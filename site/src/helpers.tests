@@ -54,14 +54,19 @@ pub fn colors(tab: BrowserTab, from: Vec2, to: Vec2) -> List<TestColor> {
 }
 
 // The colors along three lines, which cross the rim, the writing, the star and the middle.
-pub fn scan(tab: BrowserTab) -> List<TestColor> {
+pub fn scan_in(tab: BrowserTab, canvas: Str, seen: Viewpoint) -> List<TestColor> {
   var found = List<TestColor>()
-  for y in [5, 21, 72] {
-    found.append(colors(tab, vec2(16, F32(y)), vec2(246, F32(y))))
+  for y in [5, 21, 70] {
+    for x in 16..246 by 6 {
+      pixel = (vec2(F32(x), F32(y)) - seen.camera().top_left) * seen.pixels_per_cell()
+      found.push(tab.color_at(canvas, pixel.x, pixel.y))
+    }
   }
 
   found
 }
+
+pub fn scan(tab: BrowserTab) -> List<TestColor> { scan_in(tab, css("main > canvas"), whole(tab)) }
 
 pub fn swipe(tab: BrowserTab, from: Vec2, to: Vec2) {
   point_at(tab, from)

@@ -4,8 +4,10 @@ import page
 import widgets/tooltips { Tooltips }
 import ./captions
 import ./census { Census }
+import ./draw/atlas { Atlas }
 import ./firing
 import ./lesson { Lesson }
+import ./picture { SaveButton }
 import ./rules/clay
 import ./rules/tablet { assignment }
 
@@ -46,7 +48,7 @@ action take_census(request: census.Request) {
   await sleep(200ms)
 }
 
-pub view Panel(is_kept: Bool, on.zoom: F32, on.hand_in, on.restart, on.open_wall) {
+pub view Panel(is_kept: Bool, figures: Atlas?, on.zoom: F32, on.hand_in, on.restart, on.open_wall) {
   <footer class="panel">
     <p class="water"><b>"{@water_percent}%"</b>" water"</p>
     if firing.has_hanging_failed {
@@ -79,6 +81,9 @@ pub view Panel(is_kept: Bool, on.zoom: F32, on.hand_in, on.restart, on.open_wall
     <div class="offers">
       if @can_be_fired {
         <button class="worded fire" on.click={firing.begin()}>"Fire it"</button>
+      }
+      if firing.stage is :fired(_, tablet) and figures is some(pressed) {
+        <SaveButton tablet={tablet} figures={pressed}/>
       }
       <button class="worded" aria-disabled={firing.is_under_way} on.click={on.open_wall()}>
         "The wall"
