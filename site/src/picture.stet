@@ -11,8 +11,6 @@ import ./viewpoint { Viewpoint }
 const width = 2560
 const height = 1456
 
-data BrowserMadeNoPicture {}
-
 pub action save(tablet: Frozen<Fired>, figures: Atlas) {
   skip if running
 
@@ -20,9 +18,18 @@ pub action save(tablet: Frozen<Fired>, figures: Atlas) {
   canvas.width = width
   canvas.height = height
   whole = Viewpoint { window: vec2(width, height), panel_height: 0 }
-  scene.draw_fired(canvas, Exhibit(tablet.value), whole.camera(), figures)
-  png = await canvas.blob("image/png") else fail BrowserMadeNoPicture {}
+  photo = scene.photograph(canvas, Exhibit(tablet.value), whole.camera(), figures)
+  png = await as_png(await photo.read())
   Files.download(File([png], "tablet-of-{tablet.value.count()}-head.png", type: "image/png"))
+}
+
+fn as_png(pixels: [u32]) -> Blob {
+  var channels = List<u8>()
+  for pixel in pixels { channels.put_le32(pixel) }
+  sheet = OffscreenCanvas(width, height)
+  pen = sheet.get_context("2d") else panic("a new canvas has a pen")
+  pen.put_image_data(ImageData(Uint8ClampedArray(channels), width, sh: height), 0, 0)
+  await sheet.convert_to_blob(type: "image/png")
 }
 
 pub view SaveButton(tablet: Frozen<Fired>, figures: Atlas) {

@@ -2,7 +2,7 @@
 // last the exposure.
 import browser
 import gpu
-import graphics { Frame, RenderPass, Texture }
+import graphics { Frame, RenderPass, Sampler, Texture }
 import shading { Camera2d, Rgb, Vec2, black, rgb, rgba, smoothstep, transparent, vec2, vec3, white }
 import ../ground
 import ../kiln { firing_ticks }
@@ -41,11 +41,12 @@ pub fn draw(
   // A blank tablet never gets a star.
   claim before star.draw(_, _, _, _) { lesson.tablet.written() > 0 }
 
+  var frame = Frame.new(canvas)
   camera = seen.camera()
-  draw_tablet(
-    canvas,
+  lit = draw_tablet(
+    edit frame,
     camera,
-    View { figures, sun: sun_on(lesson), pixel: camera.size.y / F32(canvas.height), ahead },
+    View { figures, sun: sun_on(lesson), pixel: camera.size.y / F32(frame.height), ahead },
     lesson.slab,
     lesson.tablet.ground,
     lesson.terrain,
@@ -59,14 +60,45 @@ pub fn draw(
       draw_water(edit pass, lesson, seen.window, view.sun)
     },
   )
+
+  frame.render_to_screen(black, (edit pass) => develop(edit pass, lit))
 }
 
 // A fired tablet by itself, with no panel or bowl.
 pub fn draw_fired(canvas: HTMLCanvasElement, shown: Exhibit, camera: Camera2d, figures: Atlas) {
+  var frame = Frame.new(canvas)
+  lit = light_fired(edit frame, shown, camera, figures)
+  frame.render_to_screen(black, (edit pass) => develop(edit pass, lit))
+}
+
+// The same picture, as a texture of the canvas's size. A canvas can't be relied on to give its own
+// pixels back, since they may not have been drawn yet, or may have gone to the screen.
+pub fn photograph(
+  canvas: HTMLCanvasElement,
+  shown: Exhibit,
+  camera: Camera2d,
+  figures: Atlas,
+) -> Texture {
+  var frame = Frame.new(canvas)
+  lit = light_fired(edit frame, shown, camera, figures)
+  photo = graphics.create_texture_by_drawing(
+    frame.width,
+    frame.height,
+    transparent,
+    (edit pass) => develop(edit pass, lit),
+    format: :rgba8,
+    sampler: Sampler { mipmaps: false },
+  )
+
+  frame.render_to_screen(black, (edit _) => {})
+  photo
+}
+
+fn light_fired(edit frame: Frame, shown: Exhibit, camera: Camera2d, figures: Atlas) -> Texture {
   draw_tablet(
-    canvas,
+    edit frame,
     camera,
-    View { figures, sun: Sun.at(sun_bearing), pixel: camera.size.y / F32(canvas.height), ahead: 0 },
+    View { figures, sun: Sun.at(sun_bearing), pixel: camera.size.y / F32(frame.height), ahead: 0 },
     shown.slab,
     shown.ground,
     shown.terrain,
@@ -80,7 +112,7 @@ pub fn draw_fired(canvas: HTMLCanvasElement, shown: Exhibit, camera: Camera2d, f
 // Draws the clay and its imprints, under whatever `draw_rest` adds. The tablet comes in parts,
 // because Stet 56 can't build shaders that read them from a record of borrows.
 fn draw_tablet(
-  canvas: HTMLCanvasElement,
+  edit frame: Frame,
   camera: Camera2d,
   view: View,
   shape: Slab,
@@ -90,8 +122,7 @@ fn draw_tablet(
   animals: Herd,
   fire: Fire,
   draw_rest: fn(edit RenderPass, View),
-) {
-  var frame = Frame.new(canvas)
+) -> Texture {
   (width, height) = (frame.width, frame.height)
   damp = Dampness(moisture)
 
@@ -107,15 +138,15 @@ fn draw_tablet(
     creatures.draw(edit pass, animals, :set, view)
   })
 
-  lit = frame.render_to_texture(width, height, transparent, (edit pass) => {
+  frame.render_to_texture(width, height, transparent, (edit pass) => {
     pass.camera = camera
     draw_clay(edit pass, damp, carved, imprints, view, fire)
     draw_rest(edit pass, view)
   })
+}
 
-  frame.render_to_screen(black, (edit pass) => {
-    pass.fill(pixel => expose(pixel.sample(lit, pixel.uv).rgb(), pixel.uv))
-  })
+fn develop(edit pass: RenderPass, lit: Texture) {
+  pass.fill(pixel => expose(pixel.sample(lit, pixel.uv).rgb(), pixel.uv))
 }
 
 // The teacher turns the tablet this way and that in the light.
