@@ -51,6 +51,12 @@ canvas:focus-visible ~ .for-keys { display: block; }
 .another { position: absolute; left: 112px; bottom: 2px; width: 96px; color: #fbe9c8; font-size: 12px; line-height: 1.2; text-align: left; }
 .another svg { margin-right: 0.25em; }
 
+/* The look makes the icons' buttons larger for a finger. */
+@media (pointer: coarse) {
+  .offers { margin-top: 44px; min-height: 36px; }
+  .worded { min-height: 36px; }
+}
+
 @media (max-width: 860px) {
   .panel {
     padding: 10px 8px 4px 112px;
@@ -77,6 +83,10 @@ canvas:focus-visible ~ .for-keys { display: block; }
   .count { min-height: 2lh; }
   .another { position: absolute; inset: 8px auto auto 8px; grid-area: auto; width: 96px; max-width: none; text-align: center; }
   .offers .worded { padding: 0 4px; font-size: 13px; }
+}
+
+@media (max-width: 340px) {
+  .tools button { width: 30px; min-width: 0; padding-inline: 0; }
 }
 
 dialog.wall, dialog.close-up {

@@ -4,9 +4,9 @@ import test_tabs {
   BoundingBox, BrowserTab, TestColor, becomes_true, css, open_blank_tab, open_tab, role, wait,
 }
 import ./helpers {
-  color, colors, counts, fresh_button, is_asking, is_blue, is_covered, is_damp, is_dry, is_feather,
-  is_new_lesson, is_red, is_shadow, is_wool, is_yellow, land, open_lesson, pixel_of, point_at,
-  quiet_from, quiet_to, skip, slide, smeared_places, swipe, whole,
+  color, colors, counts, expect_panel_to_fit, fresh_button, is_asking, is_blue, is_covered, is_damp,
+  is_dry, is_feather, is_new_lesson, is_red, is_shadow, is_wool, is_yellow, land, open_lesson,
+  pixel_of, point_at, quiet_from, quiet_to, skip, slide, smeared_places, swipe, whole,
 }
 
 with test_tabs
@@ -570,4 +570,11 @@ test "a lesson starts again after the browser takes the GPU away" {
   tab.lose_gpu()
   skip(tab, 12s)
   expect counts(tab).0 > 100
+}
+
+test "the panel fits on a touch screen too, where its buttons are larger" {
+  set_time_limit(160m)
+  tab = open_lesson(has_touch_screen: each(false, true))
+  tab.set_gpu_drawing(false)
+  expect_panel_to_fit(tab)
 }

@@ -1,9 +1,9 @@
 import shading { vec2 }
 import test_tabs { becomes_true, css, wait }
 import ./helpers {
-  colors, counts, earn_star, facts, fresh_button, is_asking, is_blue, is_glowing, is_new_lesson,
-  is_terracotta, is_yellow, key_of, land, open_lesson, open_tablet, open_wall, pixel_of, quiet_from,
-  quiet_to, scan, skip, slide, smeared_places, swipe, wall_is_full,
+  colors, counts, earn_star, expect_panel_to_fit, facts, fresh_button, is_asking, is_blue,
+  is_glowing, is_new_lesson, is_terracotta, is_yellow, key_of, land, open_lesson, open_tablet,
+  open_wall, pixel_of, quiet_from, quiet_to, scan, skip, slide, smeared_places, swipe, wall_is_full,
 }
 import ./samples { Sample }
 
@@ -82,7 +82,7 @@ const not_hung = "It couldn't be hung on the wall."
 
 test "a tablet that the browser won't store stays on the mat, until it's hung on another try" {
   set_time_limit(160m)
-  tab = open_lesson()
+  tab = open_lesson(has_touch_screen: true)
   older = Sample(1, [5]).to_bytes()
   for day in 1..=11 { tab.store_file(key_of(day), older) }
   earn_star(tab)
@@ -94,19 +94,7 @@ test "a tablet that the browser won't store stays on the mat, until it's hung on
   tab.click("Save picture")
   expect becomes_true(5s, () => tab.downloads().size == 1)
 
-  // All that the panel now has fits in it, and nothing is over anything else.
-  for width in [280, 390, 501, 741, 861, 2400, 792] {
-    tab.resize(width, 534)
-    parts = tab.bounding_boxes(
-      css(".trouble span, .caption, .water b, .count span, .another, .panel button")
-    )
-    top = tab.bounding_box(css(".panel")).y
-    for part in parts {
-      expect part.x >= 0 and part.x + part.width <= F64(width) and part.y >= top
-      expect parts.count(other => other.overlaps(part)) == 1
-    }
-  }
-
+  expect_panel_to_fit(tab)
   tab.click(fresh_button())
   tab.click("Keep it")
   tab.click("Try again")

@@ -132,7 +132,7 @@ fn shows_mat(tab: BrowserTab) -> Bool {
 
 test "an open tablet has its label, and is zoomed and moved by any pointer or the keys" {
   set_time_limit(160m)
-  tab = open_lesson()
+  tab = open_lesson(has_touch_screen: true)
   stored = Sample(2, [671, 2, 30, 64, 5]).to_bytes()
   tab.store_file(key_of(2), stored)
   _ = open_wall(tab)

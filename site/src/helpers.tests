@@ -6,9 +6,10 @@ import test_tabs {
 import ./viewpoint { Viewpoint }
 
 // With reduced motion the view stays on the whole tablet, so a test knows where to look.
-pub fn open_lesson(is_view_still: Bool = true) -> BrowserTab {
+pub fn open_lesson(is_view_still: Bool = true, has_touch_screen: Bool = false) -> BrowserTab {
   tab = open_blank_tab()
   tab.add_gpu()
+  if has_touch_screen { tab.add_touch_screen() }
   tab.set_reduced_motion(is_view_still)
   tab.resize(792, 534)
   tab.set_frame_rate(8)
@@ -175,4 +176,19 @@ pub fn open_tablet(tab: BrowserTab, place: Int) {
 // The open tablet's count, how far short that is, its five species and the water left.
 pub fn facts(tab: BrowserTab) -> List<Int> {
   tab.texts(css(".label b")).filter_map(text => text.replace(",", "").replace("%", "").to_int())
+}
+
+// At any width, each part of the panel is inside it, and none is over another.
+pub fn expect_panel_to_fit(tab: BrowserTab) {
+  for width in [280, 341, 390, 501, 741, 861, 2400, 792] {
+    tab.resize(width, 534)
+    top = tab.bounding_box(css(".panel")).y
+    parts = tab.bounding_boxes(
+      css(".trouble span, .caption, .water b, .count span, .another, .panel button")
+    )
+    for part in parts.filter(part => part.height > 0) {
+      expect part.x >= 0 and part.x + part.width <= F64(width) and part.y >= top
+      expect parts.count(other => other.overlaps(part)) == 1
+    }
+  }
 }
