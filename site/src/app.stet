@@ -15,6 +15,7 @@ import ./lesson { Lesson }
 import ./panel { Panel }
 import ./picture
 import ./rules/clay { ticks_per_second }
+import ./rules/fired { Fired }
 import ./rules/tablet { Tablet }
 import ./teacher { Teacher }
 import ./wall
@@ -22,6 +23,7 @@ import ./wall
 // The page only makes or changes a tablet by way of its lesson.
 claim never uses Tablet.new except [Lesson.new]
 claim never uses Tablet.tick except [Lesson.tick]
+claim never uses Fired.new except [Lesson.take_from_kiln]
 
 // It only makes a lesson, or forgets a stroke or a moved view, when a new lesson begins.
 claim never uses Lesson.new except [begin_lesson]

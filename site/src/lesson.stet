@@ -121,6 +121,12 @@ pub fn Lesson.fire(edit self) {
 // Waits for the GPU to give back the imprints and the furrows.
 pub fn Lesson.take_from_kiln(self, now: Moment) -> Fired {
   require @is_fired()
+  claim result.seed == @seed and result.marks == @tablet.marks
+  claim result.moisture == @tablet.clay.moisture and result.bowl == @tablet.clay.bowl
+  claim result.imprints.size == @tablet.herd.count and every k, imprint in result.imprints {
+    imprint.pose == @tablet.herd.animals.items()[k].pose
+      and imprint.species == @tablet.herd.animals.items()[k].species
+  }
 
   animals = await @tablet.herd.animals.read()
   furrows = await @terrain.read_furrows()

@@ -3,7 +3,7 @@ import ./captions
 import ./draw/relief
 import ./rules/animal { Animal, Species }
 import ./rules/clay { Clay }
-import ./rules/tablet { Mark }
+import ./rules/tablet { Mark, Meaning }
 
 fn Lesson.run_for(edit self, seconds: u8) {
   for _ in 0..Int(seconds) * ticks_per_second { @tick() }
@@ -311,4 +311,19 @@ test "a fired tablet is stored with its wedges, imprints, furrows and cracks" {
   expect kept.moisture == lesson.tablet.clay.moisture and kept.bowl == lesson.tablet.clay.bowl
   expect kept.furrows[slab.cell_at(vec2(100, 72))] < 1
   for cell, furrow in kept.furrows { expect furrow == lesson.terrain.at(cell).from_furrow }
+}
+
+test "a tablet with 35,999 written is fired and stored with every animal of each species" {
+  set_time_limit(20m)
+  var lesson = starred(), expected = [lesson.tablet.written(), 0, 0, 0, 0]
+  for k, meaning in [Meaning.six_hundred, :sixty, :ten, :one] {
+    mark = Mark { ..lesson.tablet.marks[0], meaning, species: Species.all[k + 1] }
+    while lesson.tablet.press(mark) { expected[k + 1] += meaning.value }
+  }
+
+  lesson.fire()
+  lesson.run_for(8)
+  fired = await lesson.take_from_kiln(Clock.now())
+  kept = Fired.from_bytes(fired.to_bytes()) else panic("it should be read")
+  expect kept.count() == 35_999 and Species.all.map(species => kept.count_of(species)) == expected
 }

@@ -21,6 +21,8 @@ pub fn new_key(hanging: [Text]) -> Text {
 
 // Returns whether it was stored.
 pub fn hang(key: Str, tablet: Fired) -> Bool {
+  claim before Storage.set_file(written, contents) { written == key and contents is not none }
+
   file = Files.from_bytes("tablet", "application/octet-stream", tablet.to_bytes())
   await Storage.set_file(key, file)
 }
@@ -34,4 +36,8 @@ pub fn load(key: Str) -> Fired? {
 pub fn holds(key: Str) -> Bool { await load(key) is not none }
 
 // Returns whether it has gone.
-pub fn take_down(key: Str) -> Bool { await Storage.set_file(key, none) }
+pub fn take_down(key: Str) -> Bool {
+  claim before Storage.set_file(removed, _) { removed == key }
+
+  await Storage.set_file(key, none)
+}

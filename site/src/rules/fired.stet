@@ -88,3 +88,10 @@ pub fn Fired.from_bytes(stored: [u8]) -> Fired? {
   if stored.le32(body.size) != crc.crc32(0, body) { return none }
   bytes.try_decode<Fired>(body)
 }
+
+pub proof fn reads_back(tablet: Fired) {
+  claim Fired.from_bytes(tablet.to_bytes()) is some(kept)
+    and kept.marks == tablet.marks
+    and kept.imprints == tablet.imprints
+    and kept.moisture == tablet.moisture
+}
