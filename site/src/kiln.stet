@@ -14,8 +14,6 @@ pub fn Kiln.light(edit self) { @is_lit = true }
 
 pub fn Kiln.is_done(self) -> Bool { @ticks == firing_ticks }
 
-pub fn Kiln.seconds(self) -> F32 { F32(@ticks) / ticks_per_second }
-
 // Returns the heat for this tick, which is only the sun's until the kiln is lit. It's then just
 // enough to dry the wettest cell in the time that's left, so the dryness is seen to close in.
 pub fn Kiln.tick(edit self, inside: Clay) -> Heat {
