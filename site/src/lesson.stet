@@ -15,6 +15,7 @@ import ./rules/tablet { Tablet }
 import ./scribe { Scribe }
 import ./slab { Slab }
 import ./species
+import ./splash
 import ./teacher { Teacher }
 import ./terrain { Terrain }
 import ./wedge { Wedge }
@@ -39,8 +40,8 @@ pub type Lesson {
   // There's only one bowl, and nothing that he has written is rubbed out.
   claim every pub method { @tablet.clay.bowl <= old @tablet.clay.bowl }
   claim every pub method { @tablet.marks.starts_with(old @tablet.marks) }
-  // Only time and the finger change the tablet.
-  claim every pub method except [tick, touch] { identical(@tablet, old @tablet) }
+  // Only time, the finger and the tipped bowl change the tablet.
+  claim every pub method except [tick, touch, tip_bowl] { identical(@tablet, old @tablet) }
   // The teacher is never wrong about whether the tablet is blank.
   claim if @teacher.has_come() { @teacher.found_blank == (@tablet.written() == 0) }
   // Only a tablet that has its star goes in the kiln, and only `fire` puts it there.
@@ -100,6 +101,21 @@ pub fn Lesson.touch(edit self, place: Vec2?) {
   stroke.wet(edit @tablet)
   if is_dragged { @terrain.lay_trail(stroke, @seconds(), @tablet.clay) }
   @fingertip = to
+}
+
+pub fn Lesson.tip_bowl(edit self) {
+  claim tablet.is_only_wetted(old @tablet, @tablet)
+  claim @kiln.is_lit or @tablet.clay.bowl == 0
+  claim if not @kiln.is_lit and old @tablet.clay.bowl > 0 {
+    clay.is_shared_out(old @tablet.clay, @tablet.clay, splash.portions())
+  }
+
+  // It makes no furrow, lays no trail, and disturbs neither the boy nor the teacher.
+  claim identical(@terrain, old @terrain)
+  claim identical(@boy, old @boy) and identical(@teacher, old @teacher)
+
+  if @kiln.is_lit or @tablet.clay.bowl == 0 { return }
+  @tablet.pour(splash.portions())
 }
 
 pub fn Lesson.hand_in(edit self) {

@@ -263,7 +263,7 @@ test "a tablet can't be fired before its star, and a blank one never can" {
   expect lesson.can_be_fired() == not is_blank
 }
 
-test "in the kiln each animal runs until its clay dries, whatever the finger does" {
+test "in the kiln each animal runs until its clay dries, whatever the finger or the bowl does" {
   set_time_limit(10m)
   var lesson = starred()
   lesson.touch(vec2(6, 72))
@@ -275,6 +275,7 @@ test "in the kiln each animal runs until its clay dries, whatever the finger doe
   for ticks in 1..=8 * ticks_per_second {
     before: List<Animal> = lesson.animals()
     lesson.touch(vec2(F32(ticks), 72))
+    lesson.tip_bowl()
     lesson.fire()
     lesson.tick()
     for index, creature in lesson.animals() {
@@ -326,4 +327,60 @@ test "a tablet with 35,999 written is fired and stored with every animal of each
   fired = await lesson.take_from_kiln(Clock.now())
   kept = Fired.from_bytes(fired.to_bytes()) else panic("it should be read")
   expect kept.count() == 35_999 and Species.all.map(species => kept.count_of(species)) == expected
+}
+
+// Runs the lesson until this place is dry, and returns how many seconds that took.
+fn Lesson.time_to_dry(edit self, at: Vec2) -> F32 {
+  start = @seconds()
+  while @tablet.clay.is_damp(slab.cell_at(at)) { @tick() }
+  @seconds() - start
+}
+
+// How many seconds into the lesson the sun will have dried the last island.
+fn Lesson.all_dry_at(self) -> F32 {
+  @seconds() + F32(@tablet.clay.moisture.max() else 0) / ticks_per_second
+}
+
+test "a full bowl that's tipped while he writes is worth ten seconds, on dry clay and on an island" {
+  set_time_limit(20m)
+  var lesson = Lesson(1)
+  lesson.run_for(100)
+  (far_end, written, untipped) = (vec2(243, 126), lesson.tablet.written(), lesson.all_dry_at())
+  expect not lesson.tablet.clay.is_damp(slab.cell_at(far_end))
+
+  lesson.tip_bowl()
+  seconds = lesson.time_to_dry(far_end)
+  expect 9 < seconds < 11 and (lesson.all_dry_at() - untipped - seconds).abs() < 0.05
+  expect lesson.tablet.written() > written
+
+  lesson.hand_in()
+  lesson.run_for(13)
+  expect captions.caption(lesson)
+    == "The teacher: “And you've used up the whole bowl. That was for the class.”"
+}
+
+fn Lesson.patches(self) -> List<terrain.Patch> {
+  List.filled_by(clay.cell_count, cell => @terrain.at(cell))
+}
+
+test "half a bowl is worth five seconds, and leaves the strokes' furrows and trails as they were" {
+  set_time_limit(120s)
+  var lesson = stranded_flock(vec2(128, 72))
+
+  // The boy would write in the wet clay, and the terrain has his wedges too.
+  lesson.hand_in()
+  for k in 0..200 {
+    if lesson.tablet.clay.bowl <= clay.full_bowl / 2 { break }
+    lesson.touch(vec2(20 + F32(k % 50) * 4, 20 + F32(k / 50) * 12))
+    if k % 50 == 49 { lesson.touch(none) }
+  }
+
+  lesson.touch(none)
+  (untouched, stroked) = (vec2(128, 120), lesson.patches())
+  expect clay.percent_left(lesson.tablet.clay.bowl) == 50
+  expect relief.furrow(lesson.terrain, vec2(128, 20)) > 0.8
+  expect not lesson.tablet.clay.is_damp(slab.cell_at(untouched))
+
+  lesson.tip_bowl()
+  expect 4.5 < lesson.time_to_dry(untouched) < 5.5 and lesson.patches() == stroked
 }

@@ -105,6 +105,74 @@ pub spec fn is_topped_up(before: Clay, after: Clay, cell: Cell, wanted: Moisture
     }
 }
 
+// Empties the bowl over all the cells at once, in proportion to their `portions`.
+pub fn Clay.pour(edit self, portions: [u8]) {
+  require portions.size == cell_count and total(portions) > 0
+  claim is_shared_out(old self, self, portions)
+  claim is_only_wetted(old self, self)
+
+  (poured, whole) = (@bowl, total(portions))
+  for cell, portion in portions {
+    invariant is_only_wetted(old self, self)
+    invariant every other in 0..cell_count {
+      gain(old self, self, other)
+          == (if other < cell { poured * portions[other] / whole } else { 0 })
+        and (portions[other] > 0 or @moisture[other] == (old @moisture)[other])
+    }
+
+    // The bowl has the shares that are to come, and at most one odd drop from each so far.
+    invariant 0
+      <= @bowl * whole - poured * total(portions[cell..])
+      <= whole * portions[..cell].count(some_portion => some_portion > 0)
+
+    @add(cell, poured * portion / whole)
+  }
+
+  // The drops that wouldn't divide go one to a cell, while they last.
+  spec evened = self
+  for cell, portion in portions {
+    invariant is_only_wetted(old self, self)
+    invariant every other in 0..cell_count {
+      0 <= gain(evened, self, other) <= (if other < cell { 1 } else { 0 })
+        and (portions[other] > 0 or @moisture[other] == (old @moisture)[other])
+    }
+
+    invariant @bowl <= portions[cell..].count(some_portion => some_portion > 0)
+
+    if portion > 0 { @add(cell, 1) }
+  }
+}
+
+fn total(portions: [u8]) -> Int { portions.sum(portion => Int(portion)) }
+
+// No lesson's clay is anywhere near too wet to hold a share of the bowl.
+fn Clay.add(edit self, cell: Cell, more: Size) {
+  claim is_only_wetted(old self, self)
+  claim gain(old self, self, cell) == old @bowl - @bowl == min(more, old @bowl)
+  claim every other in 0..cell_count {
+    (other == cell and more > 0) or @moisture[other] == (old @moisture)[other]
+  }
+
+  @wet(cell, i32(drops(@moisture[cell]) + more))
+}
+
+spec fn gain(before: Clay, after: Clay, cell: Cell) -> Int {
+  drops(after.moisture[cell]) - drops(before.moisture[cell])
+}
+
+// The bowl is empty, and each cell has its share of it on top of what it held, to within a drop.
+// One that has no portion is just as it was.
+pub spec fn is_shared_out(before: Clay, after: Clay, portions: [u8]) -> Bool {
+  after.bowl == 0
+    and portions.size == cell_count
+    and total(portions) > 0
+    and every cell in 0..cell_count {
+      share = before.bowl * portions[cell] / total(portions)
+      share <= gain(before, after, cell) <= share + 1
+        and (portions[cell] > 0 or after.moisture[cell] == before.moisture[cell])
+    }
+}
+
 // Water is neither made nor spilled, none goes back into the bowl, and no cell is left drier.
 pub spec fn is_only_wetted(before: Clay, after: Clay) -> Bool {
   after.water() == before.water()

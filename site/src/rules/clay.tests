@@ -20,3 +20,18 @@ test "an empty bowl wets nothing" {
   for cell in 0..3 { clay.wet(cell, 100) }
   expect clay.moisture[..3] == [100, 50, 0] and clay.bowl == 0
 }
+
+test "a poured bowl adds to what each cell holds, by its portion, and leaves no odd drop" {
+  var clay = Clay { moisture: List.filled(cell_count, driest), bowl: 103 }
+  clay.moisture[2] = 500
+  var portions = List.filled(cell_count, u8(0))
+  (portions[1], portions[2], portions[3]) = (2, 2, 1)
+  clay.pour(portions)
+  expect clay.moisture[..5] == [driest, 42, 541, 20, driest] and clay.bowl == 0
+}
+
+test "the last few drops are poured too, though they don't go round" {
+  var clay = Clay { moisture: List.filled(cell_count, -9), bowl: 2 }
+  clay.pour(List.filled(cell_count, u8(255)))
+  expect clay.moisture[..3] == [1, 1, -9] and clay.bowl == 0
+}

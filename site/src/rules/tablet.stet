@@ -93,6 +93,13 @@ pub fn Tablet.wet(edit self, cell: Cell, wanted: Moisture) {
   @clay.wet(cell, wanted)
 }
 
+pub fn Tablet.pour(edit self, portions: [u8]) {
+  claim is_only_wetted(old self, self) and clay.is_shared_out(old @clay, @clay, portions)
+  claim @ground.items() == (old @ground).items()
+
+  @clay.pour(portions)
+}
+
 // Water has gone from the bowl onto the clay, if any, and nothing else has happened.
 pub spec fn is_only_wetted(before: Tablet, after: Tablet) -> Bool {
   clay.is_only_wetted(before.clay, after.clay)
