@@ -13,7 +13,7 @@ import ./terrain { Patch }
 // In radians per tick.
 const sharpest_turn = 0.13
 
-// Everything that an animal knows.
+// Everything that an animal knows. The clay `is_awash` while a tipped bowl's water lasts.
 pub data Senses {
   footing: Footing,
   company: Company,
@@ -22,6 +22,7 @@ pub data Senses {
   patch: Patch,
   fingertip: Vec2?,
   time: F32,
+  is_awash: Bool,
 }
 
 pub fn urge(creature: Animal, index: Size, senses: Senses, shape: Slab) -> Urge {
@@ -65,12 +66,14 @@ fn flight(footing: Footing, index: Size) -> Vec2 {
 }
 
 // How fast an animal is being pushed about, whichever way it faces. One that's being led braces
-// itself at the shore, or a crowd would squeeze itself off a bridge.
+// itself at the shore, or a crowd would squeeze itself off a bridge. So do they all when a tipped
+// bowl wakes them, since those that set along the rim are packed tight.
 fn jostling(senses: Senses, lure: F32) -> Vec2 {
   push = at_most_one(senses.company.shove) * 9
     + at_most_one(senses.outlook.to_room) * (6 - lure * 3)
     + at_most_one(senses.patch.bank) * 2.2
-  bracing = lure * smoothstep(22, 12, senses.footing.seconds_left)
+  resolve = if senses.is_awash { 1 } else { lure }
+  bracing = resolve * smoothstep(22, 12, senses.footing.seconds_left)
   push - senses.footing.inland * (min(push.dot(senses.footing.inland), 0) * bracing * 0.85)
 }
 
@@ -113,7 +116,17 @@ fn grip(creature: Animal, index: Size, senses: Senses) -> F32 {
   weariness = smoothstep(90, 150, senses.time) * 0.8
   bogs_at =
     mix(7, 16, quirk(index, 4)) * (1 + weight + weariness * (1 - senses.patch.lure(senses.time)))
-  mix(0.03, 1, smoothstep(bogs_at * 0.2, bogs_at, senses.footing.seconds_left))
+  mix(0.03, 1, smoothstep(bogs_at * 0.2, bogs_at, senses.footing.seconds_left * slickness(senses)))
+}
+
+// Clay with ten seconds left is tacky already, so a tipped bowl would only set them crawling. Its
+// water lies on top and counts for more, except where it runs off the rim.
+fn slickness(senses: Senses) -> F32 {
+  if senses.is_awash {
+    mix(1, 3.3, smoothstep(1.5, 4.5, slab.inset(senses.footing.at)))
+  } else {
+    1
+  }
 }
 
 // Works out the pose that goes with a turn and a velocity. Legs keep time with the ground that's

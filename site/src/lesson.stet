@@ -20,6 +20,7 @@ import ./teacher { Teacher }
 import ./terrain { Terrain }
 import ./wedge { Wedge }
 
+// `awash_until` is the tick at which a tipped bowl's water will have all but dried.
 pub type Lesson {
   seed: u16,
   pub readonly slab: Slab,
@@ -28,6 +29,7 @@ pub type Lesson {
   pub readonly teacher: Teacher,
   pub readonly kiln: Kiln,
   ticks: Size = 0,
+  awash_until: Size = 0,
   pub readonly terrain: Terrain,
   pub readonly fingertip: Vec2? = none,
   crowd: Crowd,
@@ -115,6 +117,7 @@ pub fn Lesson.tip_bowl(edit self) {
   claim identical(@boy, old @boy) and identical(@teacher, old @teacher)
 
   if @kiln.is_lit or @tablet.clay.bowl == 0 { return }
+  @awash_until = @ticks + @tablet.clay.bowl / clay.cell_count
   @tablet.pour(splash.portions())
 }
 
@@ -196,7 +199,7 @@ pub fn Lesson.tick(edit self) {
 
 fn Lesson.choose_urges(edit self) {
   animals = @tablet.herd.animals
-  time = @seconds()
+  (time, is_awash) = (@seconds(), @ticks < @awash_until)
   @urges.each((index, edit urge) => {
     creature = animals.items()[index]
     if creature.state != :moving {
@@ -214,6 +217,7 @@ fn Lesson.choose_urges(edit self) {
       patch: @terrain.at(creature.pose.place.cell()),
       fingertip: @fingertip,
       time,
+      is_awash,
     }
 
     urge = instincts.urge(creature, index, senses, @slab)

@@ -384,3 +384,51 @@ test "half a bowl is worth five seconds, and leaves the strokes' furrows and tra
   lesson.tip_bowl()
   expect 4.5 < lesson.time_to_dry(untouched) < 5.5 and lesson.patches() == stroked
 }
+
+fn Lesson.number_moving(self) -> Int { @animals().count(creature => creature.state == :moving) }
+
+fn Lesson.has_all_on_tablet(self) -> Bool {
+  @animals().all(creature => slab.inset(place(creature)) > 0)
+}
+
+// The second of these lessons leaves unusually many imprints at the very rim.
+test "a tipped bowl sets a dry carving running, until the sun sets it again" {
+  set_time_limit(20m)
+  var lesson = Lesson(each(u16(1), u16(52)))
+  lesson.run_for(20)
+  lesson.hand_in()
+  while lesson.number_moving() > 0 { lesson.run_for(1) }
+  imprints: List<Animal> = lesson.animals()
+  untouched = lesson.patches()
+
+  lesson.tip_bowl()
+  expect clay.percent_left(lesson.tablet.clay.bowl) == 0
+  lesson.run_for(1)
+  expect lesson.number_moving() * 10 >= imprints.size * 9
+  lesson.run_for(6)
+  expect lesson.number_moving() * 2 > imprints.size
+  lesson.run_for(5)
+  expect lesson.animals().count(creature => creature.state == :set) == imprints.size
+  expect lesson.has_all_on_tablet() and lesson.patches() == untouched
+
+  // Most have gone many times their own length.
+  var runners = 0
+  for index, imprint in imprints {
+    if (place(lesson.animals()[index]) - place(imprint)).length() > 10 { runners += 1 }
+  }
+
+  expect runners * 3 > imprints.size * 2
+}
+
+// That early, the sun hasn't yet dried the clay that's too near the rim to get any of the bowl.
+test "a finger at the rim leads no animal off a tablet that has just been begun and tipped" {
+  set_time_limit(10m)
+  var lesson = Lesson(7)
+  lesson.run_for(each(u8(0), u8(4), u8(8)))
+  lesson.tip_bowl()
+  lesson.touch(vec2(30, 20))
+  lesson.touch(vec2(30, -6))
+  lesson.run_for(12)
+  expect lesson.animals().any(creature => slab.inset(place(creature)) < 1.5)
+  expect lesson.has_all_on_tablet()
+}
