@@ -31,7 +31,7 @@ canvas:focus-visible ~ .for-keys { display: block; }
 
 .panel p { margin: 0; }
 .panel b, .label b { color: #fff1d6; font-weight: 600; font-variant-numeric: lining-nums tabular-nums; }
-.water { grid-area: water; padding: 0 0 8px 96px; text-align: left; white-space: nowrap; }
+.water { grid-area: water; padding-left: 96px; text-align: left; white-space: nowrap; }
 .caption { grid-area: caption; color: #fbe9c8; font-size: clamp(15px, 1.4vw, 20px); font-style: italic; }
 .trouble { grid-area: trouble; color: #ffb088; }
 .trouble span { display: inline-block; margin-right: 8px; }
@@ -46,6 +46,9 @@ canvas:focus-visible ~ .for-keys { display: block; }
 .worded:hover { background: #45301a; }
 .worded.fire { border-color: #f0a060; background: #a8420f; }
 .worded.fire:hover { background: #c04e14; }
+
+/* Where that row has no room for it, this one goes by the bowl. */
+.worded.tip { position: absolute; left: 112px; top: 2px; padding: 0 4px; font-size: 13px; }
 
 /* This goes in room that's spare, so that the panel doesn't grow when it appears. */
 .another { position: absolute; left: 112px; bottom: 2px; width: 96px; color: #fbe9c8; font-size: 12px; line-height: 1.2; text-align: left; }
@@ -67,6 +70,7 @@ canvas:focus-visible ~ .for-keys { display: block; }
 
   .water { padding: 0; white-space: normal; }
   .offers { grid-area: offers; margin: 0 4px; }
+  .worded.tip { position: static; padding: 0 8px; font-size: 14px; }
   .another { position: static; grid-area: count; justify-self: end; width: auto; }
 }
 
@@ -83,6 +87,7 @@ canvas:focus-visible ~ .for-keys { display: block; }
   .count { min-height: 2lh; }
   .another { position: absolute; inset: 8px auto auto 8px; grid-area: auto; width: 96px; max-width: none; text-align: center; }
   .offers .worded { padding: 0 4px; font-size: 13px; }
+  .worded.tip { position: absolute; inset: auto auto 100px 8px; width: 96px; }
 }
 
 @media (max-width: 340px) {

@@ -14,7 +14,7 @@ import ./gallery { Wall }
 import ./lesson { Lesson }
 import ./panel { Panel }
 import ./picture
-import ./rules/clay { ticks_per_second }
+import ./rules/clay { Clay, ticks_per_second }
 import ./rules/fired { Fired }
 import ./rules/tablet { Tablet }
 import ./teacher { Teacher }
@@ -37,6 +37,14 @@ claim before take_fresh_tablet() {
     or dialog.confirm returned true
 }
 
+// The bowl is only tipped on "Tip it", which the controls forget when a new lesson begins.
+claim before Controls.tip_bowl(_) {
+  dialog.confirm("Tip the whole bowl?", accept: "Tip it") returned true
+}
+
+claim before Lesson.tip_bowl(_) { Controls.has_tipped returned true }
+claim never uses Clay.pour except [Lesson.tip_bowl]
+
 // A tablet only leaves the wall on a yes. Nothing else writes to it but a firing, which stores one.
 claim before wall.take_down(_) { dialog.confirm returned true }
 claim never uses Storage.set except [wall.hang, wall.take_down]
@@ -51,6 +59,11 @@ var is_wall_open = false
 var controls = Controls()
 var is_handed_in = false
 var seed = u16.wrap(Random.below(65_536))
+
+live can_tip_bowl = panel.water_percent > 0
+  and not @controls.has_tipped()
+  and firing.stage.is_unfired()
+  and not firing.is_starting
 
 fn take_fresh_tablet() { @seed = @seed +% 1 }
 
@@ -78,6 +91,20 @@ fn gives_up(warning: Str) -> Bool {
   )
 }
 
+action ask_to_tip_bowl() {
+  skip if running
+
+  if not @can_tip_bowl { return }
+  @controls.let_go()
+  is_sure = await dialog.confirm(
+    "Tip the whole bowl?",
+    accept: "Tip it",
+    decline: "Keep the water",
+    is_destructive: true,
+  )
+  if is_sure { @controls.tip_bowl() }
+}
+
 fn open_wall() {
   if firing.is_under_way { return }
   @controls.let_go()
@@ -93,6 +120,7 @@ task find_gpu {
       await gpu.lost()
       (@has_gpu, @figures) = (none, none)
       ask_for_fresh_tablet.stop()
+      ask_to_tip_bowl.stop()
       picture.save.stop()
     }
 
@@ -116,6 +144,9 @@ task play {
     elapsed = min((now - last_frame) / 1000 * ticks_per_second, most_ticks_per_frame)
     last_frame = now
     if @is_wall_open or firing.is_starting { continue }
+
+    // This comes first, since "Fire it" may have been clicked just after "Tip it".
+    if @controls.has_tipped() { current.tip_bowl() }
     if firing.stage is :in_kiln(_) {
       @controls.only_look()
       current.fire()
@@ -139,12 +170,16 @@ task play {
     }
 
     if not panel.is_pressed() and not firing.was_asked_for {
-      move_on_if_due(current.teacher, @controls, firing.stage)
+      move_on_if_due(current.teacher, @controls, firing.stage, ask_to_tip_bowl.running)
     }
   }
 }
 
 fn begin_lesson() -> Lesson {
+  // Neither the question about the bowl nor its answer is carried over to another tablet.
+  claim Controls.reset called
+
+  ask_to_tip_bowl.stop()
   @is_handed_in = false
   @controls.reset()
   panel.reset()
@@ -153,16 +188,17 @@ fn begin_lesson() -> Lesson {
 }
 
 // A fresh tablet comes once the teacher is done, but not to someone who has painted this one, has
-// fired it, has moved the view or has a pointer down.
-fn move_on_if_due(master: Teacher, viewer: Controls, stage: Stage) {
+// fired it, has moved the view, has a pointer down or is being asked about the bowl.
+fn move_on_if_due(master: Teacher, viewer: Controls, stage: Stage, is_asking: Bool) {
   claim (take_fresh_tablet called)
     == (master.is_done()
       and stage is :unfired
       and not viewer.has_painted()
       and not viewer.is_steering
-      and not viewer.is_down())
+      and not viewer.is_down()
+      and not is_asking)
 
-  if not stage.is_unfired() { return }
+  if is_asking or not stage.is_unfired() { return }
   if master.is_done() and not viewer.keeps_tablet() and not viewer.is_down() { take_fresh_tablet() }
 }
 
@@ -206,9 +242,11 @@ view Page() {
       }
       <Panel
         is_kept={@controls.keeps_tablet() or firing.was_asked_for}
+        can_tip_bowl={@can_tip_bowl}
         figures={@figures}
         on.zoom={@controls.zoom_by(value)}
         on.hand_in={@is_handed_in = true}
+        on.tip_bowl={ask_to_tip_bowl()}
         on.open_wall={open_wall()}
         on.restart={ask_for_fresh_tablet()}
       />

@@ -4,9 +4,10 @@ import test_tabs {
   BoundingBox, BrowserTab, TestColor, becomes_true, css, open_blank_tab, open_tab, role, wait,
 }
 import ./helpers {
-  color, colors, counts, expect_panel_to_fit, fresh_button, is_asking, is_blue, is_covered, is_damp,
-  is_dry, is_feather, is_new_lesson, is_red, is_shadow, is_wool, is_yellow, land, open_lesson,
-  pixel_of, point_at, quiet_from, quiet_to, skip, slide, smeared_places, swipe, whole,
+  color, colors, counts, expect_one_click_is_enough, expect_panel_to_fit, fresh_button, is_asking,
+  is_blue, is_covered, is_damp, is_dry, is_feather, is_new_lesson, is_red, is_shadow, is_wool,
+  is_yellow, land, open_lesson, pixel_of, point_at, quiet_from, quiet_to, skip, slide,
+  smeared_places, swipe, whole,
 }
 
 with test_tabs
@@ -364,15 +365,6 @@ test "a painted tablet stays, even if it took no water, until I choose to start 
   wait(250ms)
   expect is_new_lesson(tab) and not tab.is_visible(another)
   expect_one_click_is_enough(tab)
-}
-
-fn expect_one_click_is_enough(tab: BrowserTab) {
-  tab.click("Call the teacher")
-  wait(500ms)
-  expect not is_new_lesson(tab)
-  tab.click(fresh_button())
-  wait(250ms)
-  expect is_new_lesson(tab) and not is_asking(tab)
 }
 
 test "the second half of a double click or tap on an answer doesn't paint the clay behind it" {

@@ -24,6 +24,7 @@ pub type Controls {
   hand: Hand = Hand(),
   pub readonly keyed: KeyFinger = KeyFinger(),
   answer: Click? = none,
+  is_bowl_tipped: Bool = false,
 }
   // If the person moves the view, they are steering, and they stay so until the next tablet.
   claim every pub method except [reset, resize, drift] {
@@ -36,6 +37,11 @@ pub type Controls {
   claim every pub method except [reset] {
     if old @has_painted() { @has_painted() }
   }
+  // Only `tip_bowl` tips the bowl, and the tablet then counts as painted.
+  claim every pub method except [tip_bowl] {
+    if @has_tipped() { old @has_tipped() }
+  }
+  claim if @has_tipped() { @has_painted() }
 
 pub fn Controls.new() -> Controls { Controls {} }
 
@@ -46,6 +52,14 @@ pub fn Controls.note_bowl(edit self, drops_left: Size) {
   claim @has_painted() == (old @has_painted() or drops_left < full_bowl)
 
   if drops_left < full_bowl { @hand.count_as_painted() }
+}
+
+pub fn Controls.has_tipped(self) -> Bool { @is_bowl_tipped }
+
+// The lesson only hears of it on the next frame, but the tablet is painted from now.
+pub fn Controls.tip_bowl(edit self) {
+  @hand.count_as_painted()
+  @is_bowl_tipped = true
 }
 
 pub fn Controls.keeps_tablet(self) -> Bool { @is_steering or @has_painted() }
@@ -64,10 +78,10 @@ pub fn Controls.let_go(edit self) { @hand.let_go() }
 fn pixel_at(x: F64, y: F64) -> Vec2 { vec2(F32(x), F32(y)) }
 
 pub fn Controls.reset(edit self) {
-  claim not @is_steering and not @has_painted()
+  claim not @is_steering and not @has_painted() and not @has_tipped()
 
   @seen = Viewpoint { window: @seen.window, panel_height: @seen.panel_height }
-  @is_steering = false
+  (@is_steering, @is_bowl_tipped) = (false, false)
   @hand.forget_touches()
 }
 

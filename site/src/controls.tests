@@ -336,6 +336,15 @@ test "a dab on the mat that wets the rim has painted the tablet" {
   expect controls.has_painted()
 }
 
+test "tipping the bowl paints the tablet before any frame, and is forgotten with that tablet" {
+  var controls = all_out()
+  controls.tip_bowl()
+  expect controls.has_tipped() and controls.has_painted() and controls.painted().is_empty()
+
+  controls.reset()
+  expect not controls.has_tipped() and not controls.has_painted()
+}
+
 test "a press just after an answer paints unless it's both within half a second and close by" {
   (ms, aside, touch) = (each(0.0, 500.0, 501.0), each(0.0, 32.0, 33.0), each(false, true))
   var controls = opened()

@@ -1,9 +1,10 @@
 import shading { vec2 }
 import test_tabs { becomes_true, css, wait }
 import ./helpers {
-  colors, counts, earn_star, expect_panel_to_fit, facts, fresh_button, is_asking, is_blue,
-  is_glowing, is_new_lesson, is_terracotta, is_yellow, key_of, land, open_lesson, open_tablet,
-  open_wall, pixel_of, quiet_from, quiet_to, scan, skip, slide, smeared_places, swipe, wall_is_full,
+  colors, counts, earn_star, expect_panel_to_fit, expect_tipping_to_be_idle, facts, fresh_button,
+  is_asking, is_blue, is_glowing, is_new_lesson, is_terracotta, is_yellow, key_of, land,
+  open_lesson, open_tablet, open_wall, pixel_of, quiet_from, quiet_to, scan, skip, slide,
+  smeared_places, swipe, wall_is_full,
 }
 import ./samples { Sample }
 
@@ -34,6 +35,7 @@ test "a wet tablet is fired under a held finger, and from that click nothing spo
   slide(tab, 1, pixel_of(tab, vec2(30, 139)))
   tab.finger_up()
   tab.press_in(fresh_button(), "enter")
+  expect_tipping_to_be_idle(tab)
   for _ in 0..20 {
     swipe(tab, vec2(10, 72), vec2(246, 72))
     wait(250ms)
@@ -56,6 +58,7 @@ test "a wet tablet is fired under a held finger, and from that click nothing spo
   expect star.any(is_blue) and star.any(is_yellow)
 
   fired = scan(tab)
+  expect_tipping_to_be_idle(tab)
   swipe(tab, vec2(10, 72), vec2(246, 72))
   skip(tab, 2m)
   expect scan(tab) == fired and tab.texts(css(".water")) == water

@@ -113,6 +113,23 @@ pub fn fresh_button() -> Text { role(:button, "Fresh tablet") }
 
 pub fn is_asking(tab: BrowserTab) -> Bool { tab.is_visible("Keep it") }
 
+pub fn is_asking_to_tip(tab: BrowserTab) -> Bool { tab.is_visible("Tip the whole bowl?") }
+
+pub fn expect_tipping_to_be_idle(tab: BrowserTab) {
+  expect tab.attribute("Tip the bowl", "aria-disabled") == "true"
+  tab.press_in("Tip the bowl", "enter")
+  expect not is_asking_to_tip(tab)
+}
+
+pub fn expect_one_click_is_enough(tab: BrowserTab) {
+  tab.click("Call the teacher")
+  wait(500ms)
+  expect not is_new_lesson(tab)
+  tab.click(fresh_button())
+  wait(250ms)
+  expect is_new_lesson(tab) and not is_asking(tab)
+}
+
 // A stroke along the bottom of a fresh tablet is far from the first animals and the reed's shadow.
 pub const quiet_from = vec2(40, 125)
 pub const quiet_to = vec2(90, 125)
@@ -180,14 +197,15 @@ pub fn facts(tab: BrowserTab) -> List<Int> {
 
 // At any width, each part of the panel is inside it, and none is over another.
 pub fn expect_panel_to_fit(tab: BrowserTab) {
-  for width in [280, 341, 390, 501, 741, 861, 2400, 792] {
+  for width in [280, 341, 390, 500, 501, 741, 861, 1280, 2400, 792] {
     tab.resize(width, 534)
     top = tab.bounding_box(css(".panel")).y
     parts = tab.bounding_boxes(
       css(".trouble span, .caption, .water b, .count span, .another, .panel button")
     )
     for part in parts.filter(part => part.height > 0) {
-      expect part.x >= 0 and part.x + part.width <= F64(width) and part.y >= top
+      expect part.x >= 0 and part.x + part.width <= F64(width)
+      expect part.y >= top and part.y + part.height <= 534
       expect parts.count(other => other.overlaps(part)) == 1
     }
   }

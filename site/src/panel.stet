@@ -12,7 +12,7 @@ import ./rules/clay
 import ./rules/tablet { assignment }
 
 var counted = Census {}
-var water_percent = 100
+pub var water_percent = 100
 var caption = ""
 var is_teacher_done = false
 var can_be_fired = false
@@ -48,7 +48,16 @@ action take_census(request: census.Request) {
   await sleep(200ms)
 }
 
-pub view Panel(is_kept: Bool, figures: Atlas?, on.zoom: F32, on.hand_in, on.restart, on.open_wall) {
+pub view Panel(
+  is_kept: Bool,
+  can_tip_bowl: Bool,
+  figures: Atlas?,
+  on.zoom: F32,
+  on.hand_in,
+  on.restart,
+  on.tip_bowl,
+  on.open_wall,
+) {
   <footer class="panel">
     <p class="water"><b>"{@water_percent}%"</b>" water"</p>
     if firing.has_hanging_failed {
@@ -85,6 +94,10 @@ pub view Panel(is_kept: Bool, figures: Atlas?, on.zoom: F32, on.hand_in, on.rest
       if firing.stage is :fired(_, tablet) and figures is some(pressed) {
         <SaveButton tablet={tablet} figures={pressed}/>
       }
+      // This comes after "Fire it", which would otherwise appear just where it had been.
+      <button class="worded tip" aria-disabled={not can_tip_bowl} on.click={on.tip_bowl()}>
+        "Tip the bowl"
+      </button>
       <button class="worded" aria-disabled={firing.is_under_way} on.click={on.open_wall()}>
         "The wall"
       </button>
