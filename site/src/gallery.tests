@@ -118,6 +118,76 @@ test "a full wall fires nothing until I take a tablet down, which takes that one
   expect is_asking(tab)
 }
 
+// Hangs tablets of 10, 20 and 30 head, in that order, and opens the wall.
+fn open_wall_of_three() -> BrowserTab {
+  tab = open_lesson()
+  tab.set_gpu_drawing(false)
+  for day in 1..=3 {
+    tab.store_file(key_of(day), Sample(day, [day * 10]).to_bytes())
+  }
+
+  expect open_wall(tab) == [label(30, 3), label(20, 2), label(10, 1)]
+  tab
+}
+
+// It counts even if something lies over it.
+fn is_asking_to_take_down(tab: BrowserTab) -> Bool { tab.is_visible("Take this tablet down?") }
+
+fn lose_gpu_for_a_second(tab: BrowserTab) {
+  tab.lose_gpu(missing_for: 1s)
+  wait(4s)
+}
+
+test "the question goes with a lost GPU, and the next “Take down” asks about its own tablet" {
+  set_time_limit(160m)
+  tab = open_wall_of_three()
+  tab.click(take_down_button(1))
+  expect is_asking_to_take_down(tab)
+  lose_gpu_for_a_second(tab)
+  expect not is_asking_to_take_down(tab)
+  expect labels(tab) == [label(30, 3), label(20, 2), label(10, 1)]
+
+  tab.click(take_down_button(2))
+  expect tab.is_focused("Leave it")
+  tab.click("Take it down")
+  expect labels(tab) == [label(30, 3), label(10, 1)]
+  tab.click("Close")
+  expect tab.count(css("dialog[open]")) == 0 and is_new_lesson(tab)
+}
+
+test "a question about an open tablet goes with a lost GPU too, as a no" {
+  set_time_limit(160m)
+  tab = open_wall_of_three()
+  open_tablet(tab, 1)
+  tab.click(css(".label button", text: "Take down"))
+  expect is_asking_to_take_down(tab)
+  lose_gpu_for_a_second(tab)
+  for button in ["Back", "Close"] {
+    tab.click(button)
+    expect not is_asking_to_take_down(tab)
+  }
+
+  tab.reload()
+  wait(125ms)
+  expect open_wall(tab) == [label(30, 3), label(20, 2), label(10, 1)]
+}
+
+// After a lost GPU the wall is read again a tablet at a time, so one can be chosen before the open
+// one is back. A test's tab reads them all at once, so here its file goes away for a while instead.
+test "an open tablet that's slow to come back doesn't cover the question about another" {
+  set_time_limit(160m)
+  tab = open_wall_of_three()
+  open_tablet(tab, 3)
+  tab.store_file(key_of(1), none)
+  expect labels(tab).size == 2
+  tab.click(take_down_button(1))
+  tab.store_file(key_of(1), Sample(1, [10]).to_bytes())
+  expect labels(tab).size == 3
+  expect tab.count(css(".close-up")) == 0 and tab.is_focused("Leave it")
+  tab.click("Take it down")
+  expect labels(tab) == [label(20, 2), label(10, 1)]
+}
+
 fn close_up_color(tab: BrowserTab, x: F64, y: F64) -> TestColor {
   tab.color_at(css(".close-up canvas"), x, y)
 }
