@@ -1,3 +1,4 @@
+import random
 import shading { vec2 }
 import test_tabs { BrowserTab, TestColor, becomes_true, css, wait }
 import ./helpers {
@@ -186,6 +187,78 @@ test "an open tablet that's slow to come back doesn't cover the question about a
   expect tab.count(css(".close-up")) == 0 and tab.is_focused("Leave it")
   tab.click("Take it down")
   expect labels(tab) == [label(20, 2), label(10, 1)]
+}
+
+// It's another tab that hangs or removes a tablet.
+type Step = open | back | choose | yes | no | lose_gpu | hang | remove
+
+// The wall as I understand it. A tablet is known by its day, which is also its count.
+data Visit { hanging: List<Int>, opened: Int? = none, chosen: Int? = none }
+
+fn Visit.next_steps(self) -> List<Step> {
+  if @hanging.size < 3 { return [:hang] }
+  if @chosen is not none { return [:yes, :no, :lose_gpu, :hang, :remove] }
+  if @opened is not none { [:back, :choose, :choose, :lose_gpu, :remove] } else { [:open, :choose] }
+}
+
+// `place` picks a tablet, for the steps that need one.
+fn Visit.take_step(edit self, tab: BrowserTab, step: Step, place: Int, new_day: Int) {
+  day = @hanging[place - 1]
+  match step {
+    :open => {
+      open_tablet(tab, place)
+      @opened = day
+    }
+    :back => {
+      tab.click("Back")
+      @opened = none
+    }
+    :choose => {
+      on_label = css(".label button", text: "Take down")
+      tab.click(if @opened is none { take_down_button(place) } else { on_label })
+      @chosen = @opened else day
+    }
+    :yes => {
+      tab.click("Take it down")
+      gone = @chosen.take()
+      @hanging.retain(other => other != gone)
+      @opened = none
+    }
+    :no => {
+      tab.click("Leave it")
+      @chosen = none
+    }
+    :lose_gpu => {
+      lose_gpu_for_a_second(tab)
+      @chosen = none
+    }
+    :hang => {
+      tab.store_file(key_of(new_day), Sample(new_day, [new_day]).to_bytes())
+      @hanging.insert(0, new_day)
+    }
+    :remove => {
+      tab.store_file(key_of(@hanging.remove(place - 1)), none)
+      if @opened == day { @opened = none }
+    }
+  }
+}
+
+// A tab is slow to open, so this takes one long walk in place of many short ones.
+test "whatever happens on the wall, a tablet only goes when I've just chosen it and said yes" {
+  set_time_limit(160m)
+  tab = open_lesson()
+  tab.set_gpu_drawing(false)
+  tab.store_file(key_of(1), Sample(1, [1]).to_bytes())
+  _ = open_wall(tab)
+  var visit = Visit { hanging: [1] }, rng = random.new(1), newest = 1
+  for _ in 0..80 {
+    step = rng.choice(visit.next_steps()) else panic("there is always a step")
+    if step == :hang { newest += 1 }
+    visit.take_step(tab, step, 1 + rng.below(visit.hanging.size), newest)
+    expect labels(tab).map(text => text.cut(' ').0.to_int() else 0) == visit.hanging
+    expect is_asking_to_take_down(tab) == (visit.chosen is not none)
+    expect (tab.count(css(".close-up")) == 1) == (visit.opened is not none)
+  }
 }
 
 fn close_up_color(tab: BrowserTab, x: F64, y: F64) -> TestColor {
