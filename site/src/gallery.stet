@@ -22,6 +22,7 @@ pub view Wall(figures: Atlas, on.close) {
   var keys: List<Text>? = none
   var found = Map<Text, Hanging>()
   var trouble = ""
+  var asked_about: Text? = none
   live other_tabs = storage.watch(wall.prefix, on.outside_change: look())
 
   // It reads one tablet on each frame, so that a full wall doesn't freeze the page.
@@ -48,8 +49,10 @@ pub view Wall(figures: Atlas, on.close) {
     on.close()
   }
 
-  action ask_to_take_down(key: Text) {
-    skip if running
+  // A task stops with its view, as when the GPU is lost, and its question goes too. An action would
+  // go on asking.
+  task ask_to_take_down {
+    run while @asked_about is some(key)
 
     is_sure = await dialog.confirm(
       "Take this tablet down?",
@@ -58,7 +61,13 @@ pub view Wall(figures: Atlas, on.close) {
       decline: "Leave it",
       is_destructive: true,
     )
-    if not is_sure { return }
+    @asked_about = none
+    if is_sure { take_down(key) }
+  }
+
+  action take_down(key: Text) {
+    queue if running
+
     @opened = none
     @trouble = if await wall.take_down(key) { "" } else { "It couldn't be taken down." }
     look()
@@ -83,7 +92,11 @@ pub view Wall(figures: Atlas, on.close) {
             hanging={@found.get(key) else :unread}
             figures={figures}
             on.open={@opened = key}
-            on.take_down={ask_to_take_down(key)}
+            on.take_down={
+              // One that's still being read would otherwise open over the question.
+              @opened = none
+              @asked_about = key
+            }
           />
         }
       </ol>
@@ -94,7 +107,7 @@ pub view Wall(figures: Atlas, on.close) {
       key={key}
       tablet={tablet}
       figures={figures}
-      on.take_down={ask_to_take_down(key)}
+      on.take_down={@asked_about = key}
       on.close={@opened = none}
     />
   }
