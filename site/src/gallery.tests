@@ -2,9 +2,9 @@ import random
 import shading { vec2 }
 import test_tabs { BrowserTab, TestColor, becomes_true, css, wait }
 import ./helpers {
-  color, counts, earn_star, facts, fresh_button, is_asking, is_damp, is_new_lesson, is_terracotta,
-  is_yellow, key_of, label, labels, open_lesson, open_tablet, open_wall, skip, small_picture,
-  wall_is_full,
+  are_in_sight, open_phone, pinch, color, colors, counts, earn_star, facts, fresh_button, is_asking,
+  is_damp, is_new_lesson, is_terracotta, is_yellow, key_of, label, labels, open_lesson, open_tablet,
+  open_wall, skip, small_picture, wall_is_full,
 }
 import ./samples { Sample }
 
@@ -330,6 +330,47 @@ test "an open tablet has its label, and is zoomed and moved by any pointer or th
   tab.tap(css(".label button", text: "Take down"))
   tab.tap("Take it down")
   expect labels(tab).is_empty() and tab.count(css(".close-up")) == 0
+}
+
+test "on a phone, a pinch on the wall leaves the lesson's view and its panel as they were" {
+  set_time_limit(160m)
+  tab = open_phone()
+  tab.store_file(key_of(1), Sample(1, [10]).to_bytes())
+  skip(tab, 0s)
+  (panel, rim) = (tab.bounding_box(css(".panel")), colors(tab, vec2(128, 130), vec2(128, 150)))
+  tab.set_gpu_drawing(false)
+  _ = open_wall(tab)
+  pinch(tab, css(".wall"), vec2(365, 60), vec2(290, 110), vec2(170, 190))
+  tab.tap("Close")
+  skip(tab, 0s)
+  expect tab.bounding_box(css(".panel")) == panel and are_in_sight(tab, css(".panel button"))
+  for k, later in colors(tab, vec2(128, 130), vec2(128, 150)) {
+    expect (later.g - rim[k].g).abs() <= 3
+  }
+}
+
+test "on a phone, a pinch only zooms a tablet that's open, and one finger scrolls the wall" {
+  set_time_limit(160m)
+  tab = open_phone()
+  for day in 1..=12 { tab.store_file(key_of(day), Sample(day, [day]).to_bytes()) }
+  _ = open_wall(tab)
+  picture = css(".wall li:nth-child(1) .niche button")
+  pinch(tab, picture, vec2(100, 80), vec2(160, 100), vec2(320, 170))
+  tab.set_gpu_drawing(true)
+  tab.tap(picture)
+  expect shows_mat(tab) and are_in_sight(tab, css(".label button"))
+  pinch(tab, css(".close-up canvas"), vec2(150, 250), vec2(200, 250), vec2(350, 250))
+  expect not shows_mat(tab)
+
+  tab.tap("Back")
+  expect not are_in_sight(tab, take_down_button(12))
+  for _ in 0..7 {
+    tab.finger_down(css(".wall"), 200.0, 640.0)
+    tab.finger_move(css(".wall"), 200.0, 80.0)
+    tab.finger_up()
+  }
+
+  expect are_in_sight(tab, take_down_button(12)) and are_in_sight(tab, "Close")
 }
 
 test "two tabs that fire at once both hang their tablets, even beyond twelve of the largest" {

@@ -210,3 +210,28 @@ pub fn expect_panel_to_fit(tab: BrowserTab) {
     }
   }
 }
+
+pub fn open_phone() -> BrowserTab {
+  tab = open_lesson(has_touch_screen: true)
+  tab.set_gpu_drawing(false)
+  tab.resize(390, 664)
+  tab
+}
+
+// Lands two fingers on an element and slides the second, and expects that the browser hasn't
+// magnified the page. That has to be seen while they're down, since a test's tab then undoes it.
+pub fn pinch(tab: BrowserTab, target: Str, still: Vec2, from: Vec2, to: Vec2) {
+  page = tab.bounding_box(css("html"))
+  tab.finger_down(target, still.x, still.y)
+  tab.finger_down(target, from.x, from.y, finger: 2)
+  tab.finger_move(target, to.x, to.y, finger: 2)
+  expect tab.bounding_box(css("html")) == page
+  for finger in 1..=2 { tab.finger_up(finger: finger) }
+}
+
+pub fn are_in_sight(tab: BrowserTab, target: Str) -> Bool {
+  page = tab.bounding_box(css("html"))
+  tab.bounding_boxes(target).all(box => {
+    box.x >= 0 and box.x + box.width <= page.width and box.y >= 0 and box.y + box.height <= page.height
+  })
+}
