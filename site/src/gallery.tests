@@ -373,6 +373,41 @@ test "on a phone, a pinch only zooms a tablet that's open, and one finger scroll
   expect are_in_sight(tab, take_down_button(12)) and are_in_sight(tab, "Close")
 }
 
+// Pinches in the middle of each part that shows, and in a corner, which is behind any question.
+fn pinch_all_over(tab: BrowserTab, parts: Str) {
+  dialogs = tab.count(css("dialog[open]"))
+  middles = tab.bounding_boxes(css(parts)).map(box => {
+    vec2(F32(box.x + box.width / 2), F32(box.y + box.height / 2))
+  })
+
+  for at in middles + [vec2(10, 10)] {
+    afar = vec2(195, if at.y < 332 { 650 } else { 10 })
+    pinch(tab, css("html"), at - vec2(4, 0), at + vec2(4, 0), afar)
+    expect tab.count(css("dialog[open]")) == dialogs
+  }
+}
+
+test "no pinch magnifies the page, on any part of any screen" {
+  set_time_limit(160m)
+  tab = open_phone()
+  tab.store_file(key_of(1), Sample(1, [10]).to_bytes())
+  pinch_all_over(tab, ".panel > *, .panel button")
+  tab.click("Tip the bowl")
+  pinch_all_over(tab, "dialog[open], dialog[open] button")
+  tab.click("Keep the water")
+
+  _ = open_wall(tab)
+  pinch_all_over(tab, ".wall, .wall h2, .wall button, .wall .slip")
+  open_tablet(tab, 1)
+  pinch_all_over(tab, ".close-up canvas, .label, .label button")
+  tab.click(css(".label button", text: "Take down"))
+  pinch_all_over(tab, "dialog[open]:not(.wall, .close-up) *")
+
+  tab.lose_gpu(missing_for: 1m)
+  wait(3s)
+  pinch_all_over(tab, ".notice")
+}
+
 test "two tabs that fire at once both hang their tablets, even beyond twelve of the largest" {
   set_time_limit(160m)
   tabs = [open_lesson(), open_lesson()]
