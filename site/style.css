@@ -1,6 +1,10 @@
 @import "stet/look";
 
 html, body { margin: 0; height: 100%; overflow: hidden; background: #140d06; }
+
+/* The browser mustn't magnify the page, since a canvas would take the pinch that undoes it. */
+*, ::backdrop { touch-action: pan-x pan-y; }
+
 main { color: #d9c3a0; font: 16px/1.35 "Iowan Old Style", "Palatino Linotype", Palatino, Georgia, serif; }
 main > canvas, .close-up > canvas { position: fixed; inset: 0; width: 100%; height: 100%; touch-action: none; cursor: pointer; }
 canvas.for-looking:focus-visible { outline: 2px solid #fff1d6; outline-offset: -4px; }

@@ -373,16 +373,19 @@ test "on a phone, a pinch only zooms a tablet that's open, and one finger scroll
   expect are_in_sight(tab, take_down_button(12)) and are_in_sight(tab, "Close")
 }
 
-// Pinches in the middle of each part that shows, and in a corner, which is behind any question.
-fn pinch_all_over(tab: BrowserTab, parts: Str) {
+// Pinches in the middle of each part that shows, and in a corner of the window, which is behind any
+// question. `front` is the only element that can be touched.
+fn pinch_all_over(tab: BrowserTab, front: Str, parts: Str) {
   dialogs = tab.count(css("dialog[open]"))
-  middles = tab.bounding_boxes(css(parts)).map(box => {
+  frame = tab.bounding_box(css(front))
+  corner = vec2(F32(frame.x), F32(frame.y))
+  middles = tab.bounding_boxes(css("{front} :is({parts})")).map(box => {
     vec2(F32(box.x + box.width / 2), F32(box.y + box.height / 2))
   })
 
   for at in middles + [vec2(10, 10)] {
     afar = vec2(195, if at.y < 332 { 650 } else { 10 })
-    pinch(tab, css("html"), at - vec2(4, 0), at + vec2(4, 0), afar)
+    pinch(tab, css(front), at - corner - vec2(4, 0), at - corner + vec2(4, 0), afar - corner)
     expect tab.count(css("dialog[open]")) == dialogs
   }
 }
@@ -390,22 +393,23 @@ fn pinch_all_over(tab: BrowserTab, parts: Str) {
 test "no pinch magnifies the page, on any part of any screen" {
   set_time_limit(160m)
   tab = open_phone()
+  question = "dialog[open]:not(.wall, .close-up)"
   tab.store_file(key_of(1), Sample(1, [10]).to_bytes())
-  pinch_all_over(tab, ".panel > *, .panel button")
+  pinch_all_over(tab, "html", ".panel p, .panel button")
   tab.click("Tip the bowl")
-  pinch_all_over(tab, "dialog[open], dialog[open] button")
+  pinch_all_over(tab, question, "*")
   tab.click("Keep the water")
 
   _ = open_wall(tab)
-  pinch_all_over(tab, ".wall, .wall h2, .wall button, .wall .slip")
+  pinch_all_over(tab, ".wall", "h2, ol, button, .slip")
   open_tablet(tab, 1)
-  pinch_all_over(tab, ".close-up canvas, .label, .label button")
+  pinch_all_over(tab, ".close-up", "canvas, p, button")
   tab.click(css(".label button", text: "Take down"))
-  pinch_all_over(tab, "dialog[open]:not(.wall, .close-up) *")
+  pinch_all_over(tab, question, "*")
 
   tab.lose_gpu(missing_for: 1m)
   wait(3s)
-  pinch_all_over(tab, ".notice")
+  pinch_all_over(tab, "html", ".notice")
 }
 
 test "two tabs that fire at once both hang their tablets, even beyond twelve of the largest" {
