@@ -211,7 +211,14 @@ fn aim(canvas: HTMLCanvasElement, current: Lesson, share: F32) {
 }
 
 view Page() {
-  <main class="dark" on.keydown={@controls.press_key(event)}>
+  <main
+    class="dark"
+    on.keydown={@controls.press_key(event)}
+    on.wheel={
+      // This is a trackpad's pinch, which mustn't magnify the page any more than a finger's.
+      if event.ctrl { event.prevent_default() }
+    }
+  >
     <h1 class="sr-only">"Homework in Wet Clay"</h1>
     <canvas
       role="img"
