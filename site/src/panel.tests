@@ -1,10 +1,12 @@
-// "Tip the bowl", on the page. What the water does is in lesson.tests, where drying is quicker.
+// The panel's buttons, and above all "Tip the bowl". What its water does is in lesson.tests, where
+// drying is quicker.
 import shading { vec2 }
-import test_tabs { BoundingBox, BrowserTab, becomes_true, css, wait }
+import test_tabs { BoundingBox, BrowserTab, becomes_true, css, role, wait }
 import ./helpers {
   colors, counts, earn_star, expect_one_click_is_enough, expect_panel_to_fit,
-  expect_tipping_to_be_idle, fresh_button, is_asking_to_tip, is_blue, is_covered, is_new_lesson,
-  land, open_lesson, pixel_of, point_at, quiet_from, quiet_to, skip, slide, smeared_places, whole,
+  expect_tipping_to_be_idle, fresh_button, is_asking, is_asking_to_tip, is_blue, is_covered,
+  is_new_lesson, land, open_lesson, pixel_of, point_at, quiet_from, quiet_to, skip, slide,
+  smeared_places, whole,
 }
 
 with test_tabs
@@ -152,4 +154,46 @@ test "it fits on a touch screen too, where a tipped tablet can be fired at once"
   for label in ["Tip the bowl", "Tip it", "Fire it"] { tab.tap(label) }
   wait(250ms)
   expect water(tab) == "0% water" and tab.is_visible("The tablet is in the kiln.")
+}
+
+// Lands a second finger in the middle of a button.
+fn land_on(tab: BrowserTab, button: Str) {
+  box = tab.bounding_box(role(:button, button))
+  tab.finger_down(role(:button, button), box.width / 2, box.height / 2, finger: 2)
+}
+
+test "a finger on a button and one on the clay that land together paint nothing, in either order" {
+  set_time_limit(160m)
+  tab = open_lesson(has_touch_screen: true)
+  (from, to, seen) = (vec2(600, 400), vec2(560, 200), whole(tab))
+  before = colors(tab, seen.under(from), seen.under(to))
+  tab.set_gpu_drawing(false)
+  for is_clay_first in [false, true] {
+    if not is_clay_first { land_on(tab, "Zoom out") }
+    land(tab, 1, from)
+    if is_clay_first {
+      wait(100ms)
+      land_on(tab, "Zoom out")
+    }
+
+    slide(tab, 1, to)
+    wait(500ms)
+    for finger in 1..=2 { tab.finger_up(finger: finger) }
+  }
+
+  skip(tab, 0s)
+  for k, later in colors(tab, seen.under(from), seen.under(to)) {
+    expect later.g >= before[k].g - 5
+  }
+
+  tab.set_gpu_drawing(false)
+  expect water(tab) == "100% water"
+  expect_one_click_is_enough(tab)
+
+  // A tap still zooms, so that there's clay where the mat was, and a finger paints straight after.
+  tab.tap(role(:button, "Zoom in"))
+  land(tab, 1, vec2(10, 200))
+  tab.finger_up()
+  tab.click(fresh_button())
+  expect is_asking(tab)
 }
