@@ -197,3 +197,23 @@ test "a finger on a button and one on the clay that land together paint nothing,
   tab.click(fresh_button())
   expect is_asking(tab)
 }
+
+test "two fingers that land together neither paint nor press, whichever button one is on" {
+  set_time_limit(160m)
+  tab = open_lesson(has_touch_screen: true)
+  tab.set_gpu_drawing(false)
+  expect becomes_true(5s, () => counts(tab).2 > 0)
+  for button in ["Zoom in", "Call the teacher", "Fresh tablet", "Tip the bowl", "The wall"] {
+    for is_clay_first in [false, true] {
+      if is_clay_first { land(tab, 1, vec2(400, 200)) }
+      land_on(tab, button)
+      if not is_clay_first { land(tab, 1, vec2(400, 200)) }
+      for finger in if is_clay_first { [1, 2] } else { [2, 1] } { tab.finger_up(finger: finger) }
+      wait(250ms)
+      expect tab.count(css("dialog[open]")) == 0 and counts(tab).2 > 0
+      expect not tab.has_text(css(".caption"), "teacher")
+    }
+  }
+
+  expect_one_click_is_enough(tab)
+}
