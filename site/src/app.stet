@@ -214,6 +214,9 @@ view Page() {
   <main
     class="dark"
     on.keydown={@controls.press_key(event)}
+    on.pointerdown={@controls.note_landing(event)}
+    on.pointerup={@controls.note_lifting(event)}
+    on.pointercancel={@controls.note_lifting(event)}
     on.wheel={
       // This is a trackpad's pinch, which mustn't magnify the page any more than a finger's.
       if event.ctrl { event.prevent_default() }

@@ -148,6 +148,11 @@ pub fn Controls.lift(edit self, event: PointerEvent) { @hand.lift(event) }
 
 pub fn Controls.cancel(edit self, event: PointerEvent) { @hand.cancel(event) }
 
+// These two hear of every pointer on the page, where the others only hear of those on the canvas.
+pub fn Controls.note_landing(edit self, event: PointerEvent) { @hand.note_landing(event) }
+
+pub fn Controls.note_lifting(edit self, event: PointerEvent) { @hand.note_lifting(event) }
+
 pub fn Controls.take_touches(edit self, now: F64) -> List<Vec2?> { @hand.take_touches(now) }
 
 pub fn Controls.turn_wheel(edit self, event: PointerEvent) {

@@ -420,10 +420,12 @@ fn Controls.land_finger(edit self, finger: Finger) {
   event = finger.event(finger.landed_at)
   if finger.spot == :on_answer { @note_answer(event) }
   if finger.spot != :on_button { @press(event) }
+  @note_landing(event)
 }
 
 fn Controls.lift_finger(edit self, finger: Finger, now: F64) {
   if finger.spot != :on_button { @lift(finger.event(now)) }
+  @note_lifting(finger.event(now))
 }
 
 test "fingers that land together paint nothing, wherever they are, and a lone one still paints" (

@@ -12,9 +12,11 @@ type Held { landed_at: F64, places: List<Vec2?> = [] }
 // `painter` is the id of the pointer that's painting. `touches` has every place that has been
 // painted since the last frame, with none for each time that the finger was lifted. `latest`
 // is the last that was added to it. `has_painted` doesn't wait for the frame, so that a button
-// that's pressed straight after a dab knows of it.
+// that's pressed straight after a dab knows of it. `pointers` are those on the canvas, and
+// `landings` has the time at which each finger landed that's down anywhere on the page.
 pub type Hand {
   pointers: Pointers,
+  landings: Map<Int, F64> = Map(),
   painter: Int? = none,
   held: Held? = none,
   touches: List<Vec2?> = [],
@@ -39,10 +41,28 @@ pub fn Hand.press(edit self, event: PointerEvent, place: Vec2?) {
 
   @pointers.press(event)
   if not @can_paint or @pointers.count() > 1 or event.button != 0 { return }
+  if event.touch and @is_joining_a_finger(event) { return }
   @painter = event.id
   if event.touch { @held = Held { landed_at: event.time_stamp } }
   @paint(place)
 }
+
+fn Hand.is_joining_a_finger(self, event: PointerEvent) -> Bool {
+  @landings.any((id, landed_at) => id != event.id and event.time_stamp - landed_at <= pinch_ms)
+}
+
+// A finger is half of a pinch wherever it lands, even on a button. If it's too late for that, a
+// stroke goes on.
+pub fn Hand.note_landing(edit self, event: PointerEvent) {
+  if not event.touch { return }
+  @landings[event.id] = event.time_stamp
+  @release_if_due(event.time_stamp)
+  if @held is none or @painter == event.id { return }
+  @held = none
+  @end_stroke()
+}
+
+pub fn Hand.note_lifting(edit self, event: PointerEvent) { _ = @landings.swap_remove(event.id) }
 
 // Returns how the view should move, if it should.
 pub fn Hand.move(edit self, event: PointerEvent, place: Vec2?) -> Motion? {

@@ -37,7 +37,7 @@ pub fn show(lesson: Lesson) {
 // It depends on how the text wraps, so it's measured. A panel that isn't drawn yet takes no room.
 pub fn height() -> F32 { F32(page.rect(".panel")?.height else 0) }
 
-// The controls only hear of pointers on the canvas.
+// The controls only count a pointer as down if it's on the canvas.
 pub fn is_pressed() -> Bool { page.rect(".panel :active") is not none }
 
 // Frames go on while the GPU answers, and the pause keeps the digits readable.

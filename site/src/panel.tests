@@ -217,3 +217,26 @@ test "two fingers that land together neither paint nor press, whichever button o
 
   expect_one_click_is_enough(tab)
 }
+
+test "a finger that slides off a button is still half of a pinch, and a late one spoils no stroke" {
+  set_time_limit(160m)
+  tab = open_lesson(has_touch_screen: true)
+  before = colors(tab, quiet_from, quiet_to)
+  tab.set_gpu_drawing(false)
+  land_on(tab, "Zoom out")
+  tab.finger_move(role(:button, "Zoom out"), -40.0, -40.0, finger: 2)
+  land(tab, 1, pixel_of(tab, quiet_from))
+  slide(tab, 1, pixel_of(tab, quiet_to))
+  for finger in 1..=2 { tab.finger_up(finger: finger) }
+  skip(tab, 0s)
+  expect smeared_places(tab, before) == 0
+
+  tab.set_gpu_drawing(false)
+  land(tab, 1, pixel_of(tab, quiet_from))
+  wait(375ms)
+  land_on(tab, "Zoom out")
+  slide(tab, 1, pixel_of(tab, quiet_to))
+  for finger in 1..=2 { tab.finger_up(finger: finger) }
+  skip(tab, 0s)
+  expect smeared_places(tab, before) > 30
+}
