@@ -23,6 +23,15 @@ fn ring(tab: BrowserTab, center: Vec2, radius: F32) -> List<TestColor> {
   found
 }
 
+fn has_ripples(tab: BrowserTab, center: Vec2) -> Bool {
+  var palest = 0
+  for x in 0..16 {
+    palest = max(palest, Int(tab.color_at(css("canvas"), center.x + F32(x), center.y).b))
+  }
+
+  palest > 110
+}
+
 // Stops the boy before he has written anything. A zoom button keeps the blank tablet from being
 // replaced, even though the view is all the way out already.
 fn keep_blank(tab: BrowserTab) {
@@ -477,6 +486,30 @@ test "the view stays close under a held finger, and draws back once that's lifte
   tab.finger_up()
   skip(tab, 5500ms)
   expect colors(tab, vec2(259, 10), vec2(259, 130)).all(is_shadow)
+}
+
+// What the water does is in controls.tests, where drying is quicker.
+test "the ripples stay under a mouse or the keyboard's fingertip that's held while the view moves" {
+  set_time_limit(160m)
+  tab = open_lesson()
+  tab.set_gpu_drawing(false)
+  tab.press("tab")
+  for _ in 0..20 { tab.press("shift+down") }
+  box = tab.bounding_box(css(".fingertip"))
+  pixel = vec2(F32(box.x + box.width / 2), F32(box.y + box.height / 2))
+  for is_mouse in [false, true] {
+    tab.point_at(css("canvas"), pixel.x, pixel.y)
+    if is_mouse { tab.pointer_down() } else { tab.key_down("space") }
+    for _ in 0..2 { tab.press("+") }
+    skip(tab, 0s)
+    expect has_ripples(tab, pixel)
+
+    if is_mouse { tab.pointer_up() } else { tab.key_up("space") }
+    wait(125ms)
+    expect not has_ripples(tab, pixel)
+    tab.set_gpu_drawing(false)
+    tab.press("0")
+  }
 }
 
 test "a touch that the browser takes for itself leaves no mark" {

@@ -1,4 +1,6 @@
+import ./draw/relief
 import ./finger { Stroke }
+import ./lesson { Lesson }
 import ./rules/clay { Clay }
 import ./rules/tablet { Tablet }
 import ./slab
@@ -456,4 +458,72 @@ test "fingers that land together paint nothing, wherever they are, and a lone on
   expect touches.filter_map(touch => touch)
     == painters.map(painter => controls.seen.under(painter.pixel()))
   expect controls.has_painted() == not painters.is_empty()
+}
+
+// A lesson whose clay is dry all over, so the boy can't write on it.
+fn dry_lesson() -> Lesson {
+  var dried = Lesson(1)
+  dried.hand_in()
+  while not dried.tablet.clay.is_all_dry() { dried.tick() }
+  dried
+}
+
+// Runs the lesson at ten frames a second, as the page does.
+fn Controls.play(edit self, edit played: Lesson, frames: Int) {
+  for _ in 0..frames {
+    for place in @take_touches(1000) { played.touch(place) }
+    for _ in 0..3 { played.tick() }
+  }
+}
+
+fn water_at(played: Lesson, at: Vec2) -> Int {
+  clay.drops(played.tablet.clay.moisture[slab.cell_at(at)])
+}
+
+fn small_window() -> Controls {
+  var controls = Controls()
+  controls.resize(vec2(792, 534), 98)
+  controls
+}
+
+test "a mouse that's held still while the arrow keys cross the tablet wets what's under it now" {
+  set_time_limit(20m)
+  var controls = small_window(), played = dry_lesson()
+  for _ in 0..2 { controls.zoom_by(2) }
+  for _ in 0..20 { controls.look(:arrow) }
+  began = controls.seen.under(vec2(170, 220))
+  controls.press(PointerEvent { x: 170, y: 220 })
+  controls.play(edit played, 1)
+  expect water_at(played, began) > 0
+
+  has_frames_between = each(false, true)
+  for _ in 0..35 {
+    controls.press_key(KeyEvent { key: "ArrowRight" })
+    if has_frames_between { controls.play(edit played, 1) }
+  }
+
+  reached = controls.seen.under(vec2(170, 220))
+  controls.play(edit played, 10)
+  expect reached.x - began.x > 150 and water_at(played, reached) > 0
+  controls.play(edit played, 390)
+  expect water_at(played, reached) > 0 and water_at(played, began) == 0
+  for k in 0..=200 {
+    expect relief.furrow(played.terrain, began.mix(reached, F32(k) / 200)) == 0
+  }
+}
+
+test "the keyboard's fingertip wets what's under its ring once the view has zoomed, and no more" {
+  set_time_limit(20m)
+  var controls = small_window(), played = dry_lesson()
+  for _ in 0..30 { expect controls.key("ArrowUp", shift: true) }
+  ring = controls.keyed.pixel(controls.seen)
+  began = controls.seen.under(ring)
+  expect controls.key(" ")
+  controls.play(edit played, 1)
+  soaked = water_at(played, began)
+
+  for _ in 0..2 { controls.press_key(KeyEvent { key: "+" }) }
+  controls.play(edit played, 10)
+  expect water_at(played, controls.seen.under(ring)) > 0
+  expect water_at(played, began) == soaked - 30 > 0
 }
