@@ -527,3 +527,58 @@ test "the keyboard's fingertip wets what's under its ring once the view has zoom
   expect water_at(played, controls.seen.under(ring)) > 0
   expect water_at(played, began) == soaked - 30 > 0
 }
+
+type Painter = mouse | finger | keys
+
+// It's another pointer that hovers.
+type Beat = meanwhile(Meanwhile) | move(across: u8, down: u8) | hover | frame
+
+fn Controls.place_at(self, pixel: Vec2) -> Vec2? {
+  room = @seen.window - vec2(0, @seen.panel_height)
+  if 0 <= pixel.x <= room.x and 0 <= pixel.y <= room.y { @seen.under(pixel) } else { none }
+}
+
+test "at each frame a stroke rests on the clay in sight under its pointer, and has left no other" (
+  painter: Painter,
+  beats: List<Beat>,
+) {
+  var controls = opened(), pointed = vec2(500, 300), resting: Vec2? = none
+  touch = painter == :finger
+  if painter == :keys {
+    expect controls.key(" ")
+  } else {
+    controls.press(PointerEvent { touch, x: 500, y: 300 })
+  }
+
+  // These are the dabs and lines that the pointer has made since the last frame.
+  var made = List<Stroke>()
+  for beat in [Beat.frame] + beats + [:frame] {
+    if painter == :keys { pointed = controls.keyed.pixel(controls.seen) }
+    from = controls.place_at(pointed)
+    match beat {
+      :meanwhile(event) => controls.undergo(event)
+      :move(across, down) => if painter == :keys {
+        expect controls.key(if across < down { "ArrowDown" } else { "ArrowRight" })
+        pointed = controls.keyed.pixel(controls.seen)
+      } else {
+        pointed = vec2(F32(across) * 5, F32(down) * 4) - 100
+        controls.move(PointerEvent { touch, x: pointed.x, y: pointed.y })
+      }
+      :hover => controls.move(PointerEvent { id: 7, x: 10, y: 10, button: -1 })
+      :frame => {}
+    }
+
+    if beat is :move(_, _) | :frame and controls.place_at(pointed) is some(to) {
+      made.extend([Stroke { from: to, to }, Stroke { from: from else to, to }])
+    }
+
+    if beat is not :frame { continue }
+    for place in controls.take_touches(1000) {
+      if place is some(to) { expect made.has(Stroke { from: resting else to, to }) }
+      resting = place
+    }
+
+    expect resting == controls.place_at(pointed)
+    made.clear()
+  }
+}
