@@ -15,10 +15,11 @@ const double_click_pixels = 32.0
 
 data Click { pixel: Vec2, time: F64 }
 
-// `pointed_in` is the view as it was when a pointer last landed or moved. `answer` is the
-// latest click on a question or the wall.
+// `pointed_at` is the pixel where a stroke has got to on this tablet, and `pointed_in` is the view
+// as it was then. `answer` is the latest click on a question or the wall.
 pub type Controls {
   pub readonly seen: Viewpoint = unmeasured,
+  pointed_at: Vec2? = none,
   pointed_in: Viewpoint = unmeasured,
   pub readonly is_steering: Bool = false,
   hand: Hand = Hand(),
@@ -81,7 +82,7 @@ pub fn Controls.reset(edit self) {
   claim not @is_steering and not @has_painted() and not @has_tipped()
 
   @seen = Viewpoint { window: @seen.window, panel_height: @seen.panel_height }
-  (@is_steering, @is_bowl_tipped) = (false, false)
+  (@is_steering, @is_bowl_tipped, @pointed_at) = (false, false, none)
   @hand.forget_touches()
 }
 
@@ -113,8 +114,7 @@ pub fn Controls.zoom_by(edit self, scale: F32) {
 }
 
 // The clay goes on behind the panel and beyond the window, but it can't be touched there.
-fn Controls.clay_under(self, event: PointerEvent) -> Vec2? {
-  pixel = pixel_at(event.x, event.y)
+fn Controls.clay_under(self, pixel: Vec2) -> Vec2? {
   if @seen.is_in_sight(pixel) { @seen.under(pixel) } else { none }
 }
 
@@ -133,15 +133,20 @@ pub fn Controls.press(edit self, event: PointerEvent) {
 
   // The keyboard's fingertip gives way, and is never half of a pinch.
   @lift_key_finger()
-  @pointed_in = @seen
-  @hand.press(event, @clay_under(event))
+  pixel = pixel_at(event.x, event.y)
+  (@pointed_at, @pointed_in) = (pixel, @seen)
+  @hand.press(event, @clay_under(pixel))
 }
 
 pub fn Controls.move(edit self, event: PointerEvent) {
-  // Clay that has slid past the pointer wasn't stroked.
-  if @seen != @pointed_in { @hand.break_stroke() }
-  @pointed_in = @seen
-  if @hand.move(event, @clay_under(event)) is some(motion) { @steer(motion) }
+  pixel = pixel_at(event.x, event.y)
+  if @hand.is_painting_with(event.id) {
+    // Clay that has slid past the pointer wasn't stroked.
+    if @seen != @pointed_in { @hand.break_stroke() }
+    (@pointed_at, @pointed_in) = (pixel, @seen)
+  }
+
+  if @hand.move(event, @clay_under(pixel)) is some(motion) { @steer(motion) }
 }
 
 pub fn Controls.lift(edit self, event: PointerEvent) { @hand.lift(event) }
@@ -153,7 +158,17 @@ pub fn Controls.note_landing(edit self, event: PointerEvent) { @hand.note_landin
 
 pub fn Controls.note_lifting(edit self, event: PointerEvent) { @hand.note_lifting(event) }
 
-pub fn Controls.take_touches(edit self, now: F64) -> List<Vec2?> { @hand.take_touches(now) }
+// A pointer that's held still sends no event when the view moves, so each frame looks for that.
+pub fn Controls.take_touches(edit self, now: F64) -> List<Vec2?> {
+  if @seen != @pointed_in and @pointed_at is some(pixel) {
+    // The keyboard's fingertip moves with the window's size.
+    is_keyed = @hand.is_painting_with(key_finger.pointer_id)
+    @hand.resume_at(@clay_under(if is_keyed { @keyed.pixel(@seen) } else { pixel }))
+    @pointed_in = @seen
+  }
+
+  @hand.take_touches(now)
+}
 
 pub fn Controls.turn_wheel(edit self, event: PointerEvent) {
   @steer(gestures.wheel(event, always_zooms: true))

@@ -582,3 +582,10 @@ test "at each frame a stroke rests on the clay in sight under its pointer, and h
     made.clear()
   }
 }
+
+test "a pointer that's held still doesn't paint a fresh tablet, though the view goes back" {
+  var controls = opened()
+  controls.press(PointerEvent { x: 300, y: 200 })
+  controls.reset()
+  expect controls.painted().is_empty() and not controls.has_painted()
+}

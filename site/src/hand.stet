@@ -84,6 +84,12 @@ pub fn Hand.break_stroke(edit self) {
   if @painter is not none { @paint(none) }
 }
 
+// The clay has slid under the painter, which is now over `place`. There's no line to there either.
+pub fn Hand.resume_at(edit self, place: Vec2?) {
+  @break_stroke()
+  if @painter is not none { @paint(place) }
+}
+
 pub fn Hand.lift(edit self, event: PointerEvent) {
   @pointers.cancel(event)
   if @painter == event.id { @end_stroke() }
