@@ -432,3 +432,46 @@ test "a finger at the rim leads no animal off a tablet that has just been begun 
   expect lesson.animals().any(creature => slab.inset(place(creature)) < 1.5)
   expect lesson.has_all_on_tablet()
 }
+
+// A tablet that has its star and is cracked all over, with this many drops left in the bowl.
+fn cracked(drops_left: Int) -> Lesson {
+  var lesson = starred()
+  for cell in 0..clay.cell_count {
+    wanted = clay.drops(lesson.tablet.clay.moisture[cell]) + lesson.tablet.clay.bowl - drops_left
+    lesson.tablet.wet(cell, i32(min(wanted, clay.wettest)))
+  }
+
+  lesson.tablet.tick(lesson.urges, heat: clay.wettest)
+  lesson.run_for(120)
+  expect lesson.tablet.clay.bowl == drops_left
+  expect lesson.tablet.clay.moisture.all(moisture => moisture == clay.driest)
+  lesson
+}
+
+// How many ticks lie between the driest clay inside the rim and the least dry. Its color and its
+// cracks both go by that.
+fn Lesson.unevenness(self) -> Int {
+  var inside = List<Int>()
+  for cell, moisture in @tablet.clay.moisture {
+    if slab.inset(slab.middle_of(cell)) > 5 { inside.push(moisture) }
+  }
+
+  (inside.max() else 0) - (inside.min() else 0)
+}
+
+test "a fifth of 1% of the bowl goes evenly over a cracked tablet, which fires with no edge" {
+  set_time_limit(20m)
+  var lesson = cracked(20_000), across = [0; 3], down = [0; 3]
+  lesson.tip_bowl()
+  expect lesson.tablet.clay.bowl == 0
+  for cell, moisture in lesson.tablet.clay.moisture {
+    across[cell % clay.columns * 3 / clay.columns] += clay.drops(moisture)
+    down[cell / clay.columns * 3 / clay.rows] += clay.drops(moisture)
+  }
+
+  expect (across[..] + down).all(drops => 6000 <= drops <= 7600)
+  expect lesson.unevenness() <= 1
+  lesson.fire()
+  lesson.run_for(8)
+  expect lesson.is_fired() and lesson.unevenness() <= 1
+}
