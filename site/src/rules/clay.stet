@@ -161,7 +161,8 @@ spec fn gain(before: Clay, after: Clay, cell: Cell) -> Int {
 }
 
 // The bowl is empty, and each cell has its share of it on top of what it held, to within a drop.
-// One that has no portion is just as it was.
+// One that has no portion is just as it was. Every other has stopped baking, even if its share is
+// less than a drop, or the picture would show which had got one.
 pub spec fn is_shared_out(before: Clay, after: Clay, portions: [u8]) -> Bool {
   after.bowl == 0
     and portions.size == cell_count
@@ -170,6 +171,7 @@ pub spec fn is_shared_out(before: Clay, after: Clay, portions: [u8]) -> Bool {
       share = before.bowl * portions[cell] / total(portions)
       share <= gain(before, after, cell) <= share + 1
         and (portions[cell] > 0 or after.moisture[cell] == before.moisture[cell])
+        and (portions[cell] == 0 or after.moisture[cell] >= 0)
     }
 }
 
