@@ -107,7 +107,7 @@ pub spec fn is_topped_up(before: Clay, after: Clay, cell: Cell, wanted: Moisture
 
 // Empties the bowl over all the cells at once, in proportion to their `portions`.
 pub fn Clay.pour(edit self, portions: [u8]) {
-  require portions.size == cell_count and total(portions) > 0
+  require portions.size == cell_count and total(portions) > 0 and @bowl > 0
   claim is_shared_out(old self, self, portions)
   claim is_only_wetted(old self, self)
 
@@ -118,6 +118,7 @@ pub fn Clay.pour(edit self, portions: [u8]) {
       gain(old self, self, other)
           == (if other < cell { poured * portions[other] / whole } else { 0 })
         and (portions[other] > 0 or @moisture[other] == (old @moisture)[other])
+        and (portions[other] == 0 or other >= cell or @moisture[other] >= 0)
     }
 
     // The bowl has the shares that are to come, and at most one odd drop from each so far.
@@ -125,34 +126,48 @@ pub fn Clay.pour(edit self, portions: [u8]) {
       <= @bowl * whole - poured * total(portions[cell..])
       <= whole * portions[..cell].count(some_portion => some_portion > 0)
 
-    @add(cell, poured * portion / whole)
+    if portion > 0 { @add(cell, poured * portion / whole) }
   }
 
-  // The drops that wouldn't divide go one to a cell, while they last.
+  // The drops that wouldn't divide are scattered, one to a cell. Each cell's chance is the drops
+  // that are left over the cells that are left, so they last to the end and no further.
   spec evened = self
+  var cells_left = portions.count(portion => portion > 0)
   for cell, portion in portions {
     invariant is_only_wetted(old self, self)
     invariant every other in 0..cell_count {
       0 <= gain(evened, self, other) <= (if other < cell { 1 } else { 0 })
         and (portions[other] > 0 or @moisture[other] == (old @moisture)[other])
+        and (portions[other] == 0 or @moisture[other] >= 0)
     }
 
-    invariant @bowl <= portions[cell..].count(some_portion => some_portion > 0)
+    invariant @bowl <= cells_left == portions[cell..].count(some_portion => some_portion > 0)
 
-    if portion > 0 { @add(cell, 1) }
+    if portion == 0 { continue }
+    if lot(cell, cells_left) < @bowl { @add(cell, 1) }
+    cells_left -= 1
   }
+}
+
+// A number below `count`. The steps across and down are those of Roberts's R2 sequence, so that any
+// patch of cells has an even spread of high and low ones.
+fn lot(cell: Cell, count: Size) -> Int {
+  claim if count > 0 { 0 <= result < count }
+
+  (cell % columns * 49_471 + cell / columns * 37_345) % 65_536 * count / 65_536
 }
 
 fn total(portions: [u8]) -> Int { portions.sum(portion => Int(portion)) }
 
-// No lesson's clay is anywhere near too wet to hold a share of the bowl.
+// The cell stops baking, even if `more` has been rounded down to nothing. No lesson's clay is
+// anywhere near too wet to hold a share of the bowl.
 fn Clay.add(edit self, cell: Cell, more: Size) {
   claim is_only_wetted(old self, self)
   claim gain(old self, self, cell) == old @bowl - @bowl == min(more, old @bowl)
-  claim every other in 0..cell_count {
-    (other == cell and more > 0) or @moisture[other] == (old @moisture)[other]
-  }
+  claim @moisture[cell] >= 0
+  claim every other in 0..cell_count { other == cell or @moisture[other] == (old @moisture)[other] }
 
+  @moisture[cell] = max(@moisture[cell], 0)
   @wet(cell, i32(drops(@moisture[cell]) + more))
 }
 

@@ -29,13 +29,14 @@ test "a poured bowl adds to what each cell holds, by its portion, and leaves no 
   var portions = List.filled(cell_count, u8(0))
   (portions[1], portions[2], portions[3]) = (2, 2, 1)
   clay.pour(portions)
-  expect clay.moisture[..5] == [driest, 42, 541, 20, driest] and clay.bowl == 0
+  expect clay.moisture[..5] == [driest, 41, 541, 21, driest] and clay.bowl == 0
 }
 
 test "the last few drops are poured too, though they don't go round" {
   var clay = Clay { moisture: List.filled(cell_count, -9), bowl: 2 }
   clay.pour(List.filled(cell_count, u8(255)))
-  expect clay.moisture[..3] == [1, 1, -9] and clay.bowl == 0
+  expect clay.moisture.count(moisture => moisture == 1) == 2 and clay.bowl == 0
+  expect clay.moisture.count(moisture => moisture == 0) == cell_count - 2
 }
 
 // Ways to cut the tablet into bands or blocks. An edge or a stripe would favor some over the rest.
