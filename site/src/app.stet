@@ -46,7 +46,10 @@ claim before Lesson.tip_bowl(_) { Controls.has_tipped returned true }
 claim never uses Clay.pour except [Lesson.tip_bowl]
 
 // A tablet only leaves the wall on a yes. Nothing else writes to it but a firing, which stores one.
-claim before wall.take_down(_) { dialog.confirm returned true }
+claim before wall.take_down(_) {
+  dialog.confirm("Take this tablet down?", accept: "Take it down") returned true
+}
+
 claim never uses Storage.set except [wall.hang, wall.take_down]
 
 // A hidden tab gets no frames, so the lesson waits for it and doesn't rush to catch up.

@@ -232,6 +232,9 @@ pub fn pinch(tab: BrowserTab, target: Str, still: Vec2, from: Vec2, to: Vec2) {
 pub fn are_in_sight(tab: BrowserTab, target: Str) -> Bool {
   page = tab.bounding_box(css("html"))
   tab.bounding_boxes(target).all(box => {
-    box.x >= 0 and box.x + box.width <= page.width and box.y >= 0 and box.y + box.height <= page.height
+    box.x >= 0
+      and box.x + box.width <= page.width
+      and box.y >= 0
+      and box.y + box.height <= page.height
   })
 }
