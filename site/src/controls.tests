@@ -91,6 +91,16 @@ test "the wheel zooms in and out around the pointer" {
   expect controls.shows(Shot { center: slab.size / 2, zoom: 1 })
 }
 
+test "the buttons double and halve the zoom, from 1 to 10" {
+  var controls = all_out()
+  for (scale, zooms) in [(2.0, [2.0, 4, 8, 10, 10]), (0.5, [5.0, 2.5, 1.25, 1, 1])] {
+    for zoom in zooms {
+      controls.zoom_by(F32(scale))
+      expect (F64(controls.seen.zoom) - zoom).abs() < 0.0001
+    }
+  }
+}
+
 test "the right button drags the clay along" {
   var controls = opened()
   held = controls.seen.under(vec2(300, 200))
@@ -259,6 +269,13 @@ test "Shift and the arrows aim without painting, and with Space held the arrows 
   for k, line in lines {
     expect is_near(line.from, path[k]) and is_near(line.to, path[k + 1])
   }
+}
+
+test "Space with Ctrl, Alt or Meta doesn't press the fingertip down" {
+  var controls = opened()
+  (ctrl, alt, meta) = each((true, false, false), (false, true, false), (false, false, true))
+  expect not controls.use_key_finger(KeyEvent { key: " ", ctrl, alt, meta })
+  expect not controls.is_down() and controls.painted().is_empty() and not controls.has_painted()
 }
 
 test "the keyboard's fingertip stays in sight" {

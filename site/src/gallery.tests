@@ -119,6 +119,35 @@ test "a full wall fires nothing until I take a tablet down, which takes that one
   expect is_asking(tab)
 }
 
+test "a new tablet is listed first, even if the clock has been set back since the last" {
+  set_time_limit(160m)
+  tab = open_lesson()
+
+  // This key has the same time in it as the tablet has, which is noon on 1 January 2028.
+  tab.store_file("wall/01aa28d0-2e00-7000-8000-000000000000", Sample(366, [10]).to_bytes())
+  earn_star(tab)
+  tab.click("Fire it")
+  wait(8s)
+  listed = open_wall(tab)
+  expect listed[0].starts_with("{counts(tab).2} head Mar 1, 2027")
+  expect listed[1..] == ["10 head Jan 1, 2028, 12:00 PM"]
+}
+
+test "a tablet can be taken down while the browser's storage is full" {
+  set_time_limit(160m)
+  tab = open_lesson()
+  tab.set_gpu_drawing(false)
+  for day in 1..=2 {
+    tab.store_file(key_of(day), Sample(day, [day * 10]).to_bytes())
+  }
+
+  tab.set_storage_full(true)
+  expect open_wall(tab) == [label(20, 2), label(10, 1)]
+  tab.click(take_down_button(1))
+  tab.click("Take it down")
+  expect labels(tab) == [label(10, 1)] and tab.stored_file(key_of(2)) is none
+}
+
 // Hangs tablets of 10, 20 and 30 head, in that order, and opens the wall.
 fn open_wall_of_three() -> BrowserTab {
   tab = open_lesson()

@@ -200,6 +200,25 @@ test "a flock circles a finger that's held still, even with an empty bowl" {
   )
 }
 
+// Running for that long is slow, so this sets the lesson's clock.
+test "in an untouched lesson, each hint comes on its second and no sooner" {
+  hints = [
+    (0, "Each number"),
+    (12, "Drag a finger"),
+    (40, "Scroll or pinch"),
+    (65, "Whatever the dryness catches"),
+    (105, "Draw a spiral"),
+    (145, "Only islands are left"),
+  ]
+
+  var lesson = Lesson(1)
+  for seconds in 0..=190 {
+    lesson.ticks = seconds * ticks_per_second
+    (_, words) = hints.last_where(((from, _)) => from <= seconds) else panic("one is from 0")
+    expect captions.caption(lesson).starts_with(words)
+  }
+}
+
 test "a tablet is blank until the first numeral, even if the reed was just about to press that" {
   var lesson = Lesson(1), just_before = Lesson(1)
   while lesson.tablet.written() == 0 {

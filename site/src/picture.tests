@@ -1,8 +1,9 @@
 import shading { vec2 }
 import test_tabs { BrowserTab, becomes_true, css, wait }
 import ./helpers {
-  color, earn_star, open_lesson, open_tablet, open_wall, scan, scan_in, skip, swipe, whole,
+  color, earn_star, key_of, open_lesson, open_tablet, open_wall, scan, scan_in, skip, swipe, whole,
 }
+import ./samples { Sample }
 
 with test_tabs
 
@@ -57,4 +58,15 @@ test "a tablet and its saved picture are the same on the mat, after a reload and
   }
 
   expect saved_by(tab, css(".label button", text: "Save picture")) == png
+}
+
+test "a picture is named for its tablet's count, with no comma" {
+  set_time_limit(160m)
+  tab = open_lesson()
+  tab.set_gpu_drawing(false)
+  tab.store_file(key_of(1), Sample(1, [20_101]).to_bytes())
+  _ = open_wall(tab)
+  open_tablet(tab, 1)
+  _ = saved_by(tab, css(".label button", text: "Save picture"))
+  expect tab.downloads()[0].name == "tablet-of-20101-head.png"
 }

@@ -45,6 +45,22 @@ test "he counts what's missing, notices the water, and comes round" {
   expect teacher.is_done()
 }
 
+test "on a dry tablet, he finds the scratches at 18 seconds, the hooves at 24 and his wall at 31" {
+  var teacher = Teacher()
+  tablet = Tablet(Clay.new(_ => 0))
+  teacher.call()
+  teacher.wait(11, true)
+  for seconds in 12..=40 {
+    teacher.wait(1, true)
+    expect teacher.remark(tablet) == match seconds {
+      12..=17 => "Your last lines look as if a goose wrote them."
+      18..=23 => "And what are all these scratches? They look almost like…"
+      24..=30 => "Every hoof. You did every single hoof."
+      else => "As arithmetic, it's a disgrace. Take it to the kiln. It's going on my wall."
+    }
+  }
+}
+
 test "he only says that the bowl is used up once its last drop has gone" {
   var teacher = Teacher(), tablet = Tablet(Clay.new(_ => 0))
   teacher.wait(17, true)

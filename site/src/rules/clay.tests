@@ -23,6 +23,15 @@ test "an empty bowl wets nothing" {
   expect clay.moisture[..3] == [100, 50, 0] and clay.bowl == 0
 }
 
+test percent_left {
+  0         => 0
+  1         => 1
+  100_000   => 1
+  100_001   => 2
+  9_900_000 => 99
+  9_900_001 => 100
+}
+
 test "a poured bowl adds to what each cell holds, by its portion, and leaves no odd drop" {
   var clay = Clay { moisture: List.filled(cell_count, driest), bowl: 103 }
   clay.moisture[2] = 500
