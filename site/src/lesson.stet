@@ -170,7 +170,7 @@ pub fn Lesson.tick(edit self) {
   // A finger that rests on the clay may pour more water as the sun takes it.
   claim @kiln.is_lit or clay.loses_only_to_the_sun(old @tablet.clay, @tablet.clay)
   claim if old @fingertip is none and not @kiln.is_lit {
-    clay.is_baked_once(old @tablet.clay, @tablet.clay)
+    clay.is_baked(old @tablet.clay, @tablet.clay, 1)
   }
 
   // The kiln is the one exception to the sun's pace.

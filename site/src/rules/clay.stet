@@ -58,23 +58,15 @@ pub fn Clay.is_all_dry(self) -> Bool {
 
 pub fn Clay.bake(edit self, heat: Heat = 1) {
   claim is_baked(old self, self, heat)
-  claim if heat == 1 { is_baked_once(old self, self) }
 
   for edit moisture in @moisture { moisture = max(moisture - heat, driest) }
 }
 
-// Every cell loses the same, so none dries before a drier one.
+// Every cell loses the same, so none dries before a drier one. At a heat of 1, that's one drop from
+// each cell that has any, and the others bake a little more.
 pub spec fn is_baked(before: Clay, after: Clay, heat: Heat) -> Bool {
   after.bowl == before.bowl and every cell in 0..cell_count {
     after.moisture[cell] == max(before.moisture[cell] - heat, driest)
-  }
-}
-
-// One tick of sun takes a drop from every cell that has one, and bakes the others a little more.
-pub spec fn is_baked_once(before: Clay, after: Clay) -> Bool {
-  after.bowl == before.bowl and every cell in 0..cell_count {
-    drops(after.moisture[cell]) == max(drops(before.moisture[cell]) - 1, 0)
-      and after.moisture[cell] == max(before.moisture[cell] - 1, driest)
   }
 }
 

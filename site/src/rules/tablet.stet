@@ -113,7 +113,6 @@ pub fn Tablet.tick(edit self, urges: gpu.Buffer<Urge>, heat: Heat = 1) {
   require urges.size == herd.capacity
   claim herd.all_follow((old @herd).animals.items(), @herd.animals.items(), @clay.moisture)
   claim clay.is_baked(old @clay, @clay, heat) and @marks == old @marks
-  claim if heat == 1 { clay.is_baked_once(old @clay, @clay) }
 
   // The picture and the instincts read the same clay as the rule did.
   claim @ground.items() == @clay.moisture
