@@ -103,6 +103,20 @@ pub fn Clay.pour(edit self, portions: [u8]) {
   claim is_shared_out(old self, self, portions)
   claim is_only_wetted(old self, self)
 
+  @share_out(portions)
+  @scatter(portions)
+}
+
+// Gives each cell its share, rounded down. That leaves at most one odd drop for each in the bowl.
+fn Clay.share_out(edit self, portions: [u8]) {
+  proved require portions.size == cell_count and total(portions) > 0 and @bowl > 0
+  claim is_only_wetted(old self, self) and @bowl <= takers(portions)
+  claim every cell in 0..cell_count {
+    gain(old self, self, cell) == old @bowl * portions[cell] / total(portions)
+      and (portions[cell] > 0 or @moisture[cell] == (old @moisture)[cell])
+      and (portions[cell] == 0 or @moisture[cell] >= 0)
+  }
+
   (poured, whole) = (@bowl, total(portions))
   for cell, portion in portions {
     invariant is_only_wetted(old self, self)
@@ -116,24 +130,33 @@ pub fn Clay.pour(edit self, portions: [u8]) {
     // The bowl has the shares that are to come, and at most one odd drop from each so far.
     invariant 0
       <= @bowl * whole - poured * total(portions[cell..])
-      <= whole * portions[..cell].count(some_portion => some_portion > 0)
+      <= whole * takers(portions[..cell])
 
-    if portion > 0 { @add(cell, poured * portion / whole) }
+    if portion == 0 { continue }
+    @close_cracks(cell)
+    @add(cell, poured * portion / whole)
+  }
+}
+
+// Scatters the odd drops, one to a cell. Each cell's chance is the drops that are left over the
+// cells that are left, so they last to the end and no further.
+fn Clay.scatter(edit self, portions: [u8]) {
+  proved require portions.size == cell_count and @bowl <= takers(portions)
+  claim is_only_wetted(old self, self) and @bowl == 0
+  claim every cell in 0..cell_count {
+    gain(old self, self, cell) <= 1
+      and (portions[cell] > 0 or @moisture[cell] == (old @moisture)[cell])
   }
 
-  // The drops that wouldn't divide are scattered, one to a cell. Each cell's chance is the drops
-  // that are left over the cells that are left, so they last to the end and no further.
-  spec evened = self
-  var cells_left = portions.count(portion => portion > 0)
+  var cells_left = takers(portions)
   for cell, portion in portions {
     invariant is_only_wetted(old self, self)
     invariant every other in 0..cell_count {
-      0 <= gain(evened, self, other) <= (if other < cell { 1 } else { 0 })
+      gain(old self, self, other) <= (if other < cell { 1 } else { 0 })
         and (portions[other] > 0 or @moisture[other] == (old @moisture)[other])
-        and (portions[other] == 0 or @moisture[other] >= 0)
     }
 
-    invariant @bowl <= cells_left == portions[cell..].count(some_portion => some_portion > 0)
+    invariant @bowl <= cells_left == takers(portions[cell..])
 
     if portion == 0 { continue }
     if lot(cell, cells_left) < @bowl { @add(cell, 1) }
@@ -151,15 +174,24 @@ fn lot(cell: Cell, count: Size) -> Int {
 
 fn total(portions: [u8]) -> Int { portions.sum(portion => Int(portion)) }
 
-// The cell stops baking, even if `more` has been rounded down to nothing. No lesson's clay is
-// anywhere near too wet to hold a share of the bowl.
-fn Clay.add(edit self, cell: Cell, more: Size) {
-  claim is_only_wetted(old self, self)
-  claim gain(old self, self, cell) == old @bowl - @bowl == min(more, old @bowl)
-  claim @moisture[cell] >= 0
+// How many cells have a portion.
+fn takers(portions: [u8]) -> Size { portions.count(portion => portion > 0) }
+
+// The cell is as if it had only just dried, unless it's damp. This takes no water.
+fn Clay.close_cracks(edit self, cell: Cell) {
+  claim is_only_wetted(old self, self) and @bowl == old @bowl
+  claim @moisture[cell] == max((old @moisture)[cell], 0)
   claim every other in 0..cell_count { other == cell or @moisture[other] == (old @moisture)[other] }
 
   @moisture[cell] = max(@moisture[cell], 0)
+}
+
+// No lesson's clay is anywhere near too wet to hold a share of the bowl.
+fn Clay.add(edit self, cell: Cell, more: Size) {
+  claim is_only_wetted(old self, self)
+  claim gain(old self, self, cell) == old @bowl - @bowl == min(more, old @bowl)
+  claim every other in 0..cell_count { other == cell or @moisture[other] == (old @moisture)[other] }
+
   @wet(cell, i32(drops(@moisture[cell]) + more))
 }
 

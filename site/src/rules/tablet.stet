@@ -93,7 +93,9 @@ pub fn Tablet.wet(edit self, cell: Cell, wanted: Moisture) {
   @clay.wet(cell, wanted)
 }
 
+// Empties the bowl, which must have water in it.
 pub fn Tablet.pour(edit self, portions: [u8]) {
+  proved require @clay.bowl > 0
   claim is_only_wetted(old self, self) and clay.is_shared_out(old @clay, @clay, portions)
   claim @ground.items() == (old @ground).items()
 
