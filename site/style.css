@@ -16,13 +16,21 @@ canvas:focus-visible ~ .for-keys { display: block; }
 .fingertip { position: fixed; box-sizing: border-box; aspect-ratio: 1; translate: -50% -50%; border: 2px solid #fff1d6; border-radius: 50%; box-shadow: 0 0 0 2px #000a; }
 .for-keys p { position: fixed; inset: 8px 8px auto; width: fit-content; margin: 0 auto; padding: 2px 12px; border-radius: 12px; background: #000c; text-align: center; }
 
-/* The view fits the tablet above this box, so keep its parts inside. The canvas draws the bowl at its left. */
+/* The view fits the tablet above this box, so keep its parts inside. */
 .panel {
+  /* The canvas draws the bowl in the window's bottom left corner (src/draw/bowl.stet), and these leave room for it. */
+  --bowl-room-across: 112px;
+  --bowl-room-up: 100px;
+
+  /* In a narrow window, what goes above the bowl is this wide. */
+  --above-bowl-width: calc(var(--bowl-room-across) - 2 * 8px);
+
+  --side-padding: 16px;
   position: fixed;
   inset: auto 0 0;
   box-sizing: border-box;
   min-height: 84px;
-  padding: 10px 16px;
+  padding: 10px var(--side-padding);
   display: grid;
   grid-template: "water trouble tools" auto "water caption tools" auto "water count tools" auto / 190px 1fr 190px;
   align-content: center;
@@ -35,7 +43,7 @@ canvas:focus-visible ~ .for-keys { display: block; }
 
 .panel p { margin: 0; }
 .panel b, .label b { color: #fff1d6; font-weight: 600; font-variant-numeric: lining-nums tabular-nums; }
-.water { grid-area: water; padding-left: 96px; text-align: left; white-space: nowrap; }
+.water { grid-area: water; padding-left: calc(var(--bowl-room-across) - var(--side-padding)); text-align: left; white-space: nowrap; }
 .caption { grid-area: caption; color: #fbe9c8; font-size: clamp(15px, 1.4vw, 20px); font-style: italic; }
 .trouble { grid-area: trouble; color: #ffb088; }
 .trouble span { display: inline-block; margin-right: 8px; }
@@ -52,10 +60,10 @@ canvas:focus-visible ~ .for-keys { display: block; }
 .worded.fire:hover { background: #c04e14; }
 
 /* Where that row has no room for it, this one goes by the bowl. */
-.worded.tip { position: absolute; left: 112px; top: 2px; padding: 0 4px; font-size: 13px; }
+.worded.tip { position: absolute; left: var(--bowl-room-across); top: 2px; padding: 0 4px; font-size: 13px; }
 
-/* This goes in room that's spare, so that the panel doesn't grow when it appears. */
-.another { position: absolute; left: 112px; bottom: 2px; width: 96px; color: #fbe9c8; font-size: 12px; line-height: 1.2; text-align: left; }
+/* This goes in room that's spare, so that the panel doesn't grow when it appears. Its width keeps it clear of the count. */
+.another { position: absolute; left: var(--bowl-room-across); bottom: 2px; width: 96px; color: #fbe9c8; font-size: 12px; line-height: 1.2; text-align: left; }
 .another svg { margin-right: 0.25em; }
 
 /* The look makes the icons' buttons larger for a finger. */
@@ -66,7 +74,7 @@ canvas:focus-visible ~ .for-keys { display: block; }
 
 @media (max-width: 860px) {
   .panel {
-    padding: 10px 8px 4px 112px;
+    padding: 10px 8px 4px var(--bowl-room-across);
     grid-template: "trouble trouble trouble" auto "caption caption caption" auto "water offers tools" auto "count count count" auto / 1fr auto auto;
     font-size: 14px;
     text-align: left;
@@ -89,9 +97,9 @@ canvas:focus-visible ~ .for-keys { display: block; }
 @media (max-width: 500px) {
   .caption { min-height: 3lh; }
   .count { min-height: 2lh; }
-  .another { position: absolute; inset: 8px auto auto 8px; grid-area: auto; width: 96px; max-width: none; text-align: center; }
+  .another { position: absolute; inset: 8px auto auto 8px; grid-area: auto; width: var(--above-bowl-width); max-width: none; text-align: center; }
   .offers .worded { padding: 0 4px; font-size: 13px; }
-  .worded.tip { position: absolute; inset: auto auto 100px 8px; width: 96px; }
+  .worded.tip { position: absolute; inset: auto auto var(--bowl-room-up) 8px; width: var(--above-bowl-width); }
 }
 
 @media (max-width: 340px) {
@@ -136,6 +144,8 @@ dialog.wall {
 .wall h2 { margin: 0; color: #fbe9c8; font: inherit; font-size: clamp(18px, 3vw, 26px); text-shadow: 0 1px 3px #000; }
 .wall .worded { min-height: 36px; }
 .wall ol { margin: 0; padding: 0 0 32px; display: grid; grid-template-columns: repeat(auto-fill, minmax(min(300px, 100%), 1fr)); list-style: none; outline: 0; }
+
+/* An empty wall has one bare shelf, some way below its notice. */
 .wall ol:empty { margin-top: 96px; padding: 0; height: 14px; background: linear-gradient(#96693a, #4a2e14); box-shadow: 0 8px 10px #2a140699; }
 .wall li { margin: 0; min-height: 250px; display: grid; grid-template: auto 1fr / 1fr auto; align-items: start; }
 .wall li > .worded { margin: 12px 24px 0 0; }

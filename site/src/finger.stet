@@ -6,6 +6,9 @@ import ./slab
 
 pub const radius = 5.5
 
+// In cells. A move that's shorter than this has no direction that's worth following.
+pub const tremor = 1.5
+
 // The middle of a stroke stays damp for this long, and its edges for less.
 const soak_seconds = 36.0
 

@@ -2,8 +2,8 @@
 import ./rules/fired { Fired }
 import ./wall
 
-// In the kiln, `hanging` has the keys that were on the wall when it went in.
-pub type Stage = unfired | in_kiln(hanging: List<Text>) | fired(key: Text, tablet: Frozen<Fired>)
+// In the kiln, `others` has the keys that were on the wall when it went in.
+pub type Stage = unfired | in_kiln(others: List<Text>) | fired(key: Text, tablet: Frozen<Fired>)
 
 pub fn Stage.is_unfired(self) -> Bool { self is :unfired }
 
@@ -34,16 +34,20 @@ pub action begin() {
 
   if not @stage.is_unfired() { return }
   @was_asked_for = true
+  if await find_room(none) is some(others) { @stage = :in_kiln(others) }
+}
 
+// Returns the keys of the other tablets on the wall, or none if they fill it.
+fn find_room(own_key: Text?) -> List<Text>? {
   // If the browser has no storage, the tablet can still be fired, and its picture saved.
-  hanging = await wall.keys() else []
-  @found_wall_full = hanging.size >= wall.capacity
-  if not @found_wall_full { @stage = :in_kiln(hanging) }
+  others = (await wall.keys() else []).filter(key => key != own_key)
+  @found_wall_full = others.size >= wall.capacity
+  if @found_wall_full { none } else { others }
 }
 
 pub fn finish(take tablet: Fired) {
-  :in_kiln(hanging) = @stage else return
-  @stage = :fired(wall.new_key(hanging), Frozen.of(tablet))
+  :in_kiln(others) = @stage else return
+  @stage = :fired(wall.new_key(others), Frozen.of(tablet))
   hang()
 }
 
@@ -60,7 +64,5 @@ pub action try_again() {
   skip if running
 
   :fired(key, _) = @stage else return
-  hanging = await wall.keys() else []
-  @found_wall_full = hanging.count(other => other != key) >= wall.capacity
-  if not @found_wall_full { hang() }
+  if await find_room(key) is not none { hang() }
 }

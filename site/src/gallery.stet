@@ -13,14 +13,15 @@ import ./rules/fired { Fired }
 import ./slab
 import ./wall
 
-type Hanging = unread | broken | whole(Frozen<Fired>)
+// What has come of reading one stored tablet.
+type Reading = unread | broken | whole(Frozen<Fired>)
 
 // The key of the tablet that's open. It's kept while the wall is away for a lost GPU.
 var opened: Text? = none
 
 pub view Wall(figures: Atlas, on.close) {
   var keys: List<Text>? = none
-  var found = Map<Text, Hanging>()
+  var readings = Map<Text, Reading>()
   var trouble = ""
   var asked_about: Text? = none
   live other_tabs = storage.watch(wall.prefix, on.outside_change: look())
@@ -29,18 +30,18 @@ pub view Wall(figures: Atlas, on.close) {
   action look() {
     restart if running
 
-    hanging = await wall.keys() else {
+    stored = await wall.keys() else {
       @trouble = "This browser won't let the page see the wall."
       return
     }
 
-    @keys = copy hanging
-    @found.retain((key, _) => hanging.has(key))
-    for key in hanging {
-      if @found.has(key) { continue }
+    @keys = copy stored
+    @readings.retain((key, _) => stored.has(key))
+    for key in stored {
+      if @readings.has(key) { continue }
       _ = await Window.next_frame()
       loaded = await wall.load(key)
-      @found[key] = if take loaded is some(tablet) { :whole(Frozen.of(tablet)) } else { :broken }
+      @readings[key] = if take loaded is some(tablet) { :whole(Frozen.of(tablet)) } else { :broken }
     }
   }
 
@@ -88,8 +89,8 @@ pub view Wall(figures: Atlas, on.close) {
       }
       <ol tabindex="-1">
         for key in keys {
-          <Place
-            hanging={@found.get(key) else :unread}
+          <Shelf
+            reading={@readings.get(key) else :unread}
             figures={figures}
             on.open={@opened = key}
             on.take_down={
@@ -102,7 +103,7 @@ pub view Wall(figures: Atlas, on.close) {
       </ol>
     }
   </dialog.Dialog>
-  if @opened is some(key) and @found.get(key) is some(:whole(tablet)) {
+  if @opened is some(key) and @readings.get(key) is some(:whole(tablet)) {
     <CloseUp
       key={key}
       tablet={tablet}
@@ -113,9 +114,9 @@ pub view Wall(figures: Atlas, on.close) {
   }
 }
 
-view Place(hanging: Hanging, figures: Atlas, on.open, on.take_down) {
-  <li aria-busy={hanging is :unread}>
-    match hanging {
+view Shelf(reading: Reading, figures: Atlas, on.open, on.take_down) {
+  <li aria-busy={reading is :unread}>
+    match reading {
       :unread => <div class="niche"></div>
       :broken => {
         <div class="niche"><Icon name={icons.image_off}/></div>
@@ -139,7 +140,7 @@ view Place(hanging: Hanging, figures: Atlas, on.open, on.take_down) {
         </p>
       }
     }
-    if hanging is not :unread {
+    if reading is not :unread {
       <button class="worded" on.click={on.take_down()}>"Take down"</button>
     }
   </li>

@@ -1,12 +1,13 @@
 // A fingertip for someone who only has a keyboard. It acts as one more pointer.
 import shading { Vec2, saturate, vec2 }
+import ./finger
 import ./viewpoint { Viewpoint }
 
 // A browser's own ids fit in 32 bits.
 pub const pointer_id = 1 << 32
 
-// In cells. It's more than the tremor that a lesson ignores.
-const step = 2.0
+// In cells. A lesson would ignore a step that was only a tremor.
+const step = finger.tremor + 0.5
 
 // `share` is how far it is across and down the room above the panel, so it's always in sight.
 pub type KeyFinger { share: Vec2 = vec2(0.5, 0.5) }

@@ -97,9 +97,7 @@ pub fn Lesson.touch(edit self, place: Vec2?) {
 
   stroke = Stroke { from: @fingertip else to, to }
   is_dragged = @fingertip is not none
-
-  // A tremor has no direction that's worth following.
-  if is_dragged and (to - stroke.from).length() < 1.5 { return }
+  if is_dragged and (to - stroke.from).length() < finger.tremor { return }
   stroke.wet(edit @tablet)
   if is_dragged { @terrain.lay_trail(stroke, @seconds(), @tablet.clay) }
   @fingertip = to

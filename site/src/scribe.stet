@@ -65,7 +65,7 @@ fn Scribe.begin_entry(edit self, tablet: Tablet) {
   if seconds_left(entry, spot, tablet) < 3 or @is_in_thumbprint(entry, spot) { return }
 
   @entries += 1
-  @pending = entry.strokes.map(stroke => @mark_for(stroke, species, spot))
+  @pending = entry.wedges.map(wedge => @mark_for(wedge, species, spot))
   (@elapsed, @duration) = (0, 12 + (spot.start - @from).length() * 0.14)
 }
 
@@ -125,20 +125,20 @@ fn seconds_left(entry: Entry, spot: Spot, tablet: Tablet) -> F32 {
 }
 
 // The more he hurries, the further each wedge strays from where it belongs.
-fn Scribe.mark_for(edit self, stroke: signs.Stroke, species: Species, spot: Spot) -> Mark {
+fn Scribe.mark_for(edit self, wedge: signs.EntryWedge, species: Species, spot: Spot) -> Mark {
   // However badly it's written, it means the same.
-  claim result.meaning == stroke.meaning and result.species == species
+  claim result.meaning == wedge.meaning and result.species == species
 
   sloppiness = 0.06 + @haste * @haste
-  head = spot.locate(stroke.shape.head + vec2(@slip(0.8), @slip(2)) * sloppiness)
-  span = spot.locate(stroke.shape.tail) - spot.locate(stroke.shape.head)
+  head = spot.locate(wedge.shape.head + vec2(@slip(0.8), @slip(2)) * sloppiness)
+  span = spot.locate(wedge.shape.tail) - spot.locate(wedge.shape.head)
   Mark {
-    meaning: stroke.meaning,
+    meaning: wedge.meaning,
     species,
     place: slab.place_of(head),
     heading: slab.heading_of(span.y.atan2(span.x) + @slip(sloppiness * 0.4)),
     length: in_grains(span.length() * (1 + @slip(sloppiness * 0.35))),
-    width: in_grains(stroke.shape.width * spot.scale * (1 + @slip(sloppiness * 0.25))),
+    width: in_grains(wedge.shape.width * spot.scale * (1 + @slip(sloppiness * 0.25))),
   }
 }
 

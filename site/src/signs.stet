@@ -6,18 +6,18 @@ import ./wedge { Wedge }
 
 const sign_width = 13.0
 
-// A wedge's places are measured from the start of its entry, halfway between two ruled lines.
-pub data Stroke { meaning: Meaning, shape: Wedge }
+// Its shape is measured from the start of its entry, halfway between two ruled lines.
+pub data EntryWedge { meaning: Meaning, shape: Wedge }
 
-pub data Entry { species: Species, strokes: List<Stroke>, width: F32 }
+pub data Entry { species: Species, wedges: List<EntryWedge>, width: F32 }
 
-spec fn total(strokes: [Stroke]) -> Int { strokes.sum(stroke => stroke.meaning.value) }
+spec fn total(wedges: [EntryWedge]) -> Int { wedges.sum(part => part.meaning.value) }
 
 pub fn Entry.new(species: Species, number: Size) -> Entry {
-  claim total(result.strokes) == number
+  claim total(result.wedges) == number
 
-  var entry = Entry { species, strokes: [], width: sign_width }
-  for shape in sign_for(species) { entry.strokes.push(Stroke { meaning: :stroke, shape }) }
+  var entry = Entry { species, wedges: [], width: sign_width }
+  for shape in sign_for(species) { entry.wedges.push(EntryWedge { meaning: :stroke, shape }) }
 
   entry.add(number / 600, :six_hundred, Wedge(6, 0, 0, 0, 10), 5.5)
   entry.add(number % 600 / 60, :sixty, Wedge(2, -5.5, 2, 6, 3.8), 3.7)
@@ -28,14 +28,14 @@ pub fn Entry.new(species: Species, number: Size) -> Entry {
 
 // Adds a row of numerals, `spacing` apart.
 fn Entry.add(edit self, count: Size, meaning: Meaning, numeral: Wedge, spacing: F32) {
-  claim total(@strokes) == total(old @strokes) + count * meaning.value
+  claim total(@wedges) == total(old @wedges) + count * meaning.value
 
   for added in 0..count {
-    invariant total(@strokes) == total(old @strokes) + added * meaning.value
+    invariant total(@wedges) == total(old @wedges) + added * meaning.value
 
     shift = vec2(@width, 0)
     shape = Wedge { ..numeral, head: numeral.head + shift, tail: numeral.tail + shift }
-    @strokes.push(Stroke { meaning, shape })
+    @wedges.push(EntryWedge { meaning, shape })
     @width += spacing
   }
 }

@@ -3,8 +3,8 @@ import shading { Vec2 }
 fn span(shape: Wedge) -> Vec2 { shape.tail - shape.head }
 
 test "a number is spelled in base sixty, from left to right, after its sign" {
-  numerals = Entry(:fish, 743).strokes[3..].list()
-  expect numerals.map(stroke => stroke.meaning.value) == [600, 60, 60, 10, 10, 1, 1, 1]
+  numerals = Entry(:fish, 743).wedges[3..].list()
+  expect numerals.map(wedge => wedge.meaning.value) == [600, 60, 60, 10, 10, 1, 1, 1]
   for k in 1..numerals.size {
     expect numerals[k - 1].shape.head.x < numerals[k].shape.head.x
   }
@@ -15,7 +15,7 @@ test "each species has a sign of its own" (one: Species, other: Species) {
 }
 
 test "1 and 60 are a small and a tall upright, and 10 and 600 a small and a large corner" {
-  [six_hundred, sixty, ten, one] = Entry(:fish, 671).strokes[3..].map(stroke => stroke.shape) else {
+  [six_hundred, sixty, ten, one] = Entry(:fish, 671).wedges[3..].map(wedge => wedge.shape) else {
     panic("671 has one of each numeral")
   }
 

@@ -13,9 +13,9 @@ pub fn keys() -> List<Text>? {
   files.map(((key, _)) => key).reversed()
 }
 
-// It's newer than all of `hanging`, even if the clock has been set back.
-pub fn new_key(hanging: [Text]) -> Text {
-  newest = hanging.filter_map(key => uuid.parse(try key.strip_prefix(prefix))).first()
+// It's newer than all of `others`, even if the clock has been set back.
+pub fn new_key(others: [Text]) -> Text {
+  newest = others.filter_map(key => uuid.parse(try key.strip_prefix(prefix))).first()
   "{prefix}{uuid.v7_after(newest, Clock.now(), Random.bytes(16))}"
 }
 
