@@ -4,6 +4,7 @@ import ./lesson { Lesson }
 import ./rules/clay { Clay }
 import ./rules/tablet { Tablet }
 import ./slab
+import ./testing/stand_in { all_out }
 
 const close_up = Shot { center: vec2(100, 60), zoom: 4 }
 const elsewhere = Shot { center: vec2(180, 90), zoom: 3 }
@@ -33,6 +34,14 @@ fn Controls.lines(edit self) -> List<Stroke> {
   }
 
   lines
+}
+
+// Returns whether the move steered the view, which is then put back for the next.
+pub fn move_with_view_held(edit controls: Controls, event: PointerEvent) -> Bool {
+  before = copy controls.seen
+  controls.move(event)
+  controls.seen = before
+  replace(edit controls.is_steering, false)
 }
 
 type Look = wheel | button | arrow | right_drag | pinch
@@ -314,13 +323,6 @@ test "a dab paints the tablet before any frame, by any pointer or the keyboard, 
   expect not controls.has_painted() and controls.painted().is_empty()
 }
 
-// The whole tablet is in view, at 4 pixels to a cell, with 100 pixels of mat on each side of it.
-fn all_out() -> Controls {
-  var controls = Controls()
-  controls.resize(vec2(1224, 700), 100)
-  controls
-}
-
 fn Controls.drag(edit self, path: [(Int, Int)]) {
   for k, (x, y) in path {
     event = PointerEvent { x: F64(x), y: F64(y) }
@@ -409,72 +411,6 @@ test "a stroke that's under way when the wall opens ends there, and its pointer 
   controls.move(PointerEvent { touch: is_touch, x: 400, y: 200 })
   expect controls.painted() == [controls.seen.under(vec2(300, 200))]
   expect controls.shows(close_up) and not controls.is_down()
-}
-
-// A finger that lands `on_answer` is dropped, as the rest of a double tap.
-type Spot = on_clay | on_button | on_answer
-
-// These come to about a quarter of a second, on either side or exactly.
-table Delay | ms: F64 {
-  blink     | 1
-  half      | 125
-  quarter   | 250
-}
-
-// `which` picks one of the fingers that are down.
-type Fingering = land(Spot) | lift(which: u8) | pause(Delay) | frame
-
-data Finger { id: Int, spot: Spot, landed_at: F64 }
-
-// No two fingers are at the same place, so each one's paint can be told from the rest.
-fn Finger.pixel(self) -> Vec2 { vec2(200 + F32(@id) / 8, 200) }
-
-fn Finger.event(self, now: F64) -> PointerEvent {
-  (pixel, client_y) = (@pixel(), if @spot == :on_answer { 0.0 } else { 200.0 })
-  PointerEvent { id: @id, touch: true, x: pixel.x, y: pixel.y, client_y, time_stamp: now }
-}
-
-// These two do as the page's handlers do.
-fn Controls.land_finger(edit self, finger: Finger) {
-  event = finger.event(finger.landed_at)
-  if finger.spot == :on_answer { @note_answer(event) }
-  if finger.spot != :on_button { @press(event) }
-  @note_landing(event)
-}
-
-fn Controls.lift_finger(edit self, finger: Finger, now: F64) {
-  if finger.spot != :on_button { @lift(finger.event(now)) }
-  @note_lifting(finger.event(now))
-}
-
-test "fingers that land together paint nothing, wherever they are, and a lone one still paints" (
-  steps: List<Fingering>,
-) {
-  var controls = all_out(), now = 0.0, touches = List<Vec2?>()
-  var down = List<Finger>(), painters = List<Finger>()
-  for id, step in steps {
-    match step {
-      :land(spot) => {
-        finger = Finger { id, spot, landed_at: now }
-        partners = down.filter(other => now - other.landed_at <= 250)
-        painters.retain(painter => not partners.has(painter))
-        is_alone = partners.is_empty() and down.all(other => other.spot != :on_clay)
-        if is_alone and spot == :on_clay { painters.push(finger) }
-        controls.land_finger(finger)
-        down.push(finger)
-      }
-      :lift(which) => if not down.is_empty() {
-        controls.lift_finger(down.remove(which % down.size), now)
-      }
-      :pause(delay) => now += delay.ms
-      :frame => touches.append(controls.take_touches(now))
-    }
-  }
-
-  touches.append(controls.take_touches(now + 1000))
-  expect touches.filter_map(touch => touch)
-    == painters.map(painter => controls.seen.under(painter.pixel()))
-  expect controls.has_painted() == not painters.is_empty()
 }
 
 // A lesson whose clay is dry all over, so the boy can't write on it.

@@ -1,13 +1,7 @@
-import shading { vec2 }
+import ./testing/stand_in { Pause, Pointer, Screen, Spot }
 
-// Two or three of these come to about a quarter of a second, on either side or exactly.
-table Pause | ms: F64 {
-  nothing   | 0
-  blink     | 1
-  short     | 50
-  middling  | 125
-  long      | 200
-}
+const first_finger = Pointer { id: 0 }
+const mouse = Pointer { id: 1, is_finger: false }
 
 // What passes between one event and the next.
 data Gap { pause: Pause, has_frame: Bool }
@@ -20,123 +14,108 @@ type Ending = lifted | canceled | joined(then: List<(Gap, Fumble)>)
 // All that happens from when a first pointer lands until the last one has lifted.
 data Gesture { before: Gap, is_finger: Bool, slides: List<Gap>, last: Gap, ending: Ending }
 
-// Stands in for the page, and keeps the strokes that reach the clay.
-type Screen {
-  hand: Hand = Hand(),
-  now: F64 = 1000,
-  events: Int = 0,
-  strokes: List<List<Vec2>> = [],
-  is_touched: Bool = false,
-}
-
-// No two events are at the same place, and all are on the tablet.
-fn Screen.place(self) -> Vec2 { vec2(20 + F32(@events) / 256, 72) }
-
-fn Screen.event(edit self, id: Int, is_finger: Bool = true) -> PointerEvent {
-  @events += 1
-  PointerEvent { id, touch: is_finger, x: F64(@events) * 20, time_stamp: @now }
-}
-
-fn Screen.press(edit self, id: Int, is_finger: Bool = true) {
-  event = @event(id, is_finger: is_finger)
-  @hand.press(event, @place())
-}
-
-// Returns whether the view moved.
-fn Screen.slide(edit self, id: Int, is_finger: Bool = true) -> Bool {
-  event = @event(id, is_finger: is_finger)
-  @hand.move(event, @place()) is not none
-}
-
-fn Screen.lift(edit self, id: Int, is_finger: Bool = true) {
-  event = @event(id, is_finger: is_finger)
-  @hand.lift(event)
-}
-
-fn Screen.cancel(edit self, id: Int, is_finger: Bool) {
-  event = @event(id, is_finger: is_finger)
-  @hand.cancel(event)
-}
-
-fn Screen.frame(edit self) {
-  for touch in @hand.take_touches(@now) {
-    if touch is some(place) {
-      if not @is_touched { @strokes.push([]) }
-      @strokes[@strokes.size - 1].push(place)
-    }
-
-    @is_touched = touch is not none
-  }
-}
-
-fn Screen.pass(edit self, gap: Gap) {
-  @now += gap.pause.ms
-  if gap.has_frame { @frame() }
+fn pass(edit screen: Screen, gap: Gap) {
+  screen.now += gap.pause.ms
+  if gap.has_frame { screen.frame() }
 }
 
 // A second finger joins the first. From then on each slide moves the view, and no finger rests on
 // the clay for a herd to follow.
-fn Screen.pinch(edit self, fumbles: [(Gap, Fumble)]) {
-  var down: List<Int> = [0, 1]
-  @press(1)
+fn join(edit screen: Screen, fumbles: [(Gap, Fumble)]) {
+  var down: List<Pointer> = [first_finger, Pointer { id: 1 }]
+  screen.press(down[1])
   for k, (gap, fumble) in fumbles {
-    @pass(gap)
-    expect not (gap.has_frame and @is_touched)
+    pass(edit screen, gap)
+    expect not (gap.has_frame and screen.is_touched)
     match fumble {
-      :slide(which) => expect @slide(down[which % down.size])
-      :lift(which) => if down.size > 1 { @lift(down.remove(which % down.size)) }
+      :slide(which) => expect screen.slide(down[which % down.size])
+      :lift(which) => if down.size > 1 { screen.lift(down.remove(which % down.size)) }
       :add => {
-        down.push(k + 2)
-        @press(k + 2)
+        down.push(Pointer { id: k + 2 })
+        screen.press(Pointer { id: k + 2 })
       }
     }
   }
 
-  for id in down { @lift(id) }
+  for pointer in down { screen.lift(pointer) }
 }
 
 test "a first pointer paints its whole stroke, unless it began a pinch or was canceled as soon" (
   gestures: List<Gesture>,
 ) {
-  var screen = Screen {}, painted = List<List<Vec2>>()
+  var screen = Screen(), painted = List<List<Vec2>>()
   for gesture in gestures {
-    screen.pass(gesture.before)
-    screen.press(0, is_finger: gesture.is_finger)
+    pass(edit screen, gesture.before)
+    first = Pointer { ..first_finger, is_finger: gesture.is_finger }
+    screen.press(first)
     landed = screen.now
     var stroke: List<Vec2> = [screen.place()]
     for gap in gesture.slides {
-      screen.pass(gap)
+      pass(edit screen, gap)
       is_due = not gesture.is_finger or screen.now - landed > 250
       if gap.has_frame and is_due { expect screen.strokes == painted + [stroke] }
-      expect not screen.slide(0, is_finger: gesture.is_finger)
+      expect not screen.slide(first)
       stroke.push(screen.place())
     }
 
-    screen.pass(gesture.last)
+    pass(edit screen, gesture.last)
     is_withdrawn =
       gesture.is_finger and gesture.ending is not :lifted and screen.now - landed <= 250
     if not is_withdrawn { painted.push(stroke) }
     match gesture.ending {
-      :lifted => screen.lift(0, is_finger: gesture.is_finger)
-      :canceled => screen.cancel(0, gesture.is_finger)
-      :joined(fumbles) => screen.pinch(fumbles)
+      :lifted => screen.lift(first)
+      :canceled => screen.cancel(first)
+      :joined(fumbles) => join(edit screen, fumbles)
     }
   }
 
   screen.frame()
   expect screen.strokes == painted and not screen.is_touched
-  expect screen.hand.has_painted == not painted.is_empty()
+  expect screen.controls.has_painted() == not painted.is_empty()
 }
 
 test "a second finger is in time at a quarter of a second, and late just after" {
   (ms, strokes) = each((250.0, 0), (251.0, 1))
-  var screen = Screen {}
-  screen.press(0)
+  var screen = Screen()
+  screen.press(first_finger)
   screen.now += ms
   if each(true, false) { screen.frame() }
-  screen.pinch([])
+  join(edit screen, [])
   screen.frame()
   expect screen.strokes.size == strokes
+}
+
+// `which` picks one of the fingers that are down.
+type Fingering = land(Spot) | lift(which: u8) | pause(Pause) | frame
+
+data Landing { pointer: Pointer, time: F64, place: Vec2 }
+
+test "fingers that land together paint nothing, wherever they are, and a lone one still paints" (
+  steps: List<Fingering>,
+) {
+  var screen = Screen(), down = List<Landing>(), painters = List<Landing>()
+  for id, step in steps {
+    match step {
+      :land(spot) => {
+        pointer = Pointer { id, spot }
+        screen.press(pointer)
+        landing = Landing { pointer, time: screen.now, place: screen.place() }
+        partners = down.filter(other => screen.now - other.time <= 250)
+        painters.retain(painter => not partners.has(painter))
+        is_alone = partners.is_empty() and down.all(other => other.pointer.spot != :on_clay)
+        if is_alone and spot == :on_clay { painters.push(landing) }
+        down.push(landing)
+      }
+      :lift(which) => if not down.is_empty() { screen.lift(down.remove(which % down.size).pointer) }
+      :pause(pause) => screen.now += pause.ms
+      :frame => screen.frame()
+    }
+  }
+
+  screen.now += 1000
+  screen.frame()
+  expect screen.strokes.flat_map(stroke => stroke) == painters.map(painter => painter.place)
+  expect screen.controls.has_painted() == not painters.is_empty()
 }
 
 // A pen's barrel and eraser are buttons too.
@@ -150,15 +129,14 @@ table Button | number: Int {
 
 // Presses a button that's up, or lets go of one that's down. A browser only reports the first press
 // and the last release as such, and the others as moves that name the button.
-fn Screen.toggle(edit self, button: Button, edit down: Set<Button>) {
-  event = PointerEvent { ..@event(0, is_finger: false), button: button.number }
+fn toggle(edit screen: Screen, button: Button, edit down: Set<Button>) {
   if down.has(button) { _ = down.swap_remove(button) } else { _ = down.add(button) }
   if down.is_empty() {
-    @hand.lift(event)
+    screen.lift(mouse, button: button.number)
   } else if down.size == 1 and down.has(button) {
-    @hand.press(event, @place())
+    screen.press(mouse, button: button.number)
   } else {
-    _ = @hand.move(event, @place())
+    _ = screen.slide(mouse, button: button.number)
   }
 }
 
@@ -166,45 +144,44 @@ fn Screen.toggle(edit self, button: Button, edit down: Set<Button>) {
 test "a drag paints while the main button has been the only one down, and otherwise only looks" (
   steps: List<Button?>,
 ) {
-  var screen = Screen {}, down = Set<Button>(), painted = List<List<Vec2>>(), is_painting = false
+  var screen = Screen(), down = Set<Button>(), painted = List<List<Vec2>>(), is_painting = false
   for step in steps {
     if step is some(button) {
       is_painting = button == :main and down.is_empty()
-      screen.toggle(button, edit down)
+      toggle(edit screen, button, edit down)
       if is_painting { painted.push([screen.place()]) }
     } else {
-      event = PointerEvent { ..screen.event(0, is_finger: false), button: -1 }
-      has_looked = screen.hand.move(event, screen.place()) is not none
+      has_looked = screen.slide(mouse)
       expect has_looked == (not down.is_empty() and not is_painting)
       if is_painting { painted[painted.size - 1].push(screen.place()) }
     }
 
     screen.frame()
     expect screen.strokes == painted and screen.is_touched == is_painting
-    expect screen.hand.is_down() == not down.is_empty()
+    expect screen.controls.is_down() == not down.is_empty()
   }
 }
 
 test "a fresh tablet gets none of what a finger drew on the last one" {
-  var screen = Screen {}
-  screen.press(0)
-  screen.hand.forget_touches()
-  expect not screen.slide(0)
+  var screen = Screen()
+  screen.press(first_finger)
+  screen.controls.reset()
+  expect not screen.slide(first_finger)
   slid_to = screen.place()
-  screen.lift(0)
+  screen.lift(first_finger)
   screen.frame()
   expect screen.strokes == [[slid_to]]
 }
 
 test "a mouse that hovers, or is let go over the clay, doesn't affect a finger's stroke" {
-  var screen = Screen {}
-  screen.press(0)
+  var screen = Screen()
+  screen.press(first_finger)
   landed_on = screen.place()
-  expect not screen.slide(1, is_finger: false)
-  screen.lift(1, is_finger: false)
-  expect not screen.slide(0)
+  expect not screen.slide(mouse)
+  screen.lift(mouse)
+  expect not screen.slide(first_finger)
   slid_to = screen.place()
-  screen.lift(0)
+  screen.lift(first_finger)
   screen.frame()
   expect screen.strokes == [[landed_on, slid_to]]
 }
