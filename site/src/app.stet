@@ -249,7 +249,7 @@ view Page() {
     if @has_gpu == true {
       if @controls.can_paint() {
         <Fingertip
-          at={@controls.keyed.pixel(@controls.seen)}
+          at={@controls.key_finger_pixel()}
           radius={finger.radius * @controls.seen.pixels_per_cell()}
         />
       }

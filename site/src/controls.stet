@@ -3,11 +3,9 @@ import shading { Vec2, vec2 }
 import extra/gestures { Motion }
 import ./director { Shot }
 import ./hand { Hand }
-import ./key_finger { KeyFinger }
+import ./key_finger
 import ./rules/clay { full_bowl }
-import ./viewpoint { Viewpoint }
-
-const unmeasured = Viewpoint { window: vec2(1, 1), panel_height: 0 }
+import ./viewpoint { Viewpoint, pixel_at }
 
 // A press that comes this soon after a click, and this near it, is the rest of a double click.
 const double_click_ms = 500.0
@@ -15,15 +13,11 @@ const double_click_pixels = 32.0
 
 data Click { pixel: Vec2, time: F64 }
 
-// `pointed_at` is the pixel where a stroke has got to on this tablet, and `pointed_in` is the view
-// as it was then. `answer` is the latest click on a question or the wall.
+// `answer` is the latest click on a question or the wall.
 pub type Controls {
-  pub readonly seen: Viewpoint = unmeasured,
-  pointed_at: Vec2? = none,
-  pointed_in: Viewpoint = unmeasured,
+  pub readonly seen: Viewpoint = Viewpoint { window: vec2(1, 1), panel_height: 0 },
   pub readonly is_steering: Bool = false,
   hand: Hand = Hand(),
-  pub readonly keyed: KeyFinger = KeyFinger(),
   answer: Click? = none,
   is_bowl_tipped: Bool = false,
 }
@@ -69,20 +63,15 @@ pub fn Controls.is_down(self) -> Bool { @hand.is_down() }
 
 pub fn Controls.can_paint(self) -> Bool { @hand.can_paint }
 
-pub fn Controls.only_look(edit self) {
-  @lift_key_finger()
-  @hand.only_look()
-}
+pub fn Controls.only_look(edit self) { @hand.only_look() }
 
 pub fn Controls.let_go(edit self) { @hand.let_go() }
-
-fn pixel_at(x: F64, y: F64) -> Vec2 { vec2(F32(x), F32(y)) }
 
 pub fn Controls.reset(edit self) {
   claim not @is_steering and not @has_painted() and not @has_tipped()
 
   @seen = Viewpoint { window: @seen.window, panel_height: @seen.panel_height }
-  (@is_steering, @is_bowl_tipped, @pointed_at) = (false, false, none)
+  (@is_steering, @is_bowl_tipped) = (false, false)
   @hand.forget_touches()
 }
 
@@ -113,11 +102,6 @@ pub fn Controls.zoom_by(edit self, scale: F32) {
   @is_steering = true
 }
 
-// The clay goes on behind the panel and beyond the window, but it can't be touched there.
-fn Controls.clay_under(self, pixel: Vec2) -> Vec2? {
-  if @seen.is_in_sight(pixel) { @seen.under(pixel) } else { none }
-}
-
 // A question or the wall goes at the first click, so a second would fall on the clay behind it.
 pub fn Controls.note_answer(edit self, event: PointerEvent) {
   @answer = Click { pixel: pixel_at(event.client_x, event.client_y), time: event.time_stamp }
@@ -130,23 +114,11 @@ fn Click.is_repeated_by(self, event: PointerEvent) -> Bool {
 
 pub fn Controls.press(edit self, event: PointerEvent) {
   if @answer is some(click) and click.is_repeated_by(event) { return }
-
-  // The keyboard's fingertip gives way, and is never half of a pinch.
-  @lift_key_finger()
-  pixel = pixel_at(event.x, event.y)
-  (@pointed_at, @pointed_in) = (pixel, @seen)
-  @hand.press(event, @clay_under(pixel))
+  @hand.press(event, @seen)
 }
 
 pub fn Controls.move(edit self, event: PointerEvent) {
-  pixel = pixel_at(event.x, event.y)
-  if @hand.is_painting_with(event.id) {
-    // Clay that has slid past the pointer wasn't stroked.
-    if @seen != @pointed_in { @hand.break_stroke() }
-    (@pointed_at, @pointed_in) = (pixel, @seen)
-  }
-
-  if @hand.move(event, @clay_under(pixel)) is some(motion) { @steer(motion) }
+  if @hand.move(event, @seen) is some(motion) { @steer(motion) }
 }
 
 pub fn Controls.lift(edit self, event: PointerEvent) { @hand.lift(event) }
@@ -158,17 +130,7 @@ pub fn Controls.note_landing(edit self, event: PointerEvent) { @hand.note_landin
 
 pub fn Controls.note_lifting(edit self, event: PointerEvent) { @hand.note_lifting(event) }
 
-// A pointer that's held still sends no event when the view moves, so each frame looks for that.
-pub fn Controls.take_touches(edit self, now: F64) -> List<Vec2?> {
-  if @seen != @pointed_in and @pointed_at is some(pixel) {
-    // The keyboard's fingertip moves with the window's size.
-    is_keyed = @hand.is_painting_with(key_finger.pointer_id)
-    @hand.resume_at(@clay_under(if is_keyed { @keyed.pixel(@seen) } else { pixel }))
-    @pointed_in = @seen
-  }
-
-  @hand.take_touches(now)
-}
+pub fn Controls.take_touches(edit self, now: F64) -> List<Vec2?> { @hand.take_touches(now, @seen) }
 
 pub fn Controls.turn_wheel(edit self, event: PointerEvent) {
   @steer(gestures.wheel(event, always_zooms: true))
@@ -185,15 +147,16 @@ pub fn Controls.press_key(edit self, event: KeyEvent) {
 pub fn Controls.use_key_finger(edit self, event: KeyEvent) -> Bool {
   if not @can_paint() or event.ctrl or event.alt or event.meta { return false }
   if event.key == " " {
-    if not @hand.is_down() { @press(@keyed.event(@seen)) }
+    @hand.press_key_finger(@seen)
     return true
   }
 
   way = key_finger.way_of(event.key) else return false
-  if not event.shift and not @hand.is_painting_with(key_finger.pointer_id) { return false }
-  @keyed.nudge(way, @seen)
-  @move(@keyed.event(@seen))
+  if not event.shift and not @hand.is_painting_with_keys() { return false }
+  @hand.nudge_key_finger(way, @seen)
   true
 }
 
-pub fn Controls.lift_key_finger(edit self) { @lift(@keyed.event(@seen)) }
+pub fn Controls.lift_key_finger(edit self) { @hand.lift_key_finger() }
+
+pub fn Controls.key_finger_pixel(self) -> Vec2 { @hand.keyed.pixel(@seen) }

@@ -469,7 +469,7 @@ test "the keyboard's fingertip wets what's under its ring once the view has zoom
   set_time_limit(20m)
   var controls = small_window(), played = dry_lesson()
   for _ in 0..30 { expect controls.key("ArrowUp", shift: true) }
-  ring = controls.keyed.pixel(controls.seen)
+  ring = controls.key_finger_pixel()
   began = controls.seen.under(ring)
   expect controls.key(" ")
   controls.play(edit played, 1)
@@ -506,13 +506,13 @@ test "at each frame a stroke rests on the clay in sight under its pointer, and h
   // These are the dabs and lines that the pointer has made since the last frame.
   var made = List<Stroke>()
   for beat in [Beat.frame] + beats + [:frame] {
-    if painter == :keys { pointed = controls.keyed.pixel(controls.seen) }
+    if painter == :keys { pointed = controls.key_finger_pixel() }
     from = controls.place_at(pointed)
     match beat {
       :meanwhile(event) => controls.undergo(event)
       :move(across, down) => if painter == :keys {
         expect controls.key(if across < down { "ArrowDown" } else { "ArrowRight" })
-        pointed = controls.keyed.pixel(controls.seen)
+        pointed = controls.key_finger_pixel()
       } else {
         pointed = vec2(F32(across) * 5, F32(down) * 4) - 100
         controls.move(PointerEvent { touch, x: pointed.x, y: pointed.y })

@@ -88,23 +88,23 @@ test "a second finger is in time at a quarter of a second, and late just after" 
 // `which` picks one of the fingers that are down.
 type Fingering = land(Spot) | lift(which: u8) | pause(Pause) | frame
 
-data Landing { pointer: Pointer, time: F64, place: Vec2 }
+data Touch { pointer: Pointer, time: F64, place: Vec2 }
 
 test "fingers that land together paint nothing, wherever they are, and a lone one still paints" (
   steps: List<Fingering>,
 ) {
-  var screen = Screen(), down = List<Landing>(), painters = List<Landing>()
+  var screen = Screen(), down = List<Touch>(), painters = List<Touch>()
   for id, step in steps {
     match step {
       :land(spot) => {
         pointer = Pointer { id, spot }
         screen.press(pointer)
-        landing = Landing { pointer, time: screen.now, place: screen.place() }
+        touch = Touch { pointer, time: screen.now, place: screen.place() }
         partners = down.filter(other => screen.now - other.time <= 250)
         painters.retain(painter => not partners.has(painter))
         is_alone = partners.is_empty() and down.all(other => other.pointer.spot != :on_clay)
-        if is_alone and spot == :on_clay { painters.push(landing) }
-        down.push(landing)
+        if is_alone and spot == :on_clay { painters.push(touch) }
+        down.push(touch)
       }
       :lift(which) => if not down.is_empty() { screen.lift(down.remove(which % down.size).pointer) }
       :pause(pause) => screen.now += pause.ms

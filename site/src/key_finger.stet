@@ -1,10 +1,7 @@
-// A fingertip for someone who only has a keyboard. It acts as one more pointer.
+// A fingertip for someone who only has a keyboard.
 import shading { Vec2, saturate, vec2 }
 import ./finger
 import ./viewpoint { Viewpoint }
-
-// A browser's own ids fit in 32 bits.
-pub const pointer_id = 1 << 32
 
 // In cells. A lesson would ignore a step that was only a tremor.
 const step = finger.tremor + 0.5
@@ -15,11 +12,6 @@ pub type KeyFinger { share: Vec2 = vec2(0.5, 0.5) }
 pub fn KeyFinger.new() -> KeyFinger { KeyFinger {} }
 
 pub fn KeyFinger.pixel(self, seen: Viewpoint) -> Vec2 { @share * seen.room() }
-
-pub fn KeyFinger.event(self, seen: Viewpoint) -> PointerEvent {
-  pixel = @pixel(seen)
-  PointerEvent { id: pointer_id, x: pixel.x, y: pixel.y }
-}
 
 pub fn KeyFinger.nudge(edit self, way: Vec2, seen: Viewpoint) {
   @share = (@share + way * (step * seen.pixels_per_cell()) / seen.room()).map(saturate)

@@ -11,6 +11,8 @@ const stage = slab.size + vec2(8, 6)
 // window. Both are measured in CSS pixels.
 pub data Viewpoint { window: Vec2, panel_height: F32, center: Vec2 = slab.size / 2, zoom: F32 = 1 }
 
+pub fn pixel_at(x: F64, y: F64) -> Vec2 { vec2(F32(x), F32(y)) }
+
 pub fn Viewpoint.room(self) -> Vec2 { (@window - vec2(0, @panel_height)).max(vec2(1, 1)) }
 
 pub fn Viewpoint.pixels_per_cell(self) -> F32 {
@@ -24,9 +26,9 @@ pub fn Viewpoint.under(self, pixel: Vec2) -> Vec2 {
   @center + (pixel - @room() / 2) / @pixels_per_cell()
 }
 
-// Whether a pixel is in the window, and not behind the panel.
-pub fn Viewpoint.is_in_sight(self, pixel: Vec2) -> Bool {
-  0 <= pixel.x <= @room().x and 0 <= pixel.y <= @room().y
+// The clay goes on behind the panel and beyond the window, but it can't be touched there.
+pub fn Viewpoint.clay_in_sight(self, pixel: Vec2) -> Vec2? {
+  if 0 <= pixel.x <= @room().x and 0 <= pixel.y <= @room().y { @under(pixel) } else { none }
 }
 
 pub fn Viewpoint.camera(self) -> Camera2d {
