@@ -14,6 +14,7 @@ import ./gallery { Wall }
 import ./lesson { Lesson }
 import ./panel { Panel }
 import ./picture
+import ./requests { Requests }
 import ./rules/clay { Clay, ticks_per_second }
 import ./rules/fired { Fired }
 import ./rules/tablet { Tablet }
@@ -37,12 +38,15 @@ claim before take_fresh_tablet() {
     or dialog.confirm returned true
 }
 
-// The bowl is only tipped on "Tip it", which the controls forget when a new lesson begins.
-claim before Controls.tip_bowl(_) {
-  dialog.confirm("Tip the whole bowl?", accept: "Tip it") returned true
+// The bowl is only tipped on "Tip it", and the tablet counts as painted from that click.
+claim before Requests.add(_, request) {
+  if request == :tip_bowl {
+    dialog.confirm("Tip the whole bowl?", accept: "Tip it") returned true
+      and Controls.count_as_painted called
+  }
 }
 
-claim before Lesson.tip_bowl(_) { Controls.has_tipped returned true }
+claim before Lesson.tip_bowl(_) { Requests.has(_, :tip_bowl) returned true }
 claim never uses Clay.pour except [Lesson.tip_bowl]
 
 // A tablet only leaves the wall on a yes. Nothing else writes to it but a firing, which stores one.
@@ -60,11 +64,10 @@ var has_gpu: Bool? = none
 var figures: Atlas? = none
 var is_wall_open = false
 var controls = Controls()
-var is_handed_in = false
 var seed = u16.wrap(Random.below(65_536))
 
 live can_tip_bowl = panel.water_percent > 0
-  and not @controls.has_tipped()
+  and not requests.made.has(:tip_bowl)
   and firing.stage.is_unfired()
   and not firing.is_starting
 
@@ -105,7 +108,9 @@ action ask_to_tip_bowl() {
     decline: "Keep the water",
     is_destructive: true,
   )
-  if is_sure { @controls.tip_bowl() }
+  if not is_sure { return }
+  @controls.count_as_painted()
+  requests.make(:tip_bowl)
 }
 
 fn open_wall() {
@@ -148,15 +153,9 @@ task play {
     last_frame = now
     if @is_wall_open or firing.is_starting { continue }
 
-    // This comes first, since "Fire it" may have been clicked just after "Tip it".
-    if @controls.has_tipped() { current.tip_bowl() }
-    if firing.stage is :in_kiln(_) {
-      @controls.only_look()
-      current.fire()
-    }
-
+    requests.made.pass_on(edit current)
+    if current.kiln.is_lit { @controls.only_look() }
     for place in @controls.take_touches(now) { current.touch(place) }
-    if @is_handed_in { current.hand_in() }
 
     ticks_due += elapsed
     while ticks_due >= 1 {
@@ -180,11 +179,11 @@ task play {
 
 fn begin_lesson() -> Lesson {
   // Neither the question about the bowl nor its answer is carried over to another tablet.
-  claim Controls.reset called
+  claim Controls.reset called and Requests.clear called
 
   ask_to_tip_bowl.stop()
-  @is_handed_in = false
   @controls.reset()
+  requests.reset()
   panel.reset()
   firing.reset()
   Lesson(@seed)
@@ -258,7 +257,7 @@ view Page() {
         can_tip_bowl={@can_tip_bowl}
         figures={@figures}
         on.zoom={@controls.zoom_by(value)}
-        on.hand_in={@is_handed_in = true}
+        on.hand_in={requests.make(:hand_in)}
         on.tip_bowl={ask_to_tip_bowl()}
         on.open_wall={open_wall()}
         on.restart={ask_for_fresh_tablet()}

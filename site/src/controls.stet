@@ -19,7 +19,6 @@ pub type Controls {
   pub readonly is_steering: Bool = false,
   hand: Hand = Hand(),
   answer: Click? = none,
-  is_bowl_tipped: Bool = false,
 }
   // If the person moves the view, they are steering, and they stay so until the next tablet.
   claim every pub method except [reset, resize, drift] {
@@ -32,11 +31,6 @@ pub type Controls {
   claim every pub method except [reset] {
     if old @has_painted() { @has_painted() }
   }
-  // Only `tip_bowl` tips the bowl, and the tablet then counts as painted.
-  claim every pub method except [tip_bowl] {
-    if @has_tipped() { old @has_tipped() }
-  }
-  claim if @has_tipped() { @has_painted() }
 
 pub fn Controls.new() -> Controls { Controls {} }
 
@@ -49,12 +43,10 @@ pub fn Controls.note_bowl(edit self, drops_left: Size) {
   if drops_left < full_bowl { @hand.count_as_painted() }
 }
 
-pub fn Controls.has_tipped(self) -> Bool { @is_bowl_tipped }
+pub fn Controls.count_as_painted(edit self) {
+  claim @has_painted()
 
-// The lesson only hears of it on the next frame, but the tablet is painted from now.
-pub fn Controls.tip_bowl(edit self) {
   @hand.count_as_painted()
-  @is_bowl_tipped = true
 }
 
 pub fn Controls.keeps_tablet(self) -> Bool { @is_steering or @has_painted() }
@@ -68,10 +60,10 @@ pub fn Controls.only_look(edit self) { @hand.only_look() }
 pub fn Controls.let_go(edit self) { @hand.let_go() }
 
 pub fn Controls.reset(edit self) {
-  claim not @is_steering and not @has_painted() and not @has_tipped()
+  claim not @is_steering and not @has_painted()
 
   @seen = Viewpoint { window: @seen.window, panel_height: @seen.panel_height }
-  (@is_steering, @is_bowl_tipped) = (false, false)
+  @is_steering = false
   @hand.forget_touches()
 }
 

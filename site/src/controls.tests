@@ -357,13 +357,13 @@ test "a dab on the mat that wets the rim has painted the tablet" {
   expect controls.has_painted()
 }
 
-test "tipping the bowl paints the tablet before any frame, and is forgotten with that tablet" {
+test "a tablet can count as painted with no stroke, as for a tipped bowl, until the next one" {
   var controls = all_out()
-  controls.tip_bowl()
-  expect controls.has_tipped() and controls.has_painted() and controls.painted().is_empty()
+  controls.count_as_painted()
+  expect controls.has_painted() and controls.painted().is_empty()
 
   controls.reset()
-  expect not controls.has_tipped() and not controls.has_painted()
+  expect not controls.has_painted()
 }
 
 test "a press just after an answer paints unless it's both within half a second and close by" {

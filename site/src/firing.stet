@@ -1,4 +1,5 @@
 // What becomes of the tablet on the mat once "Fire it" has been clicked.
+import ./requests
 import ./rules/fired { Fired }
 import ./wall
 
@@ -34,7 +35,9 @@ pub action begin() {
 
   if not @stage.is_unfired() { return }
   @was_asked_for = true
-  if await find_room(none) is some(others) { @stage = :in_kiln(others) }
+  others = await find_room(none) else return
+  @stage = :in_kiln(others)
+  requests.make(:fire)
 }
 
 // Returns the keys of the other tablets on the wall, or none if they fill it.

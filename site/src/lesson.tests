@@ -257,7 +257,7 @@ test "a whole lesson leaves tens of thousands of imprints, spread over the table
 }
 
 // The teacher is called after three seconds, and has just begun his star.
-fn starred() -> Lesson {
+pub fn starred() -> Lesson {
   var lesson = Lesson(1)
   lesson.run_for(3)
   lesson.hand_in()
