@@ -18,6 +18,7 @@ import ./requests { Requests }
 import ./rules/clay { Clay, ticks_per_second }
 import ./rules/fired { Fired }
 import ./rules/tablet { Tablet }
+import ./staying
 import ./teacher { Teacher }
 import ./wall
 
@@ -30,10 +31,11 @@ claim never uses Fired.new except [Lesson.take_from_kiln]
 claim never uses Lesson.new except [begin_lesson]
 claim never uses Controls.reset except [begin_lesson]
 
-// A tablet is only given up if it has been found unfired and unpainted, or on the wall, or on
-// "Start afresh".
+// A tablet is only given up if it has been found unfired and unpainted, as one that's due to go is,
+// or on the wall, or on "Start afresh".
 claim before take_fresh_tablet() {
   (Stage.is_unfired returned true and Controls.has_painted returned false)
+    or staying.is_fresh_tablet_due returned true
     or wall.holds returned true
     or dialog.confirm returned true
 }
@@ -171,9 +173,7 @@ task play {
       firing.finish(await current.take_from_kiln(Clock.now()))
     }
 
-    if not panel.is_pressed() and not firing.was_asked_for {
-      move_on_if_due(current.teacher, @controls, firing.stage, ask_to_tip_bowl.running)
-    }
+    move_on_if_due(current.teacher)
   }
 }
 
@@ -189,19 +189,13 @@ fn begin_lesson() -> Lesson {
   Lesson(@seed)
 }
 
-// A fresh tablet comes once the teacher is done, but not to someone who has painted this one, has
-// fired it, has moved the view, has a pointer down or is being asked about the bowl.
-fn move_on_if_due(master: Teacher, viewer: Controls, stage: Stage, is_asking: Bool) {
-  claim (take_fresh_tablet called)
-    == (master.is_done()
-      and stage is :unfired
-      and not viewer.has_painted()
-      and not viewer.is_steering
-      and not viewer.is_down()
-      and not is_asking)
+fn move_on_if_due(master: Teacher) {
+  claim (take_fresh_tablet called) == (staying.is_fresh_tablet_due returned true)
 
-  if is_asking or not stage.is_unfired() { return }
-  if master.is_done() and not viewer.keeps_tablet() and not viewer.is_down() { take_fresh_tablet() }
+  is_asking = ask_to_tip_bowl.running
+  if staying.is_fresh_tablet_due(master, @controls, firing.stage, panel.is_pressed(), is_asking) {
+    take_fresh_tablet()
+  }
 }
 
 // Fits the view to the canvas, and moves it a `share` of the way to where the director wants it.
@@ -253,7 +247,7 @@ view Page() {
         />
       }
       <Panel
-        is_kept={@controls.keeps_tablet() or firing.was_asked_for}
+        is_kept={staying.is_kept(@controls, firing.stage)}
         can_tip_bowl={@can_tip_bowl}
         figures={@figures}
         on.zoom={@controls.zoom_by(value)}

@@ -49,8 +49,6 @@ pub fn Controls.count_as_painted(edit self) {
   @hand.count_as_painted()
 }
 
-pub fn Controls.keeps_tablet(self) -> Bool { @is_steering or @has_painted() }
-
 pub fn Controls.is_down(self) -> Bool { @hand.is_down() }
 
 pub fn Controls.can_paint(self) -> Bool { @hand.can_paint }

@@ -3,15 +3,17 @@ import ./requests
 import ./rules/fired { Fired }
 import ./wall
 
-// In the kiln, `others` has the keys that were on the wall when it went in.
-pub type Stage = unfired | in_kiln(others: List<Text>) | fired(key: Text, tablet: Frozen<Fired>)
+// It's `asked_for` from the click until the wall is found to have room. In the kiln, `others` has
+// the keys that were on the wall when it went in.
+pub type Stage =
+  | unasked
+  | asked_for
+  | in_kiln(others: List<Text>)
+  | fired(key: Text, tablet: Frozen<Fired>)
 
-pub fn Stage.is_unfired(self) -> Bool { self is :unfired }
+pub fn Stage.is_unfired(self) -> Bool { self is :unasked | :asked_for }
 
-pub var stage = Stage.unfired
-
-// This is true even if the wall was full, so that the tablet stays while room is made.
-pub var was_asked_for = false
+pub var stage = Stage.unasked
 pub var found_wall_full = false
 pub var has_hanging_failed = false
 
@@ -23,8 +25,8 @@ pub fn reset() {
   begin.stop()
   hang.stop()
   try_again.stop()
-  @stage = :unfired
-  (@was_asked_for, @found_wall_full, @has_hanging_failed) = (false, false, false)
+  @stage = :unasked
+  (@found_wall_full, @has_hanging_failed) = (false, false)
 }
 
 // Room may have been made there.
@@ -34,7 +36,7 @@ pub action begin() {
   skip if running
 
   if not @stage.is_unfired() { return }
-  @was_asked_for = true
+  @stage = :asked_for
   others = await find_room(none) else return
   @stage = :in_kiln(others)
   requests.make(:fire)
