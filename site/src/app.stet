@@ -14,6 +14,7 @@ import ./gallery { Wall }
 import ./lesson { Lesson }
 import ./panel { Panel }
 import ./picture
+import ./questions
 import ./requests { Requests }
 import ./rules/clay { Clay, ticks_per_second }
 import ./rules/fired { Fired }
@@ -75,18 +76,21 @@ live can_tip_bowl = panel.water_percent > 0
 
 fn take_fresh_tablet() { @seed = @seed +% 1 }
 
-action ask_for_fresh_tablet() {
-  skip if running
+task ask_for_fresh_tablet {
+  run while questions.open == :fresh_tablet
 
-  if firing.is_under_way { return }
-  can_go = if firing.stage.is_unfired() {
-    not @controls.has_painted() or await gives_up("What you've painted on it will be lost.")
-  } else {
-    :fired(key, _) = firing.stage else return
-    await wall.holds(key) or await gives_up("It isn't on the wall, so it will be lost.")
+  can_go = await can_give_up_tablet()
+  questions.close()
+  if can_go { take_fresh_tablet() }
+}
+
+fn can_give_up_tablet() -> Bool {
+  if firing.stage.is_unfired() {
+    return not @controls.has_painted() or await gives_up("What you've painted on it will be lost.")
   }
 
-  if can_go { take_fresh_tablet() }
+  :fired(key, _) = firing.stage else return false
+  await wall.holds(key) or await gives_up("It isn't on the wall, so it will be lost.")
 }
 
 fn gives_up(warning: Str) -> Bool {
@@ -99,10 +103,9 @@ fn gives_up(warning: Str) -> Bool {
   )
 }
 
-action ask_to_tip_bowl() {
-  skip if running
+task ask_to_tip_bowl {
+  run while questions.open == :tip_bowl
 
-  if not @can_tip_bowl { return }
   @controls.let_go()
   is_sure = await dialog.confirm(
     "Tip the whole bowl?",
@@ -110,6 +113,7 @@ action ask_to_tip_bowl() {
     decline: "Keep the water",
     is_destructive: true,
   )
+  questions.close()
   if not is_sure { return }
   @controls.count_as_painted()
   requests.make(:tip_bowl)
@@ -129,8 +133,7 @@ task find_gpu {
     if @has_gpu == true {
       await gpu.lost()
       (@has_gpu, @figures) = (none, none)
-      ask_for_fresh_tablet.stop()
-      ask_to_tip_bowl.stop()
+      questions.close()
       picture.save.stop()
     }
 
@@ -178,10 +181,10 @@ task play {
 }
 
 fn begin_lesson() -> Lesson {
-  // Neither the question about the bowl nor its answer is carried over to another tablet.
+  // No question or answer is carried over to another tablet.
   claim Controls.reset called and Requests.clear called
 
-  ask_to_tip_bowl.stop()
+  questions.close()
   @controls.reset()
   requests.reset()
   panel.reset()
@@ -192,7 +195,7 @@ fn begin_lesson() -> Lesson {
 fn move_on_if_due(master: Teacher) {
   claim (take_fresh_tablet called) == (staying.is_fresh_tablet_due returned true)
 
-  is_asking = ask_to_tip_bowl.running
+  is_asking = questions.open is not none
   if staying.is_fresh_tablet_due(master, @controls, firing.stage, panel.is_pressed(), is_asking) {
     take_fresh_tablet()
   }
@@ -252,9 +255,9 @@ view Page() {
         figures={@figures}
         on.zoom={@controls.zoom_by(value)}
         on.hand_in={requests.make(:hand_in)}
-        on.tip_bowl={ask_to_tip_bowl()}
+        on.tip_bowl={if @can_tip_bowl { questions.ask(:tip_bowl) }}
         on.open_wall={open_wall()}
-        on.restart={ask_for_fresh_tablet()}
+        on.restart={if not firing.is_under_way { questions.ask(:fresh_tablet) }}
       />
     }
     if @has_gpu == false { <p class="notice">"This page needs WebGPU."</p> }

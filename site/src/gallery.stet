@@ -9,6 +9,7 @@ import ./close_up { CloseUp }
 import ./draw/atlas { Atlas }
 import ./draw/exhibit { Exhibit }
 import ./draw/scene
+import ./questions
 import ./rules/fired { Fired }
 import ./slab
 import ./wall
@@ -23,7 +24,6 @@ pub view Wall(figures: Atlas, on.close) {
   var keys: List<Text>? = none
   var readings = Map<Text, Reading>()
   var trouble = ""
-  var asked_about: Text? = none
   live other_tabs = storage.watch(wall.prefix, on.outside_change: look())
 
   // It reads one tablet on each frame, so that a full wall doesn't freeze the page.
@@ -47,13 +47,12 @@ pub view Wall(figures: Atlas, on.close) {
 
   fn close() {
     @opened = none
+    questions.close()
     on.close()
   }
 
-  // A task stops with its view, as when the GPU is lost, and its question goes too. An action would
-  // go on asking.
   task ask_to_take_down {
-    run while @asked_about is some(key)
+    run while questions.open is some(:take_down(key))
 
     is_sure = await dialog.confirm(
       "Take this tablet down?",
@@ -62,7 +61,7 @@ pub view Wall(figures: Atlas, on.close) {
       decline: "Leave it",
       is_destructive: true,
     )
-    @asked_about = none
+    questions.close()
     if is_sure { take_down(key) }
   }
 
@@ -96,7 +95,7 @@ pub view Wall(figures: Atlas, on.close) {
             on.take_down={
               // One that's still being read would otherwise open over the question.
               @opened = none
-              @asked_about = key
+              questions.ask(:take_down(key))
             }
           />
         }
@@ -108,7 +107,7 @@ pub view Wall(figures: Atlas, on.close) {
       key={key}
       tablet={tablet}
       figures={figures}
-      on.take_down={@asked_about = key}
+      on.take_down={questions.ask(:take_down(key))}
       on.close={@opened = none}
     />
   }
