@@ -12,11 +12,12 @@ import ./finger
 import ./firing { Stage }
 import ./gallery { Wall }
 import ./lesson { Lesson }
+import ./pace { Pace }
 import ./panel { Panel }
 import ./picture
 import ./questions
 import ./requests { Requests }
-import ./rules/clay { Clay, ticks_per_second }
+import ./rules/clay { Clay }
 import ./rules/fired { Fired }
 import ./rules/tablet { Tablet }
 import ./staying
@@ -58,9 +59,6 @@ claim before wall.take_down(_) {
 }
 
 claim never uses Storage.set except [wall.hang, wall.take_down]
-
-// A hidden tab gets no frames, so the lesson waits for it and doesn't rush to catch up.
-const most_ticks_per_frame = 4.0
 
 var screen: HTMLCanvasElement? = none
 var has_gpu: Bool? = none
@@ -151,31 +149,20 @@ task play {
   @figures = pressed
   var current = begin_lesson()
   aim(canvas, current, 1)
-  var last_frame = await Window.next_frame(), ticks_due = 0.0
+  var pace = Pace(await Window.next_frame())
   loop {
     now = await Window.next_frame()
-    elapsed = min((now - last_frame) / 1000 * ticks_per_second, most_ticks_per_frame)
-    last_frame = now
-    if @is_wall_open or firing.is_starting { continue }
-
-    requests.made.pass_on(edit current)
-    if current.kiln.is_lit { @controls.only_look() }
-    for place in @controls.take_touches(now) { current.touch(place) }
-
-    ticks_due += elapsed
-    while ticks_due >= 1 {
-      current.tick()
-      ticks_due -= 1
+    if @is_wall_open or firing.is_starting {
+      pace.skip_frame(now)
+      continue
     }
 
+    pace.count_frame(now)
+    pass_on_input(edit current, now)
+    while pace.take_tick() { current.tick() }
     @controls.note_bowl(current.tablet.clay.bowl)
-    aim(canvas, current, F32(elapsed) * 0.03)
-    scene.draw(canvas, current, @controls.seen, pressed, F32(ticks_due))
-    panel.show(current)
-    if current.is_fired() and firing.stage is :in_kiln(_) {
-      firing.finish(await current.take_from_kiln(Clock.now()))
-    }
-
+    show(canvas, current, pressed, pace)
+    if firing.is_ready(current) { await firing.finish(current) }
     move_on_if_due(current.teacher)
   }
 }
@@ -190,6 +177,20 @@ fn begin_lesson() -> Lesson {
   panel.reset()
   firing.reset()
   Lesson(@seed)
+}
+
+fn pass_on_input(edit current: Lesson, now: F64) {
+  requests.made.pass_on(edit current)
+  if current.kiln.is_lit { @controls.only_look() }
+  for place in @controls.take_touches(now) { current.touch(place) }
+}
+
+fn show(canvas: HTMLCanvasElement, current: Lesson, pressed: Atlas, pace: Pace) {
+  proved require current.tablet.herd.is_accounted_for()
+
+  aim(canvas, current, F32(pace.elapsed) * 0.03)
+  scene.draw(canvas, current, @controls.seen, pressed, F32(pace.due))
+  panel.show(current)
 }
 
 fn move_on_if_due(master: Teacher) {

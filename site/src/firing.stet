@@ -1,4 +1,5 @@
 // What becomes of the tablet on the mat once "Fire it" has been clicked.
+import ./lesson { Lesson }
 import ./requests
 import ./rules/fired { Fired }
 import ./wall
@@ -50,7 +51,11 @@ fn find_room(own_key: Text?) -> List<Text>? {
   if @found_wall_full { none } else { others }
 }
 
-pub fn finish(take tablet: Fired) {
+pub fn is_ready(current: Lesson) -> Bool { current.is_fired() and @stage is :in_kiln(_) }
+
+// Takes a tablet that's ready from the kiln, and hangs it.
+pub fn finish(current: Lesson) {
+  tablet = await current.take_from_kiln(Clock.now())
   :in_kiln(others) = @stage else return
   @stage = :fired(wall.new_key(others), Frozen.of(tablet))
   hang()
