@@ -4,6 +4,7 @@ import gpu
 import graphics
 import shading { Vec2, vec2 }
 import widgets/dialog
+import ./clay_canvas { ClayCanvas }
 import ./controls { Controls }
 import ./director
 import ./draw/atlas { Atlas }
@@ -223,26 +224,15 @@ view Page() {
     }
   >
     <h1 class="sr-only">"Homework in Wet Clay"</h1>
-    <canvas
-      role="img"
+    <ClayCanvas
+      controls={edit @controls}
       aria-label="A clay tablet drying in the sun, with herds of tiny wedge animals running over it."
-      tabindex="0"
-      class.for-looking={not @controls.can_paint()}
       on.mount={@screen = element}
-      on.pointerdown={@controls.press(event)}
-      on.pointermove={@controls.move(event)}
-      on.pointerup={@controls.lift(event)}
-      on.pointercancel={@controls.cancel(event)}
-      on.wheel={
-        event.prevent_default()
-        @controls.turn_wheel(event)
-      }
       on.keydown={if @controls.use_key_finger(event) { event.stop_propagation() }}
       on.keyup={if event.key == " " { @controls.lift_key_finger() }}
       on.focus={explain_keys()}
       on.blur={@controls.lift_key_finger()}
-      on.contextmenu={event.prevent_default()}
-    ></canvas>
+    />
     if @has_gpu == true {
       if @controls.can_paint() {
         <Fingertip

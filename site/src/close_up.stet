@@ -6,6 +6,7 @@ import locale
 import page
 import shading { vec2 }
 import widgets/dialog
+import ./clay_canvas { ClayCanvas }
 import ./controls { Controls }
 import ./draw/atlas { Atlas }
 import ./draw/exhibit { Exhibit }
@@ -48,22 +49,11 @@ pub view CloseUp(tablet: Frozen<Fired>, figures: Atlas, on.take_down, on.close) 
     on.keydown={@controls.press_key(event)}
     on.close={on.close()}
   >
-    <canvas
-      role="img"
+    <ClayCanvas
+      controls={edit @controls}
       aria-label="A terracotta tablet with a gold star, covered in the imprints of tiny animals."
-      tabindex="0"
-      class="for-looking"
       on.mount={await show(element)}
-      on.pointerdown={@controls.press(event)}
-      on.pointermove={@controls.move(event)}
-      on.pointerup={@controls.lift(event)}
-      on.pointercancel={@controls.cancel(event)}
-      on.wheel={
-        event.prevent_default()
-        @controls.turn_wheel(event)
-      }
-      on.contextmenu={event.prevent_default()}
-    ></canvas>
+    />
     <footer class="label">
       <Facts tablet={tablet.value}/>
       <div class="buttons">
