@@ -1,5 +1,6 @@
 import shading { direction }
 import ./rules/clay { Clay, full_bowl }
+import ./testing/lessons { drain }
 
 test "a quick stroke leaves an unbroken bridge, as wide as the finger" {
   var tablet = Tablet(Clay.new(_ => 0))
@@ -42,19 +43,9 @@ test "a stroke wets the clay under its path, and none that's further off or at t
   }
 }
 
-// Dry clay, and a bowl whose other drops have been poured along the top rim.
-fn nearly_out(drops_left: Int) -> Tablet {
-  var tablet = Tablet(Clay.new(_ => 0))
-  for cell in 0..3 * columns {
-    tablet.wet(cell, i32(min(tablet.clay.bowl - drops_left, clay.wettest)))
-  }
-
-  expect tablet.clay.bowl == drops_left
-  tablet
-}
-
 test "the last of the water goes where a quick stroke upward began" {
-  var tablet = nearly_out(200_000)
+  var tablet = Tablet(Clay.new(_ => 0))
+  drain(edit tablet, 200_000)
   Stroke { from: vec2(60, 120), to: vec2(60, 60) }.wet(edit tablet)
   expect tablet.clay.is_damp(110 * columns + 60) and not tablet.clay.is_damp(60 * columns + 60)
 }
@@ -64,7 +55,8 @@ test "a stroke that empties the bowl is whole as far as it gets, whichever way i
   share: u8,
 ) {
   (from, way) = (vec2(128, 74), direction(slab.angle_of(heading)))
-  var tablet = nearly_out(Int(share) * 1500)
+  var tablet = Tablet(Clay.new(_ => 0))
+  drain(edit tablet, Int(share) * 1500)
   Stroke { from, to: from + way * 60 }.wet(edit tablet)
   expect tablet.clay.bowl == 0
 

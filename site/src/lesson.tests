@@ -4,14 +4,13 @@ import ./draw/relief
 import ./rules/animal { Animal, Species }
 import ./rules/clay { Clay }
 import ./rules/tablet { Mark, Meaning }
-
-fn Lesson.run_for(edit self, seconds: u8) {
-  for _ in 0..Int(seconds) * ticks_per_second { @tick() }
+import ./testing/lessons {
+  animals_in, cracked, drain, number_moving, place, run_for, starred, stranded_flock,
 }
 
-fn Lesson.animals(self) -> [Animal] { @tablet.herd.animals.items()[..@tablet.herd.count] }
+// Only this file may reach into a lesson, so other tests set one up through here.
+pub fn tablet_in(lesson: Lesson) -> edit Tablet { lesson.tablet }
 
-fn place(creature: Animal) -> Vec2 { slab.vector_of(creature.pose.place) }
 fn facing(creature: Animal) -> Vec2 { direction(slab.angle_of(creature.pose.heading)) }
 
 fn moving(animals: [Animal], kind: Species) -> List<Animal> {
@@ -26,10 +25,10 @@ fn mostly(animals: [Animal], passes: fn(Animal) -> Bool) -> Bool {
 test "sheep flock, geese file along the lines, and fish shoal in the thumbprints" {
   set_time_limit(120s)
   var lesson = Lesson(1)
-  lesson.run_for(20)
+  run_for(edit lesson, 20)
   settled = lesson.tablet.written()
-  lesson.run_for(30)
-  animals = lesson.animals()[..settled]
+  run_for(edit lesson, 30)
+  animals = animals_in(lesson)[..settled]
 
   flock = moving(animals, :sheep)
   expect mostly(flock, sheep => {
@@ -47,41 +46,24 @@ test "sheep flock, geese file along the lines, and fish shoal in the thumbprints
   })
 }
 
-// A lesson in which the boy has nowhere to write, with 600 sheep that have set around a place.
-fn stranded_flock(at: Vec2) -> Lesson {
-  var lesson = Lesson(1)
-  lesson.tablet =
-    Tablet(Clay.new(cell => if (slab.middle_of(cell) - at).length() < 10 { 80 } else { 0 }))
-  mark = Mark {
-    meaning: :six_hundred,
-    species: :sheep,
-    place: slab.place_of(at),
-    heading: 0,
-    length: 4000,
-    width: 2000,
-  }
-
-  expect lesson.tablet.press(mark)
-  lesson.run_for(3)
-  lesson
-}
-
 test "a stranded flock wakes, and crosses a bridge the way that it was painted" {
   (start, way) = (vec2(128, 72), each(vec2(1, 0), vec2(-1, 0), vec2(0.6, 0.8)))
   var lesson = stranded_flock(start)
-  imprints: List<Animal> = lesson.animals()
+  imprints: List<Animal> = animals_in(lesson)
   expect imprints.all(sheep => sheep.state == :set)
 
   lesson.touch(start - way * 8)
   lesson.touch(start + way * 70)
   lesson.touch(none)
-  lesson.run_for(15)
+  run_for(edit lesson, 15)
 
   // The flock is wider than the stroke, and those beside it sleep on.
   var woken = List<Animal>()
   for index, imprint in imprints {
-    if (place(imprint) - start).cross(way).abs() < 4.5 { woken.push(lesson.animals()[index]) }
-    if (place(imprint) - start).cross(way).abs() > 6.5 { expect lesson.animals()[index] == imprint }
+    if (place(imprint) - start).cross(way).abs() < 4.5 { woken.push(animals_in(lesson)[index]) }
+    if (place(imprint) - start).cross(way).abs() > 6.5 {
+      expect animals_in(lesson)[index] == imprint
+    }
   }
 
   expect mostly(woken, sheep => (place(sheep) - start).dot(way) > 30)
@@ -94,11 +76,11 @@ test "a flock turns back when its bridge is painted again, the other way" {
     lesson.touch(from)
     lesson.touch(to)
     lesson.touch(none)
-    lesson.run_for(2)
+    run_for(edit lesson, 2)
   }
 
-  lesson.run_for(3)
-  expect mostly(moving(lesson.animals()[..600], :sheep), sheep => facing(sheep).x < -0.5)
+  run_for(edit lesson, 3)
+  expect mostly(moving(animals_in(lesson)[..600], :sheep), sheep => facing(sheep).x < -0.5)
 }
 
 test "a flock winds in along a spiral" {
@@ -112,8 +94,8 @@ test "a flock winds in along a spiral" {
   }
 
   lesson.touch(none)
-  lesson.run_for(28)
-  expect mostly(moving(lesson.animals()[..600], :sheep), sheep => {
+  run_for(edit lesson, 28)
+  expect mostly(moving(animals_in(lesson)[..600], :sheep), sheep => {
     outward = place(sheep) - center
     outward.length() < 23 and outward.normalize_or_zero().cross(facing(sheep)) > 0.6
   })
@@ -124,32 +106,26 @@ test "a finger that's lifted and put down elsewhere wets nothing in between" {
   lesson.touch(vec2(60, 72))
   lesson.touch(none)
   lesson.touch(vec2(200, 72))
-  lesson.run_for(1)
-  expect lesson.animals()[..600].all(sheep => sheep.state == :set)
-}
-
-// Pours what's left of the bowl along the top of the tablet, far from any flock.
-fn Lesson.empty_bowl(edit self) {
-  for cell in 0..600 { @tablet.wet(cell, clay.wettest) }
-  expect @tablet.clay.bowl == 0
+  run_for(edit lesson, 1)
+  expect animals_in(lesson)[..600].all(sheep => sheep.state == :set)
 }
 
 test "once the bowl is empty, the caption says so, and a stroke wakes nothing" {
   var lesson = stranded_flock(vec2(128, 72))
   expect not captions.caption(lesson).contains("empty")
 
-  lesson.empty_bowl()
+  drain(edit lesson.tablet, 0)
   expect captions.caption(lesson).starts_with("The bowl is empty")
 
   lesson.touch(vec2(100, 72))
   lesson.touch(vec2(128, 72))
-  lesson.run_for(1)
-  expect lesson.animals()[..600].all(sheep => sheep.state == :set)
+  run_for(edit lesson, 1)
+  expect animals_in(lesson)[..600].all(sheep => sheep.state == :set)
 }
 
 test "a dry finger leaves no furrow in dry clay" {
   var lesson = stranded_flock(vec2(128, 72))
-  lesson.empty_bowl()
+  drain(edit lesson.tablet, 0)
   lesson.touch(vec2(100, 72))
   lesson.touch(vec2(150, 72))
   expect relief.furrow(lesson.terrain, vec2(128, 72)) == 0
@@ -158,14 +134,14 @@ test "a dry finger leaves no furrow in dry clay" {
 test "a stroke furrows the soft clay under it and no dry clay, however much water there is" (
   start: (u8, u8),
   end: (u8, u8),
-  cells_poured: u16,
+  share: u8,
 ) {
   set_time_limit(10m)
 
-  // The left half is damp. Filling about 590 cells along the top rim empties the bowl.
+  // The left half is damp. A third of the time, the bowl is empty.
   var lesson = Lesson(1)
   lesson.tablet = Tablet(Clay.new(cell => if cell % clay.columns < 128 { 2000 } else { 0 }))
-  for cell in 0..560 + cells_poured % 50 { lesson.tablet.wet(cell, clay.wettest) }
+  drain(edit lesson.tablet, max(33 - Int(share % 50), 0) * 16_000)
 
   stroke = Stroke {
     from: vec2(F32(start.0), F32(start.1) * 0.25),
@@ -190,12 +166,12 @@ test "a flock circles a finger that's held still, even with an empty bowl" {
     Stroke { from: vec2(105, F32(y)), to: vec2(150, F32(y)) }.wet(edit lesson.tablet)
   }
 
-  if each(false, true) { lesson.empty_bowl() }
+  if each(false, true) { drain(edit lesson.tablet, 0) }
   held = center + vec2(8, 0)
   lesson.touch(held)
-  lesson.run_for(10)
+  run_for(edit lesson, 10)
   expect mostly(
-    lesson.animals()[..600],
+    animals_in(lesson)[..600],
     sheep => (place(sheep) - held).normalize_or_zero().cross(facing(sheep)) > 0.6,
   )
 }
@@ -227,12 +203,12 @@ test "a tablet is blank until the first numeral, even if the reed was just about
   }
 
   just_before.hand_in()
-  just_before.run_for(12)
+  run_for(edit just_before, 12)
   expect not just_before.tablet.marks.is_empty()
   expect captions.caption(just_before).contains("not one number")
 
   lesson.hand_in()
-  lesson.run_for(12)
+  run_for(edit lesson, 12)
   expect captions.caption(lesson).contains("as if a goose wrote them")
 }
 
@@ -240,11 +216,11 @@ test "a whole lesson leaves tens of thousands of imprints, spread over the table
   set_time_limit(20m)
   var lesson = Lesson(2), most_moving = 0
   while not lesson.teacher.has_come() {
-    lesson.run_for(1)
-    most_moving = max(most_moving, lesson.animals().count(creature => creature.state == :moving))
+    run_for(edit lesson, 1)
+    most_moving = max(most_moving, number_moving(lesson))
   }
 
-  imprints: List<Animal> = lesson.animals()
+  imprints: List<Animal> = animals_in(lesson)
   expect 190 < lesson.seconds() < 240 and most_moving > 20_000
   expect imprints.all(creature => creature.state == :set and slab.inset(place(creature)) > 0)
   expect Set.of(imprints.map(creature => creature.pose.place.cell())).size * 2 > imprints.size
@@ -252,28 +228,18 @@ test "a whole lesson leaves tens of thousands of imprints, spread over the table
   // Once the teacher has it, water still wakes the animals, but the boy writes no more.
   lesson.touch(vec2(60, 72))
   lesson.touch(vec2(200, 72))
-  lesson.run_for(5)
-  expect lesson.animals().size == imprints.size and lesson.animals() != imprints
-}
-
-// The teacher is called after three seconds, and has just begun his star.
-pub fn starred() -> Lesson {
-  var lesson = Lesson(1)
-  lesson.run_for(3)
-  lesson.hand_in()
-  lesson.run_for(31)
-  lesson.tick()
-  lesson
+  run_for(edit lesson, 5)
+  expect animals_in(lesson).size == imprints.size and animals_in(lesson) != imprints
 }
 
 test "a tablet can't be fired before its star, and a blank one never can" {
   set_time_limit(10m)
   var lesson = Lesson(1)
   is_blank = each(false, true)
-  if not is_blank { lesson.run_for(3) }
+  if not is_blank { run_for(edit lesson, 3) }
   lesson.hand_in()
   for _ in 0..(if is_blank { 40 } else { 31 }) {
-    lesson.run_for(1)
+    run_for(edit lesson, 1)
     lesson.fire()
     expect not lesson.can_be_fired() and not lesson.kiln.is_lit
   }
@@ -288,16 +254,16 @@ test "in the kiln each animal runs until its clay dries, whatever the finger or 
   lesson.touch(vec2(6, 72))
   lesson.fire()
   (bowl, furrowed) = (lesson.tablet.clay.bowl, relief.furrow(lesson.terrain, vec2(128, 72)))
-  expect bowl < clay.full_bowl and lesson.animals().any(creature => creature.state == :moving)
+  expect bowl < clay.full_bowl and animals_in(lesson).any(creature => creature.state == :moving)
   expect captions.caption(lesson) == "The tablet is in the kiln."
 
   for ticks in 1..=8 * ticks_per_second {
-    before: List<Animal> = lesson.animals()
+    before: List<Animal> = animals_in(lesson)
     lesson.touch(vec2(F32(ticks), 72))
     lesson.tip_bowl()
     lesson.fire()
     lesson.tick()
-    for index, creature in lesson.animals() {
+    for index, creature in animals_in(lesson) {
       is_damp = lesson.tablet.clay.is_damp(before[index].pose.place.cell())
       expect (creature.pose != before[index].pose) == is_damp
       expect creature.state == if is_damp { :moving } else { :set }
@@ -312,7 +278,7 @@ test "in the kiln each animal runs until its clay dries, whatever the finger or 
 
   // Not even its cracks go on opening.
   cooled = lesson.tablet.clay
-  lesson.run_for(120)
+  run_for(edit lesson, 120)
   expect lesson.tablet.clay == cooled
 }
 
@@ -322,12 +288,12 @@ test "a fired tablet is stored with its wedges, imprints, furrows and cracks" {
   lesson.touch(vec2(6, 72))
   lesson.touch(vec2(128, 72))
   lesson.fire()
-  lesson.run_for(8)
+  run_for(edit lesson, 8)
 
   fired = await lesson.take_from_kiln(Clock.now())
   kept = Fired.from_bytes(fired.to_bytes()) else panic("it should be read")
   expect kept == fired and Slab(kept.seed) == lesson.slab and kept.marks == lesson.tablet.marks
-  expect kept.imprints.map(imprint => imprint.pose) == lesson.animals().map(animal => animal.pose)
+  expect kept.imprints.map(imprint => imprint.pose) == animals_in(lesson).map(animal => animal.pose)
   expect kept.moisture == lesson.tablet.clay.moisture and kept.bowl == lesson.tablet.clay.bowl
   expect kept.furrows[slab.cell_at(vec2(100, 72))] < 1
   for cell, furrow in kept.furrows { expect furrow == lesson.terrain.at(cell).from_furrow }
@@ -342,7 +308,7 @@ test "a tablet with 35,999 written is fired and stored with every animal of each
   }
 
   lesson.fire()
-  lesson.run_for(8)
+  run_for(edit lesson, 8)
   fired = await lesson.take_from_kiln(Clock.now())
   kept = Fired.from_bytes(fired.to_bytes()) else panic("it should be read")
   expect kept.count() == 35_999 and Species.all.map(species => kept.count_of(species)) == expected
@@ -363,7 +329,7 @@ fn Lesson.all_dry_at(self) -> F32 {
 test "a full bowl that's tipped while he writes is worth ten seconds, on dry clay and on an island" {
   set_time_limit(20m)
   var lesson = Lesson(1)
-  lesson.run_for(100)
+  run_for(edit lesson, 100)
   (far_end, written, untipped) = (vec2(243, 126), lesson.tablet.written(), lesson.all_dry_at())
   expect not lesson.tablet.clay.is_damp(slab.cell_at(far_end))
 
@@ -373,7 +339,7 @@ test "a full bowl that's tipped while he writes is worth ten seconds, on dry cla
   expect lesson.tablet.written() > written
 
   lesson.hand_in()
-  lesson.run_for(13)
+  run_for(edit lesson, 13)
   expect captions.caption(lesson)
     == "The teacher: “And you've used up the whole bowl. That was for the class.”"
 }
@@ -404,36 +370,34 @@ test "half a bowl is worth five seconds, and leaves the strokes' furrows and tra
   expect 4.5 < lesson.time_to_dry(untouched) < 5.5 and lesson.patches() == stroked
 }
 
-fn Lesson.number_moving(self) -> Int { @animals().count(creature => creature.state == :moving) }
-
 fn Lesson.has_all_on_tablet(self) -> Bool {
-  @animals().all(creature => slab.inset(place(creature)) > 0)
+  animals_in(self).all(creature => slab.inset(place(creature)) > 0)
 }
 
 // The second of these lessons leaves unusually many imprints at the very rim.
 test "a tipped bowl sets a dry carving running, until the sun sets it again" {
   set_time_limit(20m)
   var lesson = Lesson(each(u16(1), u16(52)))
-  lesson.run_for(20)
+  run_for(edit lesson, 20)
   lesson.hand_in()
-  while lesson.number_moving() > 0 { lesson.run_for(1) }
-  imprints: List<Animal> = lesson.animals()
+  while number_moving(lesson) > 0 { run_for(edit lesson, 1) }
+  imprints: List<Animal> = animals_in(lesson)
   untouched = lesson.patches()
 
   lesson.tip_bowl()
   expect clay.percent_left(lesson.tablet.clay.bowl) == 0
-  lesson.run_for(1)
-  expect lesson.number_moving() * 10 >= imprints.size * 9
-  lesson.run_for(6)
-  expect lesson.number_moving() * 2 > imprints.size
-  lesson.run_for(5)
-  expect lesson.animals().count(creature => creature.state == :set) == imprints.size
+  run_for(edit lesson, 1)
+  expect number_moving(lesson) * 10 >= imprints.size * 9
+  run_for(edit lesson, 6)
+  expect number_moving(lesson) * 2 > imprints.size
+  run_for(edit lesson, 5)
+  expect animals_in(lesson).count(creature => creature.state == :set) == imprints.size
   expect lesson.has_all_on_tablet() and lesson.patches() == untouched
 
   // Most have gone many times their own length.
   var runners = 0
   for index, imprint in imprints {
-    if (place(lesson.animals()[index]) - place(imprint)).length() > 10 { runners += 1 }
+    if (place(animals_in(lesson)[index]) - place(imprint)).length() > 10 { runners += 1 }
   }
 
   expect runners * 3 > imprints.size * 2
@@ -443,28 +407,13 @@ test "a tipped bowl sets a dry carving running, until the sun sets it again" {
 test "a finger at the rim leads no animal off a tablet that has just been begun and tipped" {
   set_time_limit(10m)
   var lesson = Lesson(7)
-  lesson.run_for(each(u8(0), u8(4), u8(8)))
+  run_for(edit lesson, each(u8(0), u8(4), u8(8)))
   lesson.tip_bowl()
   lesson.touch(vec2(30, 20))
   lesson.touch(vec2(30, -6))
-  lesson.run_for(12)
-  expect lesson.animals().any(creature => slab.inset(place(creature)) < 1.5)
+  run_for(edit lesson, 12)
+  expect animals_in(lesson).any(creature => slab.inset(place(creature)) < 1.5)
   expect lesson.has_all_on_tablet()
-}
-
-// A tablet that has its star and is cracked all over, with this many drops left in the bowl.
-fn cracked(drops_left: Int) -> Lesson {
-  var lesson = starred()
-  for cell in 0..clay.cell_count {
-    wanted = clay.drops(lesson.tablet.clay.moisture[cell]) + lesson.tablet.clay.bowl - drops_left
-    lesson.tablet.wet(cell, i32(min(wanted, clay.wettest)))
-  }
-
-  lesson.tablet.tick(lesson.urges, heat: clay.wettest)
-  lesson.run_for(120)
-  expect lesson.tablet.clay.bowl == drops_left
-  expect lesson.tablet.clay.moisture.all(moisture => moisture == clay.driest)
-  lesson
 }
 
 // How many ticks lie between the driest clay inside the rim and the least dry. Its color and its
@@ -491,6 +440,6 @@ test "a fifth of 1% of the bowl goes evenly over a cracked tablet, which fires w
   expect (across[..] + down).all(drops => 6000 <= drops <= 7600)
   expect lesson.unevenness() <= 1
   lesson.fire()
-  lesson.run_for(8)
+  run_for(edit lesson, 8)
   expect lesson.is_fired() and lesson.unevenness() <= 1
 }

@@ -1,4 +1,4 @@
-import ./lesson { starred }
+import ./testing/lessons { starred }
 
 test "a request is remembered, alone, until they're cleared" (request: Request) {
   var asked = Requests {}

@@ -1,6 +1,7 @@
 import ./rules/animal { Place }
 import ./rules/clay { Clay }
 import ./rules/tablet { Mark }
+import ./testing/lessons { drain }
 
 fn Teacher.wait(edit self, seconds: u16, is_all_dry: Bool, written: Size = 60) {
   for _ in 0..Int(seconds) * ticks_per_second { @tick(is_all_dry, written) }
@@ -64,11 +65,10 @@ test "on a dry tablet, he finds the scratches at 18 seconds, the hooves at 24 an
 test "he only says that the bowl is used up once its last drop has gone" {
   var teacher = Teacher(), tablet = Tablet(Clay.new(_ => 0))
   teacher.wait(17, true)
-  for cell in 0..999 { tablet.wet(cell, 10_000) }
-  tablet.wet(999, 9999)
-  expect tablet.clay.bowl == 1 and teacher.remark(tablet).contains("a wet finger")
+  drain(edit tablet, 1)
+  expect teacher.remark(tablet).contains("a wet finger")
 
-  tablet.wet(999, 10_000)
+  drain(edit tablet, 0)
   expect teacher.remark(tablet).contains("used up the whole bowl")
 }
 
