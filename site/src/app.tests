@@ -1,14 +1,16 @@
 import math { tau }
-import shading { Vec2, direction }
-import test_tabs {
-  BoundingBox, BrowserTab, TestColor, becomes_true, css, open_blank_tab, open_tab, role, wait,
+import shading { Vec2, direction, vec2 }
+import test_tabs { BoundingBox, BrowserTab, TestColor, becomes_true, css, open_tab, wait }
+import ./testing/buttons {
+  counts, expect_one_click_is_enough, fresh_button, is_asking, is_new_lesson,
 }
-import ./helpers {
-  color, colors, counts, expect_one_click_is_enough, expect_panel_to_fit, fresh_button, is_asking,
-  is_blue, is_covered, is_damp, is_dry, is_feather, is_new_lesson, is_red, is_shadow, is_wool,
-  is_yellow, land, open_lesson, pixel_of, point_at, quiet_from, quiet_to, skip, slide,
-  smeared_places, swipe, whole,
+import ./testing/colors {
+  color, colors, is_blue, is_damp, is_dry, is_feather, is_red, is_shadow, is_wool, is_yellow,
+  quiet_from, quiet_to, smeared_places,
 }
+import ./testing/layout { expect_panel_to_fit, is_covered, pixel_of, whole }
+import ./testing/pointers { land, point_at, slide, swipe }
+import ./testing/tabs { open_lesson, skip }
 
 with test_tabs
 

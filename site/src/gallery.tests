@@ -1,14 +1,37 @@
 import random
-import shading { vec2 }
+import shading { Vec2, vec2 }
 import test_tabs { BrowserTab, TestColor, becomes_true, css, wait }
-import ./helpers {
-  are_in_sight, open_phone, pinch, color, colors, counts, earn_star, facts, fresh_button, is_asking,
-  is_damp, is_new_lesson, is_terracotta, is_yellow, key_of, label, labels, open_lesson, open_tablet,
-  open_wall, skip, small_picture, wall_is_full,
-}
-import ./samples { Sample }
+import ./testing/buttons { counts, fresh_button, is_asking, is_new_lesson }
+import ./testing/colors { color, colors, is_damp, is_terracotta, is_yellow }
+import ./testing/layout { are_in_sight }
+import ./testing/samples { Sample, largest }
+import ./testing/tabs { earn_star, open_lesson, open_phone, skip }
+import ./testing/walls { facts, key_of, label, labels, open_tablet, open_wall, wall_is_full }
 
 with test_tabs
+
+// The colors along a line of one tablet on the wall, which crosses its writing and its star.
+fn small_picture(tab: BrowserTab, place: Int) -> List<TestColor> {
+  canvas = css(".wall li:nth-child({place}) canvas")
+  box = tab.bounding_box(canvas)
+  var found = List<TestColor>()
+  for k in 0..40 {
+    found.push(tab.color_at(canvas, box.width * F64(k) / 40, box.height * 0.11))
+  }
+
+  found
+}
+
+// Lands two fingers on an element and slides the second, and expects that the browser hasn't
+// magnified the page. That has to be seen while they're down, since a test's tab then undoes it.
+fn pinch(tab: BrowserTab, target: Str, still: Vec2, from: Vec2, to: Vec2) {
+  page = tab.bounding_box(css("html"))
+  tab.finger_down(target, still.x, still.y)
+  tab.finger_down(target, from.x, from.y, finger: 2)
+  tab.finger_move(target, to.x, to.y, finger: 2)
+  expect tab.bounding_box(css("html")) == page
+  for finger in 1..=2 { tab.finger_up(finger: finger) }
+}
 
 test "an empty wall says how to earn a tablet, and the lesson waits behind it, unpainted" {
   set_time_limit(160m)
@@ -445,9 +468,7 @@ test "two tabs that fire at once both hang their tablets, even beyond twelve of 
   set_time_limit(160m)
   tabs = [open_lesson(), open_lesson()]
   for tab in tabs { tab.set_gpu_drawing(false) }
-  for day in 1..=11 {
-    tabs[0].store_file(key_of(day), samples.largest(day).to_bytes())
-  }
+  for day in 1..=11 { tabs[0].store_file(key_of(day), largest(day).to_bytes()) }
 
   expect becomes_true(5s, () => counts(tabs[1]).2 > 0)
   for tab in tabs { tab.click("Call the teacher") }

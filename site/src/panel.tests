@@ -2,12 +2,14 @@
 // drying is quicker.
 import shading { vec2 }
 import test_tabs { BoundingBox, BrowserTab, becomes_true, css, role, wait }
-import ./helpers {
-  colors, counts, earn_star, expect_one_click_is_enough, expect_panel_to_fit,
-  expect_tipping_to_be_idle, fresh_button, is_asking, is_asking_to_tip, is_blue, is_covered,
-  is_new_lesson, land, open_lesson, pixel_of, point_at, quiet_from, quiet_to, skip, slide,
-  smeared_places, whole,
+import ./testing/buttons {
+  counts, expect_one_click_is_enough, expect_tipping_to_be_idle, fresh_button, is_asking,
+  is_asking_to_tip, is_new_lesson,
 }
+import ./testing/colors { colors, is_blue, quiet_from, quiet_to, smeared_places }
+import ./testing/layout { expect_panel_to_fit, is_covered, pixel_of, whole }
+import ./testing/pointers { land, point_at, slide }
+import ./testing/tabs { earn_star, open_lesson, skip }
 
 with test_tabs
 

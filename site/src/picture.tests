@@ -1,9 +1,11 @@
 import shading { vec2 }
 import test_tabs { BrowserTab, becomes_true, css, wait }
-import ./helpers {
-  color, earn_star, key_of, open_lesson, open_tablet, open_wall, scan, scan_in, skip, swipe, whole,
-}
-import ./samples { Sample }
+import ./testing/colors { scan, scan_in }
+import ./testing/layout { whole }
+import ./testing/pointers { swipe }
+import ./testing/samples { Sample }
+import ./testing/tabs { earn_star, open_lesson, skip }
+import ./testing/walls { key_of, open_tablet, open_wall }
 
 with test_tabs
 

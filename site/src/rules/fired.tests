@@ -1,4 +1,4 @@
-import ../samples { Sample }
+import ../testing/samples { Sample }
 
 test "the largest tablet reads back just as it was stored" {
   sample = samples.largest(3)

@@ -2,11 +2,11 @@
 import bytes { Bytes }
 import crc
 import shading { vec2 }
-import ./rules/animal { Pose, Species, grown_up }
-import ./rules/clay { Moisture, cell_count }
-import ./rules/fired { Imprint }
-import ./rules/tablet { Mark, Meaning }
-import ./slab
+import ../rules/animal { Pose, Species, grown_up }
+import ../rules/clay { Moisture, cell_count }
+import ../rules/fired { Imprint }
+import ../rules/tablet { Mark, Meaning }
+import ../slab
 
 // It's stored as a Fired is, but has no rules, so it can be made wrong.
 pub data Sample {
