@@ -30,3 +30,5 @@ pub fn expect_tipping_to_be_idle(tab: BrowserTab) {
   tab.press_in("Tip the bowl", "enter")
   expect not is_asking_to_tip(tab)
 }
+
+pub fn water(tab: BrowserTab) -> Text { tab.texts(css(".water")).join("") }

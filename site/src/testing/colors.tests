@@ -3,6 +3,7 @@ import shading { Vec2, vec2 }
 import test_tabs { BrowserTab, TestColor, css }
 import ../viewpoint { Viewpoint }
 import ./layout { pixel_of, whole }
+import ./tabs { skip }
 
 pub fn is_damp(c: TestColor) -> Bool { 70 < c.r < 150 and c.g < 95 and c.b < 65 }
 pub fn is_dry(c: TestColor) -> Bool { c.r > 190 and c.g > 150 and 100 < c.b < 180 }
@@ -55,4 +56,13 @@ pub fn smeared_places(tab: BrowserTab, before: [TestColor]) -> Int {
   }
 
   count
+}
+
+// Expects that clay has come to cover the mat beside the tablet, and then zooms all the way out.
+pub fn undo_zoom(tab: BrowserTab) {
+  skip(tab, 500ms)
+  expect not is_shadow(color(tab, vec2(258, 20)))
+  for _ in 0..4 { tab.click("Zoom out") }
+  skip(tab, 125ms)
+  expect is_shadow(color(tab, vec2(258, 20)))
 }

@@ -1,5 +1,5 @@
 // The mouse, at places on the clay, and fingers, at pixels of the canvas.
-import shading { Vec2 }
+import shading { Vec2, vec2 }
 import test_tabs { BrowserTab, css }
 import ./layout { pixel_of }
 
@@ -22,3 +22,5 @@ pub fn land(tab: BrowserTab, finger: Int, pixel: Vec2) {
 pub fn slide(tab: BrowserTab, finger: Int, pixel: Vec2) {
   tab.finger_move(css("canvas"), pixel.x, pixel.y, finger: finger)
 }
+
+pub fn dab(tab: BrowserTab) { swipe(tab, vec2(128, 72), vec2(128, 72)) }

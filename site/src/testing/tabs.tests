@@ -37,3 +37,10 @@ pub fn earn_star(tab: BrowserTab) {
   tab.click("Call the teacher")
   wait(31500ms)
 }
+
+// Stops the boy before he has written anything. A zoom button keeps the blank tablet from being
+// replaced, even though the view is all the way out already.
+pub fn keep_blank(tab: BrowserTab) {
+  tab.click("Call the teacher")
+  tab.click("Zoom out")
+}

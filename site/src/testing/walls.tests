@@ -1,5 +1,5 @@
 // Hangs tablets on the wall, and reads it back.
-import test_tabs { BrowserTab, becomes_true, css, wait }
+import test_tabs { BrowserTab, TestColor, becomes_true, css, wait }
 
 // The key of a tablet that was hung on a day of January, long before the tests' clock begins.
 pub fn key_of(day: Int) -> Text { "wall/00000000-00{day.zero_pad(2)}-7000-8000-000000000000" }
@@ -29,4 +29,18 @@ pub fn open_tablet(tab: BrowserTab, place: Int) {
 // The open tablet's count, how far short that is, its five species and the water left.
 pub fn facts(tab: BrowserTab) -> List<Int> {
   tab.texts(css(".label b")).filter_map(text => text.replace(",", "").replace("%", "").to_int())
+}
+
+pub fn take_down_button(place: Int) -> Text { css(".wall li:nth-child({place}) > button") }
+
+pub fn close_up_color(tab: BrowserTab, x: F64, y: F64) -> TestColor {
+  tab.color_at(css(".close-up canvas"), x, y)
+}
+
+pub fn is_mat(c: TestColor) -> Bool { c.r < 90 }
+
+// Whether the mat shows at the window's left edge, as it does when the view is all the way out.
+pub fn shows_mat(tab: BrowserTab) -> Bool {
+  wait(125ms)
+  is_mat(close_up_color(tab, 2, 200)) and is_mat(close_up_color(tab, 2, 210))
 }

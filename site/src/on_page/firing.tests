@@ -1,16 +1,17 @@
+// "Fire it", from the click until the tablet is on the wall.
 import shading { vec2 }
 import test_tabs { becomes_true, css, wait }
-import ./testing/buttons {
+import ../testing/buttons {
   counts, expect_tipping_to_be_idle, fresh_button, is_asking, is_new_lesson,
 }
-import ./testing/colors {
+import ../testing/colors {
   colors, is_blue, is_glowing, is_terracotta, is_yellow, quiet_from, quiet_to, scan, smeared_places,
 }
-import ./testing/layout { expect_panel_to_fit, pixel_of }
-import ./testing/pointers { land, slide, swipe }
-import ./testing/samples { Sample }
-import ./testing/tabs { earn_star, open_lesson, skip }
-import ./testing/walls { facts, key_of, open_tablet, open_wall, wall_is_full }
+import ../testing/layout { expect_panel_to_fit, pixel_of }
+import ../testing/pointers { land, slide, swipe }
+import ../testing/samples { Sample }
+import ../testing/tabs { earn_star, open_lesson, skip }
+import ../testing/walls { facts, key_of, open_tablet, open_wall, wall_is_full }
 
 with test_tabs
 

@@ -1,19 +1,16 @@
-// The panel's buttons, and above all "Tip the bowl". What its water does is in lesson.tests, where
-// drying is quicker.
+// "Tip the bowl" and its question. What the water does is in splash.tests, where drying is quicker.
 import shading { vec2 }
-import test_tabs { BoundingBox, BrowserTab, becomes_true, css, role, wait }
-import ./testing/buttons {
-  counts, expect_one_click_is_enough, expect_tipping_to_be_idle, fresh_button, is_asking,
-  is_asking_to_tip, is_new_lesson,
+import test_tabs { BoundingBox, BrowserTab, becomes_true, css, wait }
+import ../testing/buttons {
+  counts, expect_one_click_is_enough, expect_tipping_to_be_idle, fresh_button, is_asking_to_tip,
+  is_new_lesson, water,
 }
-import ./testing/colors { colors, is_blue, quiet_from, quiet_to, smeared_places }
-import ./testing/layout { expect_panel_to_fit, is_covered, pixel_of, whole }
-import ./testing/pointers { land, point_at, slide }
-import ./testing/tabs { earn_star, open_lesson, skip }
+import ../testing/colors { colors, is_blue, quiet_from, quiet_to, smeared_places }
+import ../testing/layout { expect_panel_to_fit, is_covered, pixel_of, whole }
+import ../testing/pointers { land, point_at, slide }
+import ../testing/tabs { earn_star, open_lesson, skip }
 
 with test_tabs
-
-fn water(tab: BrowserTab) -> Text { tab.texts(css(".water")).join("") }
 
 test "Enter, Escape and a double click on the answer all keep the water, and paint nothing" {
   set_time_limit(160m)
@@ -156,89 +153,4 @@ test "it fits on a touch screen too, where a tipped tablet can be fired at once"
   for label in ["Tip the bowl", "Tip it", "Fire it"] { tab.tap(label) }
   wait(250ms)
   expect water(tab) == "0% water" and tab.is_visible("The tablet is in the kiln.")
-}
-
-// Lands a second finger in the middle of a button.
-fn land_on(tab: BrowserTab, button: Str) {
-  box = tab.bounding_box(role(:button, button))
-  tab.finger_down(role(:button, button), box.width / 2, box.height / 2, finger: 2)
-}
-
-test "a finger on a button and one on the clay that land together paint nothing, in either order" {
-  set_time_limit(160m)
-  tab = open_lesson(has_touch_screen: true)
-  (from, to, seen) = (vec2(600, 400), vec2(560, 200), whole(tab))
-  before = colors(tab, seen.under(from), seen.under(to))
-  tab.set_gpu_drawing(false)
-  for is_clay_first in [false, true] {
-    if not is_clay_first { land_on(tab, "Zoom out") }
-    land(tab, 1, from)
-    if is_clay_first {
-      wait(100ms)
-      land_on(tab, "Zoom out")
-    }
-
-    slide(tab, 1, to)
-    wait(500ms)
-    for finger in 1..=2 { tab.finger_up(finger: finger) }
-  }
-
-  skip(tab, 0s)
-  for k, later in colors(tab, seen.under(from), seen.under(to)) {
-    expect later.g >= before[k].g - 5
-  }
-
-  tab.set_gpu_drawing(false)
-  expect water(tab) == "100% water"
-  expect_one_click_is_enough(tab)
-
-  // A tap still zooms, so that there's clay where the mat was, and a finger paints straight after.
-  tab.tap(role(:button, "Zoom in"))
-  land(tab, 1, vec2(10, 200))
-  tab.finger_up()
-  tab.click(fresh_button())
-  expect is_asking(tab)
-}
-
-test "two fingers that land together neither paint nor press, whichever button one is on" {
-  set_time_limit(160m)
-  tab = open_lesson(has_touch_screen: true)
-  tab.set_gpu_drawing(false)
-  expect becomes_true(5s, () => counts(tab).2 > 0)
-  for button in ["Zoom in", "Call the teacher", "Fresh tablet", "Tip the bowl", "The wall"] {
-    for is_clay_first in [false, true] {
-      if is_clay_first { land(tab, 1, vec2(400, 200)) }
-      land_on(tab, button)
-      if not is_clay_first { land(tab, 1, vec2(400, 200)) }
-      for finger in if is_clay_first { [1, 2] } else { [2, 1] } { tab.finger_up(finger: finger) }
-      wait(250ms)
-      expect tab.count(css("dialog[open]")) == 0 and counts(tab).2 > 0
-      expect not tab.has_text(css(".caption"), "teacher")
-    }
-  }
-
-  expect_one_click_is_enough(tab)
-}
-
-test "a finger that slides off a button is still half of a pinch, and a late one spoils no stroke" {
-  set_time_limit(160m)
-  tab = open_lesson(has_touch_screen: true)
-  before = colors(tab, quiet_from, quiet_to)
-  tab.set_gpu_drawing(false)
-  land_on(tab, "Zoom out")
-  tab.finger_move(role(:button, "Zoom out"), -40.0, -40.0, finger: 2)
-  land(tab, 1, pixel_of(tab, quiet_from))
-  slide(tab, 1, pixel_of(tab, quiet_to))
-  for finger in 1..=2 { tab.finger_up(finger: finger) }
-  skip(tab, 0s)
-  expect smeared_places(tab, before) == 0
-
-  tab.set_gpu_drawing(false)
-  land(tab, 1, pixel_of(tab, quiet_from))
-  wait(375ms)
-  land_on(tab, "Zoom out")
-  slide(tab, 1, pixel_of(tab, quiet_to))
-  for finger in 1..=2 { tab.finger_up(finger: finger) }
-  skip(tab, 0s)
-  expect smeared_places(tab, before) > 30
 }

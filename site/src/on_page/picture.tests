@@ -1,11 +1,12 @@
+// "Save picture".
 import shading { vec2 }
 import test_tabs { BrowserTab, becomes_true, css, wait }
-import ./testing/colors { scan, scan_in }
-import ./testing/layout { whole }
-import ./testing/pointers { swipe }
-import ./testing/samples { Sample }
-import ./testing/tabs { earn_star, open_lesson, skip }
-import ./testing/walls { key_of, open_tablet, open_wall }
+import ../testing/colors { scan, scan_in }
+import ../testing/layout { whole }
+import ../testing/pointers { swipe }
+import ../testing/samples { Sample }
+import ../testing/tabs { earn_star, open_lesson, skip }
+import ../testing/walls { key_of, open_tablet, open_wall }
 
 with test_tabs
 
