@@ -5,6 +5,7 @@ import ../testing/buttons {
   counts, expect_one_click_is_enough, fresh_button, is_asking, is_new_lesson,
 }
 import ../testing/colors { colors, is_damp }
+import ../testing/layout { expect_panel_to_fit, middle_of }
 import ../testing/pointers { dab, land, point_at }
 import ../testing/tabs { open_lesson, skip }
 
@@ -64,17 +65,8 @@ test "a tablet whose view was moved stays, and the panel says how to get another
   skip(tab, 0s)
   expect colors(tab, vec2(224, 23), vec2(244, 23)).all(is_damp)
 
-  // The words are inside the panel, which the tablet is clear of, and over nothing else in it.
   tab.set_gpu_drawing(false)
-  for width in [280, 390, 500, 501, 741, 860, 861, 2400] {
-    tab.resize(width, 500)
-    (words, whole_panel) = (tab.bounding_box(css(".another")), tab.bounding_box(css(".panel")))
-    expect words.y >= whole_panel.y and words.y + words.height <= 500
-    expect words.x >= 0 and words.x + words.width <= whole_panel.width
-    others = tab.bounding_boxes(css(".caption, .water b, .count span, .panel button"))
-    expect not others.any(box => box.overlaps(words))
-  }
-
+  expect_panel_to_fit(tab)
   tab.click("Fresh tablet")
   wait(250ms)
   expect is_new_lesson(tab) and not tab.is_visible(another)
@@ -114,10 +106,10 @@ test "the second half of a double click or tap on an answer doesn't paint the cl
   if each(true, false) {
     tab.double_click("Start afresh")
   } else {
-    box = tab.bounding_box("Start afresh")
+    middle = middle_of(tab.bounding_box("Start afresh"))
     tab.tap("Start afresh")
     wait(125ms)
-    land(tab, 1, vec2(F32(box.x + box.width / 2), F32(box.y + box.height / 2)) + 8)
+    land(tab, 1, middle + 8)
     tab.finger_up()
   }
 

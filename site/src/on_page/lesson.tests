@@ -3,7 +3,8 @@ import shading { vec2 }
 import test_tabs { TestColor, becomes_true, css, open_tab, wait }
 import ../testing/buttons { counts }
 import ../testing/colors {
-  color, colors, is_blue, is_damp, is_dry, is_feather, is_red, is_shadow, is_wool, is_yellow,
+  changes, color, colors, is_blue, is_damp, is_dry, is_feather, is_red, is_shadow, is_wool,
+  is_yellow,
 }
 import ../testing/pointers { swipe }
 import ../testing/tabs { open_lesson, skip }
@@ -60,7 +61,7 @@ test "the rim pales, its imprints keep still, and a wet finger wakes them" {
   expect imprinted.count(is_dry) > 8 and imprinted.count(c => c.r < 170) > 4
 
   skip(tab, 250ms)
-  for k, later in colors(tab, from, to) { expect (Int(later.r) - imprinted[k].r).abs() <= 3 }
+  expect changes(imprinted, colors(tab, from, to)).all(change => change.r.abs() <= 3)
 
   asleep = counts(tab).1
   swipe(tab, from, to)

@@ -3,9 +3,9 @@ import math { tau }
 import shading { Vec2, direction, vec2 }
 import test_tabs { BrowserTab, TestColor, css, wait }
 import ../testing/colors {
-  color, colors, is_blue, is_damp, is_dry, quiet_from, quiet_to, smeared_places, undo_zoom,
+  changes, color, colors, is_blue, is_damp, is_dry, quiet_from, quiet_to, smeared_places, undo_zoom,
 }
-import ../testing/layout { pixel_of, whole }
+import ../testing/layout { middle_of, pixel_of, whole }
 import ../testing/pointers { land, point_at, slide, swipe }
 import ../testing/tabs { keep_blank, open_lesson, skip }
 
@@ -42,7 +42,7 @@ test "a stroke darkens dry clay, and the water in the bowl goes down until there
   before = colors(tab, from, to)
   tab.pointer_down()
   wait(125ms)
-  for k, later in colors(tab, from, to) { expect (later.b - before[k].b).abs() <= 3 }
+  expect changes(before, colors(tab, from, to)).all(change => change.b.abs() <= 3)
 }
 
 // The colors at 60 pixels around a circle.
@@ -110,7 +110,7 @@ test "a late second finger ends the stroke, the mouse paints at once, and a dab 
   tab.finger_up()
   wait(250ms)
   expect ring(tab, center, 5.2 * cell).all(c => c.g < 110)
-  for k, later in ring(tab, center, 5.75 * cell) { expect later.g > around[k].g - 20 }
+  expect changes(around, ring(tab, center, 5.75 * cell)).all(change => change.g > -20)
 }
 
 fn has_ripples(tab: BrowserTab, center: Vec2) -> Bool {
@@ -129,8 +129,7 @@ test "the ripples stay under a mouse or the keyboard's fingertip that's held whi
   tab.set_gpu_drawing(false)
   tab.press("tab")
   for _ in 0..20 { tab.press("shift+down") }
-  box = tab.bounding_box(css(".fingertip"))
-  pixel = vec2(F32(box.x + box.width / 2), F32(box.y + box.height / 2))
+  pixel = middle_of(tab.bounding_box(css(".fingertip")))
   for is_mouse in [false, true] {
     tab.point_at(css("canvas"), pixel.x, pixel.y)
     if is_mouse { tab.pointer_down() } else { tab.key_down("space") }
@@ -184,8 +183,7 @@ test "someone with only a keyboard can aim a fingertip and draw a stroke" {
   tab.set_gpu_drawing(false)
   tab.press("left")
   box = tab.bounding_box(css(".fingertip"))
-  middle = vec2(F32(box.x + box.width / 2), F32(box.y + box.height / 2))
-  expect (middle - pixel_of(tab, vec2(40, 124))).length() < 2
+  expect (middle_of(box) - pixel_of(tab, vec2(40, 124))).length() < 2
 
   // It lifts if the focus leaves while Space is held, so a plain arrow no longer drags it.
   tab.key_down("space")

@@ -1,12 +1,11 @@
 // "Save picture".
 import shading { vec2 }
 import test_tabs { BrowserTab, becomes_true, css, wait }
-import ../testing/colors { scan, scan_in }
+import ../testing/colors { changes, scan, scan_in }
 import ../testing/layout { whole }
 import ../testing/pointers { swipe }
-import ../testing/samples { Sample }
 import ../testing/tabs { earn_star, open_lesson, skip }
-import ../testing/walls { key_of, open_tablet, open_wall }
+import ../testing/walls { hang, open_tablet, open_wall }
 
 with test_tabs
 
@@ -56,10 +55,8 @@ test "a tablet and its saved picture are the same on the mat, after a reload and
   )
   tab.lose_gpu(missing_for: 1s)
   wait(3s)
-  for k, color in scan_in(tab, css(".close-up canvas"), seen) {
-    expect (color.r - on_mat[k].r).abs() + (color.g - on_mat[k].g).abs() <= 6
-  }
-
+  on_wall = scan_in(tab, css(".close-up canvas"), seen)
+  expect changes(on_mat, on_wall).all(change => change.r.abs() + change.g.abs() <= 6)
   expect saved_by(tab, css(".label button", text: "Save picture")) == png
 }
 
@@ -67,7 +64,7 @@ test "a picture is named for its tablet's count, with no comma" {
   set_time_limit(160m)
   tab = open_lesson()
   tab.set_gpu_drawing(false)
-  tab.store_file(key_of(1), Sample(1, [20_101]).to_bytes())
+  hang(tab, 1, 20_101)
   _ = open_wall(tab)
   open_tablet(tab, 1)
   _ = saved_by(tab, css(".label button", text: "Save picture"))

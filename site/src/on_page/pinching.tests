@@ -2,12 +2,13 @@
 import shading { Vec2, vec2 }
 import test_tabs { BoundingBox, BrowserTab, becomes_true, css, role, wait }
 import ../testing/buttons { counts, expect_one_click_is_enough, fresh_button, is_asking, water }
-import ../testing/colors { colors, is_damp, quiet_from, quiet_to, smeared_places, undo_zoom }
-import ../testing/layout { are_in_sight, is_covered, pixel_of, whole }
+import ../testing/colors {
+  changes, colors, is_damp, quiet_from, quiet_to, smeared_places, undo_zoom,
+}
+import ../testing/layout { are_in_sight, is_covered, middle_of, pixel_of, whole }
 import ../testing/pointers { land, slide }
-import ../testing/samples { Sample }
 import ../testing/tabs { open_lesson, open_phone, skip }
-import ../testing/walls { key_of, open_tablet, open_wall, shows_mat, take_down_button }
+import ../testing/walls { hang, open_tablet, open_wall, shows_mat, take_down_button }
 
 with test_tabs
 
@@ -75,8 +76,9 @@ test "a finished carving is left alone by a pinch, clear of the panel, and woken
 
 // Lands a second finger in the middle of a button.
 fn land_on(tab: BrowserTab, button: Str) {
-  box = tab.bounding_box(role(:button, button))
-  tab.finger_down(role(:button, button), box.width / 2, box.height / 2, finger: 2)
+  target = role(:button, button)
+  middle = middle_of(BoundingBox { ..tab.bounding_box(target), x: 0, y: 0 })
+  tab.finger_down(target, middle.x, middle.y, finger: 2)
 }
 
 test "a finger on a button and one on the clay that land together paint nothing, in either order" {
@@ -99,9 +101,8 @@ test "a finger on a button and one on the clay that land together paint nothing,
   }
 
   skip(tab, 0s)
-  for k, later in colors(tab, seen.under(from), seen.under(to)) {
-    expect later.g >= before[k].g - 5
-  }
+  later = colors(tab, seen.under(from), seen.under(to))
+  expect changes(before, later).all(change => change.g >= -5)
 
   tab.set_gpu_drawing(false)
   expect water(tab) == "100% water"
@@ -172,7 +173,7 @@ fn pinch(tab: BrowserTab, target: Str, still: Vec2, from: Vec2, to: Vec2) {
 test "on a phone, a pinch on the wall leaves the lesson's view and its panel as they were" {
   set_time_limit(160m)
   tab = open_phone()
-  tab.store_file(key_of(1), Sample(1, [10]).to_bytes())
+  hang(tab, 1, 10)
   skip(tab, 0s)
   (panel, rim) = (tab.bounding_box(css(".panel")), colors(tab, vec2(128, 130), vec2(128, 150)))
   tab.set_gpu_drawing(false)
@@ -181,15 +182,14 @@ test "on a phone, a pinch on the wall leaves the lesson's view and its panel as 
   tab.tap("Close")
   skip(tab, 0s)
   expect tab.bounding_box(css(".panel")) == panel and are_in_sight(tab, css(".panel button"))
-  for k, later in colors(tab, vec2(128, 130), vec2(128, 150)) {
-    expect (later.g - rim[k].g).abs() <= 3
-  }
+  later = colors(tab, vec2(128, 130), vec2(128, 150))
+  expect changes(rim, later).all(change => change.g.abs() <= 3)
 }
 
 test "on a phone, a pinch only zooms a tablet that's open, and one finger scrolls the wall" {
   set_time_limit(160m)
   tab = open_phone()
-  for day in 1..=12 { tab.store_file(key_of(day), Sample(day, [day]).to_bytes()) }
+  for day in 1..=12 { hang(tab, day, day) }
   _ = open_wall(tab)
   picture = css(".wall li:nth-child(1) .niche button")
   pinch(tab, picture, vec2(100, 80), vec2(160, 100), vec2(320, 170))
@@ -216,10 +216,7 @@ fn pinch_all_over(tab: BrowserTab, front: Str, parts: Str) {
   dialogs = tab.count(css("dialog[open]"))
   frame = tab.bounding_box(css(front))
   corner = vec2(F32(frame.x), F32(frame.y))
-  middles = tab.bounding_boxes(css("{front} :is({parts})")).map(box => {
-    vec2(F32(box.x + box.width / 2), F32(box.y + box.height / 2))
-  })
-
+  middles = tab.bounding_boxes(css("{front} :is({parts})")).map(middle_of)
   for at in middles + [vec2(10, 10)] {
     afar = vec2(195, if at.y < 332 { 650 } else { 10 })
     pinch(tab, css(front), at - corner - vec2(4, 0), at - corner + vec2(4, 0), afar - corner)
@@ -231,7 +228,7 @@ test "no pinch magnifies the page, on any part of any screen" {
   set_time_limit(160m)
   tab = open_phone()
   question = "dialog[open]:not(.wall, .close-up)"
-  tab.store_file(key_of(1), Sample(1, [10]).to_bytes())
+  hang(tab, 1, 10)
   pinch_all_over(tab, "html", ".panel p, .panel button")
   tab.click("Tip the bowl")
   pinch_all_over(tab, question, "*")

@@ -2,9 +2,8 @@
 import random
 import test_tabs { BrowserTab, css, wait }
 import ../testing/buttons { is_new_lesson }
-import ../testing/samples { Sample }
 import ../testing/tabs { open_lesson }
-import ../testing/walls { key_of, label, labels, open_tablet, open_wall, take_down_button }
+import ../testing/walls { hang, key_of, label, labels, open_tablet, open_wall, take_down_button }
 
 with test_tabs
 
@@ -12,9 +11,7 @@ test "a tablet can be taken down while the browser's storage is full" {
   set_time_limit(160m)
   tab = open_lesson()
   tab.set_gpu_drawing(false)
-  for day in 1..=2 {
-    tab.store_file(key_of(day), Sample(day, [day * 10]).to_bytes())
-  }
+  for day in 1..=2 { hang(tab, day, day * 10) }
 
   tab.set_storage_full(true)
   expect open_wall(tab) == [label(20, 2), label(10, 1)]
@@ -27,9 +24,7 @@ test "a tablet can be taken down while the browser's storage is full" {
 fn open_wall_of_three() -> BrowserTab {
   tab = open_lesson()
   tab.set_gpu_drawing(false)
-  for day in 1..=3 {
-    tab.store_file(key_of(day), Sample(day, [day * 10]).to_bytes())
-  }
+  for day in 1..=3 { hang(tab, day, day * 10) }
 
   expect open_wall(tab) == [label(30, 3), label(20, 2), label(10, 1)]
   tab
@@ -86,7 +81,7 @@ test "an open tablet that's slow to come back doesn't cover the question about a
   tab.store_file(key_of(1), none)
   expect labels(tab).size == 2
   tab.click(take_down_button(1))
-  tab.store_file(key_of(1), Sample(1, [10]).to_bytes())
+  hang(tab, 1, 10)
   expect labels(tab).size == 3
   expect tab.count(css(".close-up")) == 0 and tab.is_focused("Leave it")
   tab.click("Take it down")
@@ -137,7 +132,7 @@ fn Visit.take_step(edit self, tab: BrowserTab, step: Step, place: Int, new_day: 
       @chosen = none
     }
     :hang => {
-      tab.store_file(key_of(new_day), Sample(new_day, [new_day]).to_bytes())
+      hang(tab, new_day, new_day)
       @hanging.insert(0, new_day)
     }
     :remove => {
@@ -152,7 +147,7 @@ test "whatever happens on the wall, a tablet only goes when I've just chosen it 
   set_time_limit(160m)
   tab = open_lesson()
   tab.set_gpu_drawing(false)
-  tab.store_file(key_of(1), Sample(1, [1]).to_bytes())
+  hang(tab, 1, 1)
   _ = open_wall(tab)
   var visit = Visit { hanging: [1] }, rng = random.new(1), newest = 1
   for _ in 0..80 {

@@ -1,12 +1,12 @@
 // "Tip the bowl" and its question. What the water does is in splash.tests, where drying is quicker.
 import shading { vec2 }
-import test_tabs { BoundingBox, BrowserTab, becomes_true, css, wait }
+import test_tabs { BrowserTab, becomes_true, css, wait }
 import ../testing/buttons {
   counts, expect_one_click_is_enough, expect_tipping_to_be_idle, fresh_button, is_asking_to_tip,
   is_new_lesson, water,
 }
-import ../testing/colors { colors, is_blue, quiet_from, quiet_to, smeared_places }
-import ../testing/layout { expect_panel_to_fit, is_covered, pixel_of, whole }
+import ../testing/colors { changes, colors, is_blue, quiet_from, quiet_to, smeared_places }
+import ../testing/layout { expect_panel_to_fit, middle_of, pixel_of, whole }
 import ../testing/pointers { land, point_at, slide }
 import ../testing/tabs { earn_star, open_lesson, skip }
 
@@ -38,8 +38,7 @@ test "a double click on “Tip it” empties the bowl and makes no furrow, and t
   expect is_blue(tab.color_at(css("canvas"), 56.0, 482.0))
   tab.set_gpu_drawing(false)
   tab.click("Tip the bowl")
-  (box, seen) = (tab.bounding_box("Tip it"), whole(tab))
-  spot = seen.under(vec2(F32(box.x + box.width / 2), F32(box.y + box.height / 2)))
+  spot = whole(tab).under(middle_of(tab.bounding_box("Tip it")))
   before = colors(tab, spot, spot + vec2(8, 0))
 
   // Only a press that slips could make a furrow.
@@ -48,7 +47,7 @@ test "a double click on “Tip it” empties the bowl and makes no furrow, and t
   point_at(tab, spot + vec2(8, 0))
   tab.pointer_up()
   skip(tab, 125ms)
-  for k, later in colors(tab, spot, spot + vec2(8, 0)) { expect later.g >= before[k].g - 3 }
+  expect changes(before, colors(tab, spot, spot + vec2(8, 0))).all(change => change.g >= -3)
   expect water(tab) == "0% water" and not is_blue(tab.color_at(css("canvas"), 56.0, 482.0))
 
   tab.set_gpu_drawing(false)
@@ -111,19 +110,12 @@ test "a stroke that's under way ends as I'm asked" {
   expect smeared_places(tab, before) == 0
 }
 
-// Waits for "Fire it", which mustn't move the button, and then tries windows of several widths.
+// Waits for "Fire it", which mustn't move the button, or crowd the panel.
 fn expect_room_beside_fire_it(tab: BrowserTab) {
   place = tab.bounding_box("Tip the bowl")
   earn_star(tab)
   expect tab.is_visible("Fire it") and tab.bounding_box("Tip the bowl").x == place.x
   expect_panel_to_fit(tab)
-  for width in [280, 390, 741, 1280, 792] {
-    tab.resize(width, 534)
-    corner = pixel_of(tab, vec2(0, 0))
-    size = pixel_of(tab, vec2(256, 144)) - corner
-    tablet = BoundingBox { x: corner.x, y: corner.y, width: size.x, height: size.y }
-    expect not is_covered(tab, tablet)
-  }
 }
 
 test "the button fits beside “Fire it”, and darkens dry clay that's out of view" {
@@ -141,7 +133,7 @@ test "the button fits beside “Fire it”, and darkens dry clay that's out of v
   wait(125ms)
   tab.press("0")
   skip(tab, 0s)
-  for k, later in colors(tab, from, to) { expect later.g < dried[k].g - 30 }
+  expect changes(dried, colors(tab, from, to)).all(change => change.g < -30)
 }
 
 test "it fits on a touch screen too, where a tipped tablet can be fired at once" {

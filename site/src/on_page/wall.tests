@@ -6,7 +6,7 @@ import ../testing/colors { color, is_damp, is_terracotta, is_yellow }
 import ../testing/samples { Sample, largest }
 import ../testing/tabs { earn_star, open_lesson, skip }
 import ../testing/walls {
-  close_up_color, facts, is_mat, key_of, label, labels, open_tablet, open_wall, shows_mat,
+  close_up_color, facts, hang, is_mat, key_of, label, labels, open_tablet, open_wall, shows_mat,
   take_down_button, wall_is_full,
 }
 
@@ -63,9 +63,7 @@ test "broken tablets keep their places undrawn, and harm no other" {
   set_time_limit(160m)
   tab = open_lesson()
   var miscounted = Sample(3, [30])
-  for day in 1..=3 {
-    tab.store_file(key_of(day), Sample(day, [day * 10]).to_bytes())
-  }
+  for day in 1..=3 { hang(tab, day, day * 10) }
 
   expect open_wall(tab) == [label(30, 3), label(20, 2), label(10, 1)]
   middle = small_picture(tab, 2)
@@ -95,7 +93,7 @@ test "broken tablets keep their places undrawn, and harm no other" {
 test "a full wall fires nothing until I take a tablet down, which takes that one alone" {
   set_time_limit(160m)
   tab = open_lesson()
-  for day in 1..=12 { tab.store_file(key_of(day), Sample(day, [day]).to_bytes()) }
+  for day in 1..=12 { hang(tab, day, day) }
   earn_star(tab)
   tab.click("Fire it")
   wait(5500ms)

@@ -43,19 +43,25 @@ pub fn scan_in(tab: BrowserTab, canvas: Str, seen: Viewpoint) -> List<TestColor>
 
 pub fn scan(tab: BrowserTab) -> List<TestColor> { scan_in(tab, css("main > canvas"), whole(tab)) }
 
+// How much each of a color's parts has gone up.
+pub data Change { r: Int, g: Int, b: Int }
+
+pub fn changes(before: [TestColor], after: [TestColor]) -> List<Change> {
+  expect before.size == after.size > 0
+  List.filled_by(before.size, k => Change {
+    r: after[k].r - before[k].r,
+    g: after[k].g - before[k].g,
+    b: after[k].b - before[k].b,
+  })
+}
+
 // A stroke along the bottom of a fresh tablet is far from the first animals and the reed's shadow.
 pub const quiet_from = vec2(40, 125)
 pub const quiet_to = vec2(90, 125)
 
 // A finger leaves a darker smear, even on clay that's too wet to take water.
 pub fn smeared_places(tab: BrowserTab, before: [TestColor]) -> Int {
-  later = colors(tab, quiet_from, quiet_to)
-  var count = 0
-  for k, earlier in before {
-    if later[k].g < earlier.g - 5 { count += 1 }
-  }
-
-  count
+  changes(before, colors(tab, quiet_from, quiet_to)).count(change => change.g < -5)
 }
 
 // Expects that clay has come to cover the mat beside the tablet, and then zooms all the way out.

@@ -1,8 +1,14 @@
 // Hangs tablets on the wall, and reads it back.
 import test_tabs { BrowserTab, TestColor, becomes_true, css, wait }
+import ./samples { Sample }
 
 // The key of a tablet that was hung on a day of January, long before the tests' clock begins.
 pub fn key_of(day: Int) -> Text { "wall/00000000-00{day.zero_pad(2)}-7000-8000-000000000000" }
+
+// Hangs a tablet of this many sheep, as another tab would have on that day.
+pub fn hang(tab: BrowserTab, day: Int, count: Int) {
+  tab.store_file(key_of(day), Sample(day, [count]).to_bytes())
+}
 
 pub const wall_is_full = "The wall is full. Take one down first."
 
