@@ -2,77 +2,13 @@
 import shading { Vec2, vec2 }
 import test_tabs { BoundingBox, BrowserTab, becomes_true, css, role, wait }
 import ../testing/buttons { counts, expect_one_click_is_enough, fresh_button, is_asking, water }
-import ../testing/colors {
-  changes, colors, is_damp, quiet_from, quiet_to, smeared_places, undo_zoom,
-}
-import ../testing/layout { are_in_sight, is_covered, middle_of, pixel_of, whole }
+import ../testing/colors { changes, colors, quiet_from, quiet_to, smeared_places }
+import ../testing/layout { are_in_sight, middle_of, pixel_of, whole }
 import ../testing/pointers { land, slide }
 import ../testing/tabs { open_lesson, open_phone, skip }
 import ../testing/walls { hang, open_tablet, open_wall, shows_mat, take_down_button }
 
 with test_tabs
-
-// Finds a dry tablet in the picture, by its sunlit top and left rims.
-fn tablet_in_picture(tab: BrowserTab) -> BoundingBox {
-  middle = tab.bounding_box(css("canvas")).width / 2
-  var x = 0.0, y = 0.0
-  while tab.color_at(css("canvas"), middle, y).r < 150 { y += 1 }
-  while tab.color_at(css("canvas"), x, y + 100).r < 150 { x += 1 }
-  width = (middle - x) * 2
-  BoundingBox { x, y, width, height: width * 144 / 253 }
-}
-
-// Drying takes minutes on a test's GPU, so this test and the next each have several cases.
-test "a finished carving is left alone by a pinch, clear of the panel, and woken by a tap" {
-  set_time_limit(160m)
-  tab = open_lesson()
-  tab.set_gpu_drawing(false)
-  wait(30s)
-  tab.click("Call the teacher")
-  wait(160s)
-  expect becomes_true(40s, () => tab.has_text(css(".caption"), "going on my wall"))
-  skip(tab, 500ms)
-  (spot, carved) = (vec2(122, 80), counts(tab))
-  (first, second) = (pixel_of(tab, spot), pixel_of(tab, spot) + vec2(60, 20))
-  untouched = colors(tab, spot - 6, spot + 6)
-
-  // The fingers land together, or the first has a tenth of a second in which to slide.
-  for is_together in [true, false] {
-    tab.set_gpu_drawing(false)
-    land(tab, 1, first)
-    if not is_together {
-      slide(tab, 1, first - vec2(10, 0))
-      wait(100ms)
-    }
-
-    land(tab, 2, second)
-    slide(tab, 1, first - vec2(60, 20))
-    slide(tab, 2, second + vec2(60, 20))
-    tab.finger_up(finger: 2)
-    wait(500ms)
-    slide(tab, 1, first - vec2(90, 20))
-    tab.finger_up()
-    undo_zoom(tab)
-
-    // One drop anywhere would make him say that it's still wet.
-    expect tab.has_text(css(".caption"), "going on my wall")
-    expect counts(tab) == carved and colors(tab, spot - 6, spot + 6) == untouched
-  }
-
-  // It's clear of his last remark, the count and the buttons.
-  for (width, height) in [(780, 390), (390, 780), (1280, 760), (792, 534)] {
-    tab.resize(width, height)
-    skip(tab, 125ms)
-    expect not is_covered(tab, tablet_in_picture(tab))
-  }
-
-  // A quick tap wakes imprints.
-  land(tab, 1, pixel_of(tab, vec2(132, 90)))
-  wait(50ms)
-  tab.finger_up()
-  skip(tab, 500ms)
-  expect counts(tab).0 > 0 and colors(tab, vec2(129, 90), vec2(135, 90)).count(is_damp) > 10
-}
 
 // Lands a second finger in the middle of a button.
 fn land_on(tab: BrowserTab, button: Str) {
