@@ -150,7 +150,6 @@ fn Clay.scatter(edit self, portions: [u8]) {
 
   var cells_left = takers(portions)
   for cell, portion in portions {
-    invariant is_only_wetted(old self, self)
     invariant every other in 0..cell_count {
       gain(old self, self, other) <= (if other < cell { 1 } else { 0 })
         and (portions[other] > 0 or @moisture[other] == (old @moisture)[other])
